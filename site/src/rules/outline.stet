@@ -1,0 +1,44 @@
+import ./grid { Bounds, Point, Segment }
+
+// The closed edge of a region of the map, such as a cliff or a patch of sand.
+pub type Outline { pub readonly edges: List<Segment>, pub readonly bounds: Bounds }
+  claim every edge in @edges { @bounds.encloses(edge.bounds()) }
+
+pub fn Outline.new(corners: [Point]) -> Outline {
+  require corners.size >= 3
+
+  var edges = List<Segment>()
+  var bounds = Segment(corners[0], corners[0]).bounds()
+  for index, corner in corners {
+    edge = Segment(corner, corners[(index + 1) % corners.size])
+    bounds = bounds.joined(edge.bounds())
+    edges.push(edge)
+  }
+
+  Outline { edges, bounds }
+}
+
+// Finds an edge that the path crosses or touches.
+pub fn Outline.edge_met_by(self, path: Segment) -> Segment? {
+  claim (result is none) == every edge in @edges { not edge.meets(path) }
+  claim if result is some(edge) { @edges.has(edge) and edge.meets(path) }
+
+  if not @bounds.overlaps(path.bounds()) { return none }
+  for edge in @edges {
+    if edge.meets(path) { return edge }
+  }
+
+  none
+}
+
+// A point is inside if a line that runs east from it crosses the outline an odd number of times.
+pub fn Outline.contains(self, point: Point) -> Bool {
+  @bounds.encloses(Segment(point, point).bounds())
+    and @edges.count(edge => passes_east_of(edge, point)) % 2 == 1
+}
+
+fn passes_east_of(edge: Segment, point: Point) -> Bool {
+  starts_south = edge.from.y > point.y
+  ends_south = edge.to.y > point.y
+  starts_south != ends_south and (edge.side(point) > 0) == ends_south
+}
