@@ -1,10 +1,18 @@
 // What's on the map, and what can be seen from where.
 import ./grid { Point, Segment }
 import ./outline { Outline }
+import ./vector { Vector }
 
 // The map's size, in meters.
 pub const map_width = 960.0
 pub const map_height = 600.0
+
+// Lines and rovers stay this far from the map's edge, so that they can always be seen.
+const margin = 8.0
+
+pub fn on_the_map(place: Vector) -> Vector {
+  Vector(place.x.clamp(margin, map_width - margin), place.y.clamp(margin, map_height - margin))
+}
 
 // Wheels slip on sand and sink in a pit. A cliff stops a rover, and blocks its view.
 pub data Ground { sands: List<Outline> = [], pits: List<Outline> = [], cliffs: List<Outline> = [] }
