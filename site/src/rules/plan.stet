@@ -1,0 +1,99 @@
+// A day's plan: the player's line, and what every possible rover does along it. A plan is never
+// told which of them is real, so the preview can't give that away.
+import random { Rng }
+import ./dice { Dice }
+import ./grid { Point }
+import ./route { Route }
+import ./rover { Rover }
+import ./terrain { Terrain }
+import ./vector { Vector }
+
+pub const rover_count = 300
+
+pub type RoverIndex = Int where 0 <= it < rover_count
+pub type Cloud = List<Rover> where it.size == rover_count
+
+// One waypoint, and all the possible rovers once they've driven to it.
+pub data Frame { waypoint: Vector, cloud: Cloud }
+
+spec fn follows(next: Frame, earlier: Frame, terrain: Terrain) -> Bool {
+  every index in 0..rover_count {
+    identical(
+      next.cloud[index],
+      earlier.cloud[index].stepped(terrain.ground, terrain.landmarks, next.waypoint),
+    )
+  }
+}
+
+pub type Plan {
+  pub readonly terrain: Terrain,
+  pub readonly max_steps: u16,
+  pub readonly frames: List<Frame>,
+}
+  claim 1 <= @frames.size <= @max_steps + 1
+  // However the line was drawn, undone and redrawn, the preview is never out of date.
+  claim every step in 1..@frames.size { follows(@frames[step], @frames[step - 1], @terrain) }
+  // A rover that gets stuck stays stuck, so the last frame has them all.
+  claim every frame in @frames {
+    every index in 0..rover_count {
+      if frame.cloud[index].is_stuck { @frames[@frames.size - 1].cloud[index].is_stuck }
+    }
+  }
+
+pub fn Plan.new(take terrain: Terrain, start: Point, max_steps: u16, edit rng: Rng) -> Plan {
+  claim result.frames.size == 1
+
+  cloud = List.filled_by(rover_count, _ => Rover(start, Dice(edit rng)))
+  Plan { terrain, max_steps, frames: [Frame { waypoint: start.meters(), cloud }] }
+}
+
+pub fn Plan.step_count(self) -> Int { @frames.size - 1 }
+pub fn Plan.last_frame(self) -> read Frame { @frames[@frames.size - 1] }
+pub fn Plan.route(self) -> Route { @frames.map(frame => frame.waypoint) }
+
+// Takes as much of the route as the battery allows. Only the part that has changed is driven again.
+pub fn Plan.follow(edit self, route: Route) {
+  claim @frames.size == min(route.size, @max_steps + 1)
+  claim identical(@frames[0], old @frames[0])
+  claim every step in 1..@frames.size {
+    @frames[step].waypoint == route[step] or identical(@frames[step].waypoint, route[step])
+  }
+
+  var kept = 1
+  while kept < min(route.size, @frames.size) and @frames[kept].waypoint == route[kept] { kept += 1 }
+  @frames.truncate(kept)
+  for waypoint in route[kept..min(route.size, Int(@max_steps) + 1)] { @add_step(waypoint) }
+}
+
+fn Plan.add_step(edit self, waypoint: Vector) {
+  require @frames.size <= @max_steps
+
+  cloud =
+    @last_frame().cloud.map(rover => rover.stepped(@terrain.ground, @terrain.landmarks, waypoint))
+  @frames.push(Frame { waypoint, cloud })
+}
+
+// What one of the possible rovers does, from the start to the end of the line.
+pub fn Plan.track(self, index: RoverIndex) -> List<Rover> {
+  @frames.map(frame => frame.cloud[index])
+}
+
+pub spec fn Plan.gets_stuck(self, index: Int) -> Bool {
+  0 <= index < rover_count and any frame in @frames { frame.cloud[index].is_stuck }
+}
+
+// The number of rovers that get stuck anywhere along the line.
+pub fn Plan.risk(self) -> Int {
+  claim result == range_list(0, rover_count).count(index => @gets_stuck(index))
+
+  cloud = @last_frame().cloud
+  var stuck = 0
+  for index in 0..rover_count {
+    invariant stuck == range_list(0, index).count(earlier => @gets_stuck(earlier))
+
+    prove cloud[index].is_stuck == @gets_stuck(index)
+    if cloud[index].is_stuck { stuck += 1 }
+  }
+
+  stuck
+}
