@@ -85,11 +85,18 @@ pub spec fn Plan.gets_stuck(self, index: Int) -> Bool {
 // The number of rovers that get stuck anywhere along the line.
 pub fn Plan.risk(self) -> Int {
   claim result == range_list(0, rover_count).count(index => @gets_stuck(index))
+  claim every rover in @last_frame().cloud {
+    if rover.is_stuck { result > 0 } else { result < rover_count }
+  }
 
   cloud = @last_frame().cloud
   var stuck = 0
   for index in 0..rover_count {
     invariant stuck == range_list(0, index).count(earlier => @gets_stuck(earlier))
+
+    invariant every rover in cloud[..index] {
+      if rover.is_stuck { stuck > 0 } else { stuck < index }
+    }
 
     prove cloud[index].is_stuck == @gets_stuck(index)
     if cloud[index].is_stuck { stuck += 1 }

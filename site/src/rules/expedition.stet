@@ -1,0 +1,134 @@
+// One try at a mission, sol by sol. This is the only module that knows which rover is real.
+import random
+import ./grid { Point }
+import ./mission { Fate, Mission }
+import ./plan { Plan, RoverIndex, rover_count }
+import ./route { Route }
+import ./rover { Rover }
+
+// A plan counts as careful if it risks no more than one rover in a hundred.
+pub const careful_risk = 3
+
+pub type Stage = drawing | sent | received
+pub type Ending = complete | stuck | out_of_sols
+
+// What really happened on a sol, and the risk that was showing when its plan was sent.
+pub data Drive { rover: RoverIndex, track: List<Rover>, fate: Fate, risk: Int }
+
+pub type Expedition {
+  pub readonly mission: Mission,
+  pub readonly seed: u32,
+  pub readonly sol: Int,
+  pub readonly stage: Stage,
+  pub readonly plan: Plan,
+  pub readonly drives: List<Drive>,
+  real_rover: RoverIndex,
+}
+  // The seed picks each sol's real rover, so nothing that's drawn can change it.
+  claim @real_rover == chosen_rover(@seed, @sol)
+  // Each sol is driven once.
+  claim @drives.size == if @stage == :received { @sol } else { @sol - 1 }
+
+fn chosen_rover(seed: u32, sol: Int) -> Int {
+  var rng = random.stream(seed, 2 * sol)
+  rng.below(rover_count)
+}
+
+fn blank_plan(mission: Mission, start: Point, seed: u32, sol: Int) -> Plan {
+  var rng = random.stream(seed, 2 * sol + 1)
+  Plan(mission.terrain, start, mission.steps_per_sol, edit rng)
+}
+
+pub fn Expedition.new(take mission: Mission, seed: u32) -> Expedition {
+  plan = blank_plan(mission, mission.start, seed, 1)
+  real_rover = chosen_rover(seed, 1)
+  Expedition { mission, seed, sol: 1, stage: :drawing, plan, drives: [], real_rover }
+}
+
+pub fn Expedition.draw(edit self, route: Route) {
+  // A plan can't be changed once it has left Earth.
+  claim if old @stage != :drawing { identical(self, old self) }
+
+  if @stage == :drawing { @plan.follow(route) }
+}
+
+pub fn Expedition.send(edit self) {
+  claim identical(self, Expedition { ..old self, stage: @stage })
+
+  if @stage == :drawing and @plan.step_count() > 0 { @stage = :sent }
+}
+
+// The real rover's drive, which is a secret until the plan has been sent.
+pub fn Expedition.downlink(self) -> Drive? {
+  claim (result is none) == (@stage == :drawing)
+  claim if result is some(drive) {
+    drive.rover == chosen_rover(@seed, @sol)
+      and drive.track.size == @plan.frames.size
+      and every step, frame in @plan.frames {
+        identical(drive.track[step], frame.cloud[drive.rover])
+      }
+  }
+
+  // Nobody loses a rover to a plan that showed no risk, or keeps one that was shown as doomed.
+  claim if result is some(drive) and @plan.risk() == 0 { drive.fate != :stuck }
+  claim if result is some(drive) and @plan.risk() == rover_count { drive.fate == :stuck }
+
+  if @stage == :drawing { return none }
+  fate = @mission.fate_of(@plan.last_frame().cloud[@real_rover], @sampled_sites())
+  Drive { rover: @real_rover, track: @plan.track(@real_rover), fate, risk: @plan.risk() }
+}
+
+pub fn Expedition.receive(edit self) {
+  claim identical(@plan, old @plan)
+
+  if @stage != :sent { return }
+  drive = @downlink() else return
+  @drives.push(drive)
+  @stage = :received
+}
+
+// Overnight an orbiter photographs the rover, so each sol starts with no doubt about where it is.
+pub fn Expedition.begin_next_sol(edit self) {
+  if @stage != :received or @ending() is not none { return }
+  start = @plan.last_frame().cloud[@real_rover].position
+  @sol += 1
+  @real_rover = chosen_rover(@seed, @sol)
+  @plan = blank_plan(@mission, start, @seed, @sol)
+  @stage = :drawing
+}
+
+// The sites that were sampled before this sol.
+pub fn Expedition.sampled_sites(self) -> List<Int> {
+  @drives[..@sol - 1].filter_map(drive => if drive.fate is :sampled(site) { site } else { none })
+}
+
+// How the sol ends for each of the possible rovers.
+pub fn Expedition.forecast(self) -> List<Fate> {
+  sampled = @sampled_sites()
+  @plan.last_frame().cloud.map(rover => @mission.fate_of(rover, sampled))
+}
+
+pub fn Expedition.has_sampled(self, site: Int) -> Bool {
+  @drives.any(drive => drive.fate == :sampled(site))
+}
+
+pub fn Expedition.sample_count(self) -> Int { @drives.count(drive => drive.fate is :sampled(_)) }
+
+pub fn Expedition.ending(self) -> Ending? {
+  if @drives.any(drive => drive.fate == :stuck) { return :stuck }
+  if @sample_count() == @mission.sites.size { return :complete }
+  if @drives.size == @mission.sol_limit() { return :out_of_sols }
+  none
+}
+
+pub type Star = every_sample | on_schedule | careful
+
+pub fn Expedition.has_earned(self, star: Star) -> Bool {
+  @ending() == :complete and match star {
+    :every_sample => true
+    :on_schedule => @drives.size == @mission.sites.size
+    :careful => @drives.all(drive => drive.risk <= careful_risk)
+  }
+}
+
+pub fn Expedition.star_count(self) -> Int { Star.all.count(star => @has_earned(star)) }

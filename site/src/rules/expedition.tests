@@ -1,0 +1,87 @@
+import ./helpers { at, box }
+import ./mission { Site }
+import ./route { extended }
+import ./terrain { Ground, Terrain }
+import ./vector { Vector }
+
+// Two sites lie east of the start, and a pit lies to the south.
+fn new_expedition(seed: u32 = 1, pit_top: F64 = 350.0) -> Expedition {
+  sites =
+    [150.0, 220.0].map(x => Site { name: "", position: at(x, 300.0), radius: 20, finding: "" })
+  terrain = Terrain { ground: Ground { pits: [box(0.0, pit_top, 960.0, 600.0)] } }
+  start = at(100.0, 300.0)
+  Expedition(Mission { title: "", briefing: "", terrain, start, sites, steps_per_sol: 30 }, seed)
+}
+
+fn Expedition.draw_to(edit self, x: F64, y: F64) { @draw(extended(@plan.route(), Vector(x, y))) }
+
+fn Expedition.drive_to(edit self, x: F64, y: F64) {
+  @draw_to(x, y)
+  @send()
+  @receive()
+  @begin_next_sol()
+}
+
+test "the seed picks the real rover, whatever is drawn" {
+  var picks = Set<Int>()
+  for seed in 0..10 {
+    var east = new_expedition(seed: u32(seed)), north = new_expedition(seed: u32(seed))
+    east.drive_to(110.0, 300.0)
+    east.drive_to(120.0, 300.0)
+    north.drive_to(100.0, 280.0)
+    expect east.drives[0].rover == north.drives[0].rover
+    for drive in east.drives { picks.add(drive.rover) }
+  }
+
+  expect picks.size >= 18
+}
+
+test "an empty plan isn't sent" {
+  var trip = new_expedition()
+  trip.send()
+  expect trip.stage == :drawing and trip.downlink() is none
+}
+
+test "the next sol starts with every rover where the real one stopped" {
+  var trip = new_expedition()
+  trip.drive_to(150.0, 300.0)
+  stop = trip.drives[0].track.last() else panic("the track is empty")
+  expect trip.sol == 2 and stop.position != at(150.0, 300.0)
+  expect trip.plan.frames[0].cloud.all(
+    rover => rover.position == stop.position and rover.drift == Vector {}
+  )
+}
+
+test "a sample a sol, with no risk, earns every star" {
+  var trip = new_expedition()
+  trip.drive_to(220.0, 300.0)
+  expect trip.ending() is none and trip.star_count() == 0
+
+  // It only drove through the first site, which doesn't sample it.
+  expect trip.sampled_sites() == [1]
+  trip.drive_to(150.0, 300.0)
+  expect trip.ending() == :complete and trip.star_count() == 3 and trip.sol == 2
+}
+
+test "a site is sampled once, and using the spare sol costs a star" {
+  var trip = new_expedition()
+  for x in [145.0, 160.0, 220.0] { trip.drive_to(x, 300.0) }
+  expect trip.drives.map(drive => drive.fate) == [:sampled(0), :parked, :sampled(1)]
+  expect Star.all.filter(star => trip.has_earned(star)) == [:every_sample, :careful]
+}
+
+test "a risky plan costs a star, even if the rover gets away with it" {
+  var trip = new_expedition(pit_top: 306.0)
+  trip.drive_to(220.0, 300.0)
+  trip.drive_to(150.0, 290.0)
+  expect trip.drives[0].risk > careful_risk
+  expect Star.all.filter(star => trip.has_earned(star)) == [:every_sample, :on_schedule]
+}
+
+test "the mission ends when the rover is stuck, or the sols run out" {
+  var sunk = new_expedition(), late = new_expedition()
+  for y in [400.0, 300.0] { sunk.drive_to(100.0, y) }
+  for y in [280.0, 260.0, 240.0, 220.0] { late.drive_to(100.0, y) }
+  expect sunk.ending() == :stuck and sunk.drives.size == 1
+  expect late.ending() == :out_of_sols and late.drives.size == 3
+}
