@@ -10,7 +10,7 @@ fn new_expedition(seed: u32 = 1, pit_top: F64 = 350.0) -> Expedition {
     [150.0, 220.0].map(x => Site { name: "", position: at(x, 300.0), radius: 20, finding: "" })
   terrain = Terrain { ground: Ground { pits: [box(0.0, pit_top, 960.0, 600.0)] } }
   start = at(100.0, 300.0)
-  Expedition(Mission { title: "", briefing: "", terrain, start, sites, steps_per_sol: 30 }, seed)
+  Expedition(Mission { briefing: "", terrain, start, sites, steps_per_sol: 30 }, seed)
 }
 
 fn Expedition.draw_to(edit self, x: F64, y: F64) { @draw(extended(@plan.route(), Vector(x, y))) }

@@ -6,7 +6,6 @@ import ./terrain { Terrain }
 pub data Site { name: Text, position: Point, radius: u16, finding: Text }
 
 pub data Mission {
-  title: Text,
   briefing: Text,
   terrain: Terrain,
   start: Point,

@@ -1,0 +1,75 @@
+// A canvas that's drawn on in the map's meters.
+import browser
+import math { tau }
+import ../rules/outline { Outline }
+import ../rules/terrain { map_height, map_width }
+import ../rules/vector { Vector }
+import ./viewport { Viewport }
+
+pub data Sheet { pen: CanvasRenderingContext2D, viewport: Viewport }
+
+// Sizes the canvas for sharp lines, which also wipes it.
+pub fn Sheet.new(canvas: HTMLCanvasElement, viewport: Viewport) -> Sheet {
+  density = min(window.device_pixel_ratio, 2.0)
+  canvas.width = max((viewport.width * density).round(), 1.0)
+  canvas.height = max((viewport.height * density).round(), 1.0)
+  pen = pen_of(canvas)
+  scale = viewport.pixels_per_meter() * density
+  if viewport.is_turned() {
+    pen.set_transform(0, -scale, scale, 0, 0, canvas.height)
+  } else {
+    pen.set_transform(scale, 0, 0, scale, 0, 0)
+  }
+
+  pen.line_cap = :round
+  pen.line_join = :round
+  Sheet { pen, viewport }
+}
+
+pub fn spare_canvas() -> HTMLCanvasElement { document.create_element("canvas") }
+
+pub fn pen_of(canvas: HTMLCanvasElement) -> CanvasRenderingContext2D {
+  canvas.get_context("2d") else panic("this browser has no 2D canvas")
+}
+
+// Stretches a picture over the whole map.
+pub fn Sheet.cover_with(self, picture: HTMLCanvasElement, opacity: F64 = 1.0) {
+  @pen.global_alpha = opacity
+  @pen.draw_image(picture, 0, 0, map_width, map_height)
+  @pen.global_alpha = 1
+}
+
+pub fn Sheet.trace(self, places: [Vector]) {
+  @pen.begin_path()
+  for place in places { @pen.line_to(place.x, place.y) }
+}
+
+pub fn Sheet.trace_outline(self, outline: Outline, shift: Vector = Vector {}) {
+  @trace(outline.edges.map(edge => edge.from.meters() + shift))
+  @pen.close_path()
+}
+
+pub fn Sheet.trace_circle(self, center: Vector, radius: F64) {
+  @pen.begin_path()
+  @pen.arc(center.x, center.y, radius, 0, tau)
+}
+
+pub fn Sheet.fill(self, color: Str) {
+  @pen.fill_style = color
+  @pen.fill()
+}
+
+pub fn Sheet.stroke(self, color: Str, width: F64, dashes: [F64] = []) {
+  @pen.stroke_style = color
+  @pen.line_width = width
+  @pen.set_line_dash(dashes)
+  @pen.stroke()
+}
+
+pub fn Sheet.inside(self, outline: Outline, paint: fn()) {
+  @pen.save()
+  @trace_outline(outline)
+  @pen.clip()
+  paint()
+  @pen.restore()
+}
