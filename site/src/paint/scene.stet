@@ -2,13 +2,20 @@
 import browser
 import ../rules/missions { MissionId }
 import ./ground { paint_ground }
+import ./places { paint_landmarks, paint_site }
 import ./sheet { Sheet }
+import ./sprites
 import ./viewport { Viewport }
 
 pub fn keep_painted(canvas: HTMLCanvasElement) {
   loop {
     viewport = viewport_of(canvas)
-    paint_ground(Sheet(canvas, viewport), MissionId.first_tracks.mission().terrain.ground, 0)
+    sheet = Sheet(canvas, viewport)
+    mission = MissionId.first_tracks.mission()
+    paint_ground(sheet, mission.terrain.ground, 0)
+    paint_landmarks(sheet, mission.terrain)
+    for site in mission.sites { paint_site(sheet, site, false) }
+    sheet.facing(mission.start.meters(), 0.0, () => sprites.paint_rover(sheet))
     while viewport_of(canvas) == viewport { _ = await Window.next_frame() }
   }
 }

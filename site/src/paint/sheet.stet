@@ -4,6 +4,7 @@ import math { tau }
 import ../rules/outline { Outline }
 import ../rules/terrain { map_height, map_width }
 import ../rules/vector { Vector }
+import ./colors
 import ./viewport { Viewport }
 
 pub data Sheet { pen: CanvasRenderingContext2D, viewport: Viewport }
@@ -72,4 +73,30 @@ pub fn Sheet.inside(self, outline: Outline, paint: fn()) {
   @pen.clip()
   paint()
   @pen.restore()
+}
+
+// Paints words or a sprite the right way up, and large enough to make out on a small screen.
+pub fn Sheet.upright_at(self, place: Vector, paint: fn()) {
+  @facing(place, if @viewport.is_turned() { tau / 4.0 } else { 0.0 }, paint)
+}
+
+pub fn Sheet.facing(self, place: Vector, angle: F64, paint: fn()) {
+  @pen.save()
+  @pen.translate(place.x, place.y)
+  @pen.rotate(angle)
+  @pen.scale(@viewport.sprite_scale(), @viewport.sprite_scale())
+  paint()
+  @pen.restore()
+}
+
+pub fn Sheet.label(self, text: Str, y: F64, color: Str) {
+  @pen.font = "600 12px system-ui, sans-serif"
+  @pen.text_align = :center
+  @pen.text_baseline = :middle
+  @pen.set_line_dash(List<F64>())
+  @pen.line_width = 3.5
+  @pen.stroke_style = "{colors.ink}c0"
+  @pen.stroke_text(text, 0, y)
+  @pen.fill_style = color
+  @pen.fill_text(text, 0, y)
 }

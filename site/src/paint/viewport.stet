@@ -10,6 +10,14 @@ pub fn Viewport.is_turned(self) -> Bool { @height > @width }
 
 pub fn Viewport.pixels_per_meter(self) -> F64 { max(@width, @height) / map_width }
 
+// On a small map, words and sprites are drawn larger than life.
+pub fn Viewport.sprite_scale(self) -> F64 { max(1.0, 0.8 / @pixels_per_meter()) }
+
+// The direction on the map that points down the screen.
+pub fn Viewport.down(self) -> Vector {
+  if @is_turned() { Vector(-1.0, 0.0) } else { Vector(0.0, 1.0) }
+}
+
 pub fn Viewport.place_at(self, x: F64, y: F64) -> Vector {
   pixels = if @is_turned() { Vector(@height - y, x) } else { Vector(x, y) }
   pixels / @pixels_per_meter()

@@ -1,0 +1,7 @@
+// What the colors on the map mean. style.css gives them the same meanings.
+pub const possible = "#bdf1ff"
+pub const corrected = "#6dffb0"
+pub const stuck = "#ff5f5f"
+pub const target = "#ffd75e"
+pub const line = "#fff6e8"
+pub const ink = "#1a0d0a"

@@ -1,0 +1,62 @@
+// The landmarks, with the ground that they can be seen from, and the sample sites.
+import browser
+import math { tau }
+import ../rules/grid { Point }
+import ../rules/mission { Site }
+import ../rules/terrain { Ground, Landmark, Terrain }
+import ../rules/vector { Vector }
+import ./colors
+import ./sheet { Sheet }
+import ./sprites
+
+pub fn paint_landmarks(sheet: Sheet, terrain: Terrain) {
+  for landmark in terrain.landmarks {
+    center = landmark.position.meters()
+    glow = sheet.pen.create_radial_gradient(
+      center.x,
+      center.y,
+      0,
+      center.x,
+      center.y,
+      Int(landmark.range),
+    )
+    glow.add_color_stop(0, "#2fe0a870")
+    glow.add_color_stop(1, "#12b39a38")
+    sheet.trace(edge_of_view(terrain.ground, landmark))
+    sheet.pen.close_path()
+    sheet.pen.fill_style = glow
+    sheet.pen.fill()
+    sheet.stroke("{colors.corrected}90", 1.0)
+    sheet.upright_at(center, () => {
+      sheet.label(landmark.name, 20.0, "#d5ffe8")
+      sheet.pen.translate(0, 8)
+      sprites.paint_landmark(sheet, landmark.kind)
+    })
+  }
+}
+
+// This asks the very rule that the rovers use how far each ray reaches, so the glow can be trusted.
+fn edge_of_view(ground: Ground, landmark: Landmark) -> List<Vector> {
+  ray_count = 720
+  center = landmark.position.meters()
+  List.filled_by(ray_count, ray => {
+    direction = Vector.at_angle(tau * F64(ray) / F64(ray_count))
+    reach = Int(landmark.range).partition_point(meters => {
+      ground.can_see(Point.nearest(center + direction * F64(meters)), landmark)
+    })
+
+    center + direction * F64(reach)
+  })
+}
+
+pub fn paint_site(sheet: Sheet, site: Site, is_sampled: Bool) {
+  center = site.position.meters()
+  color = if is_sampled { "#d8c6b4" } else { colors.target }
+  sheet.trace_circle(center, F64(site.radius))
+  sheet.fill("{color}24")
+  sheet.stroke("{colors.ink}80", 4.5)
+  sheet.stroke(color, if is_sampled { 1.0 } else { 2.2 })
+  sheet.upright_at(center, () => sheet.label(if is_sampled { "✓" } else { "◆" }, 0.0, color))
+  below = center + sheet.viewport.down() * F64(site.radius)
+  sheet.upright_at(below, () => sheet.label(site.name, 13.0, color))
+}
