@@ -1,14 +1,11 @@
-import browser
-import ./paint/scene
+import ./game
+import ./views/map { MapCanvas, Tools }
 
 view Page() {
   <main class="dark">
     <h1>"Twenty Minutes to Mars"</h1>
-    <canvas
-      id="map"
-      role="img"
-      aria-label="Map"
-      on.mount={await scene.keep_painted(element)}
-    ></canvas>
+    <MapCanvas/>
+    <output id="battery">"{game.trip.plan.meters_left()} m left"</output>
+    <Tools/>
   </main>
 }

@@ -1,10 +1,63 @@
-import test_tabs { css, open_tab }
+import test_tabs { wait }
+import ./player { battery, color_at, draw, map, open_game, pixels, point_at }
 
 with test_tabs
 
 test "the map shows pale sand, red rock and a dark pit where the mission has them" {
-  tab = open_tab("/")
-  [sand, rock, pit] = [350.0, 120.0, 690.0].map(x => tab.color_at(css("#map"), x, 450.0))
-    else panic("a color is missing")
-  expect sand.g > 105 and 45 < rock.g < 100 and pit.g < 45
+  tab = open_game()
+  expect color_at(tab, 350, 450).g > 105
+  expect 45 < color_at(tab, 120, 450).g < 100
+  expect color_at(tab, 690, 450).g < 45
+}
+
+test "a stroke uses the battery and shows on the map, but hovering doesn't" {
+  tab = open_game()
+  point_at(tab, 300, 100)
+  expect battery(tab) == "950 m left" and tab.is_disabled("Undo") and tab.is_disabled("Clear")
+  draw(tab, [(100, 298), (202, 300)])
+  point_at(tab, 500, 500)
+  wait(1s)
+  expect battery(tab) == "750 m left" and color_at(tab, 100, 350).b > 180
+  tab.click("Undo")
+  wait(1s)
+  expect color_at(tab, 100, 350).b < 80
+}
+
+test "Undo takes back a whole stroke, or a Clear, and Redo repeats it" {
+  tab = open_game()
+  draw(tab, [(202, 400)])
+  draw(tab, [(200, 298), (302, 300)])
+
+  // This is too short to add a step, so it isn't something to undo.
+  draw(tab, [(302, 300)])
+  for (button, meters) in [("Clear", 950), ("Undo", 650), ("Undo", 850), ("Redo", 650)] {
+    tab.click(button)
+    expect battery(tab) == "{meters} m left"
+  }
+}
+
+test "a second finger doesn't draw, and an interrupted touch is taken back" {
+  tab = open_game()
+  tab.finger_down(map, pixels(tab, 202), pixels(tab, 400))
+  tab.finger_down(map, 500.0, 100.0, finger: 2)
+  tab.finger_move(map, 600.0, 100.0, finger: 2)
+  tab.finger_up(finger: 2)
+  tab.finger_move(map, pixels(tab, 252), pixels(tab, 400))
+  expect battery(tab) == "800 m left"
+  tab.cancel_touch()
+  expect battery(tab) == "950 m left" and tab.is_disabled("Undo")
+}
+
+test "Rehearse runs the cloud along the line again" {
+  tab = open_game()
+
+  // The rovers' lines of sight to the Thumb make a green beam, once they're due south of it.
+  draw(tab, [(100, 228), (662, 230)])
+  wait(3s)
+  expect color_at(tab, 660, 215).g > 200
+  tab.click("Rehearse")
+  wait(750ms)
+  expect color_at(tab, 660, 215).g < 150
+  wait(3s)
+  expect color_at(tab, 660, 215).g > 200
 }

@@ -1,25 +1,92 @@
-// Keeps the map's canvas up to date.
+// Keeps the map's canvas up to date. The ground and the trails are slow to paint, so each is kept
+// on a canvas of its own, and copied from there.
 import browser
-import ../rules/missions { MissionId }
+import ../drawing
+import ../game
+import ../rules/plan { Plan }
+import ../rules/vector { Vector }
 import ./ground { paint_ground }
 import ./places { paint_landmarks, paint_site }
-import ./sheet { Sheet }
+import ./preview
+import ./sheet { Sheet, spare_canvas }
 import ./sprites
 import ./viewport { Viewport }
 
+// Everything that changes the picture within a mission. While it's the same, nothing is painted.
+live appearance =
+  (game.plan_number, game.trip.stage, game.trip.plan.route(), drawing.shown_step, drawing.cursor)
+
 pub fn keep_painted(canvas: HTMLCanvasElement) {
-  loop {
-    viewport = viewport_of(canvas)
-    sheet = Sheet(canvas, viewport)
-    mission = MissionId.first_tracks.mission()
-    paint_ground(sheet, mission.terrain.ground, 0)
-    paint_landmarks(sheet, mission.terrain)
-    for site in mission.sites { paint_site(sheet, site, false) }
-    sheet.facing(mission.start.meters(), 0.0, () => sprites.paint_rover(sheet))
-    while viewport_of(canvas) == viewport { _ = await Window.next_frame() }
+  loop { await paint_until_map_changes(canvas) }
+}
+
+fn paint_until_map_changes(canvas: HTMLCanvasElement) {
+  (viewport, mission_id) = (viewport_of(canvas), game.mission_id)
+  sheet = Sheet(canvas, viewport)
+  backdrop = Sheet(spare_canvas(), viewport)
+  paint_ground(backdrop, game.trip.plan.terrain.ground, u32(Int(mission_id)))
+  paint_landmarks(backdrop, game.trip.plan.terrain)
+
+  var trails = Trails { sheet: Sheet(spare_canvas(), viewport) }
+  var has_changed = true
+  while viewport_of(canvas) == viewport and game.mission_id == mission_id {
+    if has_changed {
+      trails.catch_up(game.trip.plan, game.plan_number, shown_step())
+      sheet.cover_with(backdrop.pen.canvas)
+      paint_plan(sheet, trails)
+    }
+
+    painted = @appearance
+    _ = await Window.next_frame()
+    has_changed = @appearance != painted
   }
 }
 
 fn viewport_of(canvas: HTMLCanvasElement) -> Viewport {
   Viewport { width: F64(canvas.client_width), height: F64(canvas.client_height) }
+}
+
+fn shown_step() -> Int {
+  drawing.shown_step.to_int_clamped(0, game.trip.plan.step_count())
+}
+
+// The trails that have been painted so far, and the waypoints that they follow.
+type Trails { sheet: Sheet, plan_number: Int = 0, waypoints: List<Vector> = [] }
+
+fn Trails.catch_up(edit self, plan: Plan, plan_number: Int, last_step: Int) {
+  wanted = plan.frames[..last_step + 1].map(frame => frame.waypoint)
+  if plan_number != @plan_number or not wanted.starts_with(@waypoints) {
+    self = Trails { sheet: Sheet(@sheet.pen.canvas, @sheet.viewport), plan_number }
+  }
+
+  for step in max(@waypoints.size, 1)..=last_step {
+    preview.paint_trails(@sheet, plan.frames[step - 1], plan.frames[step])
+  }
+
+  @waypoints = wanted
+}
+
+fn paint_plan(sheet: Sheet, trails: Trails) {
+  cloud = game.trip.plan.frames[shown_step()].cloud
+  route = game.trip.plan.route()
+  sheet.cover_with(trails.sheet.pen.canvas)
+  for index, landmark in game.trip.plan.terrain.landmarks {
+    preview.paint_sightings(sheet, cloud, index, landmark.position.meters())
+  }
+
+  preview.paint_line(sheet, route)
+  if drawing.cursor is some(cursor) and game.is_drawing {
+    preview.paint_cursor(sheet, route[route.size - 1], cursor, F64(game.trip.plan.meters_left()))
+  }
+
+  paint_sites(sheet)
+  heading = (route[min(3, route.size - 1)] - route[0]).angle()
+  sheet.facing(route[0], heading, () => sprites.paint_rover(sheet))
+  if route.size > 1 { preview.paint_cloud(sheet, cloud) }
+}
+
+fn paint_sites(sheet: Sheet) {
+  for index, site in game.trip.mission.sites {
+    paint_site(sheet, site, game.trip.has_sampled(index))
+  }
 }

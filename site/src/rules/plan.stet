@@ -3,7 +3,7 @@
 import random { Rng }
 import ./dice { Dice }
 import ./grid { Point }
-import ./route { Route }
+import ./route { Route, meters_per_step }
 import ./rover { Rover }
 import ./terrain { Terrain }
 import ./vector { Vector }
@@ -48,6 +48,7 @@ pub fn Plan.new(take terrain: Terrain, start: Point, max_steps: u16, edit rng: R
 }
 
 pub fn Plan.step_count(self) -> Int { @frames.size - 1 }
+pub fn Plan.meters_left(self) -> Int { (@max_steps - @step_count()) * meters_per_step }
 pub fn Plan.last_frame(self) -> read Frame { @frames[@frames.size - 1] }
 pub fn Plan.route(self) -> Route { @frames.map(frame => frame.waypoint) }
 

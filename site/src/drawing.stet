@@ -1,0 +1,104 @@
+// Drawing the line: strokes, undo, and how far along it the cloud has been shown.
+import extra/undo
+import ./game
+import ./rules/route { Route, extended }
+import ./rules/terrain { on_the_map }
+import ./rules/vector { Vector }
+
+const preview_steps_per_second = 70.0
+
+data Stroke { pointer: Int, route_before: Route }
+
+var history = undo.History<Route>.new()
+var stroke: Stroke? = none
+
+// Where the line would go next.
+pub var cursor: Vector? = none
+
+// The step at which the cloud is shown. It runs along the line until it reaches the end.
+pub var shown_step = 0.0
+
+pub live has_line = game.is_drawing and game.trip.plan.step_count() > 0
+pub live can_undo = game.is_drawing and @history.can_undo()
+pub live can_redo = game.is_drawing and @history.can_redo()
+
+task start_afresh {
+  restart on game.plan_number
+
+  @history.clear()
+  @stroke = none
+  @cursor = none
+  @shown_step = 0.0
+}
+
+task run_cloud {
+  run while @shown_step < F64(game.trip.plan.step_count())
+
+  var last_frame = await Window.next_frame()
+  loop {
+    now = await Window.next_frame()
+    steps = (now - last_frame) / 1000.0 * preview_steps_per_second
+    @shown_step = min(@shown_step + steps, F64(game.trip.plan.step_count()))
+    last_frame = now
+  }
+}
+
+pub fn rehearse() { @shown_step = 0.0 }
+
+pub fn press(pointer: Int, place: Vector) {
+  if not game.is_drawing or @stroke is not none { return }
+  @stroke = Stroke { pointer, route_before: game.trip.plan.route() }
+  move(pointer, place)
+}
+
+pub fn move(pointer: Int, place: Vector) {
+  if @stroke is some(stroke) {
+    if stroke.pointer != pointer { return }
+    show(extended(game.trip.plan.route(), place))
+  }
+
+  @cursor = on_the_map(place)
+}
+
+pub fn release(pointer: Int) {
+  if @stroke?.pointer == pointer { finish_stroke() }
+}
+
+// The browser has taken the pointer away, so the stroke probably wasn't meant.
+pub fn cancel(pointer: Int) {
+  if @stroke is some(stroke) and stroke.pointer == pointer {
+    show(stroke.route_before)
+    @stroke = none
+  }
+}
+
+pub fn hide_cursor() { @cursor = none }
+
+fn finish_stroke() {
+  finished = @stroke.take() else return
+  if finished.route_before != game.trip.plan.route() { @history.record(finished.route_before) }
+}
+
+pub fn undo_stroke() {
+  finish_stroke()
+  var line: Route = game.trip.plan.route()
+  if @history.undo(edit line) { show(line) }
+}
+
+pub fn redo_stroke() {
+  finish_stroke()
+  var line: Route = game.trip.plan.route()
+  if @history.redo(edit line) { show(line) }
+}
+
+pub fn clear() {
+  finish_stroke()
+  if not @has_line { return }
+  @history.record(game.trip.plan.route())
+  show([game.trip.plan.frames[0].waypoint])
+}
+
+fn show(line: Route) {
+  game.draw(line)
+  @shown_step = min(@shown_step, F64(game.trip.plan.step_count()))
+}

@@ -1,0 +1,79 @@
+// The player's line, and the cloud of possible rovers that follows it.
+import browser
+import math { tau }
+import ../rules/plan { Cloud, Frame, rover_count }
+import ../rules/rover { Rover }
+import ../rules/vector { Vector }
+import ./colors
+import ./sheet { Sheet }
+
+// A stroke doesn't build up where it overlaps itself. So the trails are painted in batches, which
+// makes a crowded path brighter than a lonely one.
+const trail_batches = 5
+
+// Adds one step of every rover's trail.
+pub fn paint_trails(sheet: Sheet, from: Frame, to: Frame) {
+  sheet.pen.line_cap = :butt
+  for batch in 0..trail_batches {
+    for look in [Look.unsure, Look.corrected] {
+      sheet.pen.begin_path()
+      for index in batch..rover_count by trail_batches {
+        if look_of(from.cloud[index]) != look { continue }
+        (start, end) = (from.cloud[index].position.meters(), to.cloud[index].position.meters())
+        sheet.pen.move_to(start.x, start.y)
+        sheet.pen.line_to(end.x, end.y)
+      }
+
+      sheet.stroke("{look.color}2c", 0.7)
+    }
+  }
+}
+
+table Look  | color: Str {
+  unsure    | colors.possible
+  corrected | colors.corrected
+  stuck     | colors.stuck
+}
+
+fn look_of(rover: Rover) -> Look {
+  if rover.is_stuck { return :stuck }
+  if rover.sighting is not none or rover.is_touching_cliff { :corrected } else { :unsure }
+}
+
+pub fn paint_line(sheet: Sheet, route: [Vector]) {
+  sheet.trace(route)
+  sheet.stroke("{colors.ink}a0", 4.5)
+  sheet.stroke(colors.line, 2.0)
+}
+
+pub fn paint_cursor(sheet: Sheet, line_end: Vector, cursor: Vector, meters_left: F64) {
+  sheet.trace([line_end, line_end + (cursor - line_end).limited_to(meters_left)])
+  sheet.stroke("{colors.line}a0", 1.5, dashes: [2.0, 7.0])
+  sheet.trace_circle(cursor, 6.0)
+  sheet.stroke(colors.line, 1.5)
+}
+
+// Joins a landmark to each rover that it's correcting.
+pub fn paint_sightings(sheet: Sheet, cloud: Cloud, landmark: Int, place: Vector) {
+  for rover in cloud {
+    if rover.sighting != landmark { continue }
+    sheet.trace([place, rover.position.meters()])
+    sheet.stroke("{colors.corrected}20", 0.6)
+  }
+}
+
+pub fn paint_cloud(sheet: Sheet, cloud: Cloud) {
+  radius = 1.7 * sheet.viewport.sprite_scale()
+  for look in Look.all {
+    sheet.pen.begin_path()
+    for rover in cloud {
+      if look_of(rover) != look { continue }
+      place = rover.position.meters()
+      sheet.pen.move_to(place.x + radius, place.y)
+      sheet.pen.arc(place.x, place.y, radius, 0, tau)
+    }
+
+    sheet.stroke("{colors.ink}b0", 1.6)
+    sheet.fill(look.color)
+  }
+}

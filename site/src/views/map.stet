@@ -1,0 +1,43 @@
+import browser
+import icons { Icon }
+import ../drawing
+import ../game
+import ../paint/scene
+import ../paint/viewport { Viewport }
+import ../rules/vector { Vector }
+
+fn place_of(event: PointerEvent) -> Vector {
+  Viewport { width: event.width, height: event.height }.place_at(event.x, event.y)
+}
+
+pub view MapCanvas() {
+  <canvas
+    id="map"
+    class.drawing={game.is_drawing}
+    role="img"
+    aria-label="Map"
+    on.mount={await scene.keep_painted(element)}
+    on.pointerdown={if event.button == 0 { drawing.press(event.id, place_of(event)) }}
+    on.pointermove={drawing.move(event.id, place_of(event))}
+    on.pointerup={drawing.release(event.id)}
+    on.pointercancel={drawing.cancel(event.id)}
+    on.pointerleave={drawing.hide_cursor()}
+  ></canvas>
+}
+
+pub view Tools() {
+  <div class="tools" role="group" aria-label="Drawing tools">
+    <button disabled={not drawing.can_undo} on.click={drawing.undo_stroke()}>
+      <Icon name={icons.undo_2}/>"Undo"
+    </button>
+    <button disabled={not drawing.can_redo} on.click={drawing.redo_stroke()}>
+      <Icon name={icons.redo_2}/>"Redo"
+    </button>
+    <button disabled={not drawing.has_line} on.click={drawing.clear()}>
+      <Icon name={icons.eraser}/>"Clear"
+    </button>
+    <button disabled={not drawing.has_line} on.click={drawing.rehearse()}>
+      <Icon name={icons.play}/>"Rehearse"
+    </button>
+  </div>
+}
