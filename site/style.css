@@ -2,5 +2,24 @@
 
 @palette { color: #ffb454; gray: warm }
 
-#map { width: 960px; aspect-ratio: 8 / 5 }
-#map { touch-action: none }
+:root {
+  /* These four mean the same as they do on the map, in src/paint/colors.stet. */
+  --possible: #bdf1ff;
+  --corrected: #6dffb0;
+  --stuck: #ff5f5f;
+  --target: #ffd75e;
+
+  --soft: #c9b8ab;
+  --figures: ui-monospace, "SF Mono", Menlo, Consolas, "DejaVu Sans Mono", monospace;
+}
+
+body { background: radial-gradient(120% 90% at 30% 110%, #34170f, #0e0a0d 70%) #0e0a0d }
+
+h1, h2, h3, p { margin: 0 }
+
+h3 {
+  color: #ab988b;
+  font: 600 0.72rem var(--figures);
+  letter-spacing: 0.1em;
+  text-transform: uppercase;
+}

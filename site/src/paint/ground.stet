@@ -91,7 +91,7 @@ fn paint_pit(sheet: Sheet, pit: Outline) {
   })
 
   sheet.stroke("#2a1418", 2.5)
-  sheet.stroke("#ff8a78", 1.2, dashes: [4.0, 5.0])
+  sheet.stroke("#b9a2c4", 1.2, dashes: [4.0, 5.0])
 }
 
 fn paint_shadow(sheet: Sheet, cliff: Outline) {

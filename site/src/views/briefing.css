@@ -1,0 +1,18 @@
+.briefing { display: grid; gap: 0.35rem }
+h2 { font-size: 1.45rem; line-height: 1.15 }
+p { color: var(--soft); line-height: 1.45 }
+ul { margin: 0; padding: 0; list-style: none }
+li { margin: 0 }
+
+#sites li { color: var(--target) }
+#sites li::before { content: "◆" / ""; display: inline-block; width: 1.2rem }
+#sites .done { color: var(--soft) }
+#sites .done::before { content: "✓" / "" }
+
+.legend { display: flex; flex-wrap: wrap; gap: 0.2rem 0.9rem; color: var(--soft); font-size: 0.8rem }
+.legend li { display: flex; align-items: center; gap: 0.35rem }
+.legend i { width: 0.9rem; height: 0.9rem; border-radius: 50% }
+.sand { background: #c2854c }
+.pit { background: #2b212b; border: 1px dashed #b9a2c4 }
+.view { background: #47785f; border: 1px solid var(--corrected) }
+.legend .cliff { background: #a98672; border: 2px solid #6d4b3d; border-radius: 2px }

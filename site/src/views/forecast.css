@@ -1,0 +1,20 @@
+.sampled { color: var(--target) }
+.parked { color: var(--possible) }
+.stuck { color: var(--stuck) }
+
+.forecast { display: grid; gap: 0.5rem }
+
+dl { display: grid; grid-template-columns: repeat(3, 1fr); gap: 0; margin: 0 }
+dl > div { display: flex; flex-direction: column-reverse }
+dt { color: inherit; font-size: 0.8rem; font-weight: 400 }
+dd { margin: 0; font: 700 1.9rem/1.1 var(--figures) }
+
+.rovers { display: grid; grid-template-columns: repeat(30, 1fr); gap: 2px }
+.rovers i { aspect-ratio: 1; border-radius: 50%; background: currentColor }
+.rovers .parked { background: #4a6570 }
+
+.battery { display: grid; grid-template-columns: 1fr auto; gap: 0.3rem; align-items: baseline }
+.battery span { font: 600 0.85rem var(--figures) }
+.battery.flat span { color: var(--stuck) }
+.gauge { grid-column: 1 / -1; height: 6px; border-radius: 3px; background: #ffffff1a }
+.gauge div { height: 100%; border-radius: inherit; background: var(--primary) }

@@ -1,0 +1,42 @@
+import test_tabs { css, wait }
+import ../player { battery, color_at, draw, open_game, text_of }
+import ../rules/expedition { Expedition }
+import ../rules/missions { MissionId }
+import ../rules/route { extended }
+import ../rules/vector { Vector }
+
+with test_tabs
+
+test "before anything is drawn, no rover is stuck or in a ring" {
+  expect text_of(open_game(), "dd") == "0 | 300 | 0"
+}
+
+test "the figures and the dots count the rovers that end in the pit, and in the ring" {
+  var trip = Expedition(MissionId.first_tracks.mission(), 1)
+  for place in [Vector(100.0, 338.0), Vector(842.0, 340.0)] {
+    trip.draw(extended(trip.plan.route(), place))
+  }
+
+  ends = trip.plan.last_frame().cloud.map(rover => rover.position)
+  in_pit = ends.count(end => trip.plan.terrain.ground.pits[0].contains(end))
+  in_ring = ends.count(end => end.meters().distance_to(Vector(840.0, 330.0)) <= 26.0)
+  expect 0 < in_pit < in_ring
+
+  tab = open_game()
+  draw(tab, [(100, 338), (842, 340)])
+  expect text_of(tab, "dt") == "in a ring | elsewhere | stuck"
+  expect text_of(tab, "dd") == "{in_ring} | {300 - in_ring - in_pit} | {in_pit}"
+  expect tab.count(css("i.stuck")) == in_pit and tab.count(css("i.sampled")) == in_ring
+
+  wait(3s)
+  for rover in trip.plan.last_frame().cloud.filter(rover => rover.is_stuck) {
+    color = color_at(tab, (rover.position.x + 50) / 100, (rover.position.y + 50) / 100)
+    expect color.r > 180 and color.g < 110
+  }
+}
+
+test "the battery runs out" {
+  tab = open_game()
+  draw(tab, [(900, 250), (100, 250)])
+  expect battery(tab) == "Empty"
+}
