@@ -1,15 +1,24 @@
+import ./game
 import ./views/briefing { Briefing, Legend }
+import ./views/delay { Delay }
 import ./views/forecast { Battery, Forecast }
 import ./views/map { MapCanvas, Tools }
+import ./views/report { NextStep, Report }
 
 view Page() {
   <div class="page dark">
     <header><h1>"Twenty Minutes " <span>"to Mars"</span></h1></header>
     <main>
-      <div class="orders"><Briefing/></div>
-      <div class="stage"><MapCanvas/></div>
+      <div class="orders">
+        if game.report is some(drive) { <Report drive={drive}/> } else { <Briefing/> }
+      </div>
+      <div class="stage"><MapCanvas/><Delay/></div>
       <div class="under-map"><Legend/><Tools/></div>
-      <div class="console"><Forecast/><Battery/></div>
+      <div class="console">
+        <Forecast/>
+        if game.report is none { <Battery/> }
+        <NextStep/>
+      </div>
     </main>
   </div>
 }

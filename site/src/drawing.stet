@@ -74,7 +74,7 @@ pub fn cancel(pointer: Int) {
 
 pub fn hide_cursor() { @cursor = none }
 
-fn finish_stroke() {
+pub fn finish_stroke() {
   finished = @stroke.take() else return
   if finished.route_before != game.trip.plan.route() { @history.record(finished.route_before) }
 }

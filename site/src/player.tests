@@ -1,5 +1,5 @@
 // What a player does and reads, for the page's tests. Places are in the map's meters.
-import test_tabs { BrowserTab, TestColor, css, open_tab }
+import test_tabs { BrowserTab, TestColor, css, open_tab, wait }
 
 pub const map = css("#map")
 
@@ -25,6 +25,13 @@ pub fn draw(tab: BrowserTab, places: [(Int, Int)]) {
   }
 
   tab.pointer_up()
+}
+
+pub fn send_and_skip(tab: BrowserTab) {
+  tab.click("Send to Mars")
+  tab.click("Skip ahead")
+  tab.click("Skip ahead")
+  wait(1s)
 }
 
 pub fn color_at(tab: BrowserTab, x: Int, y: Int) -> TestColor {

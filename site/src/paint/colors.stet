@@ -3,5 +3,6 @@ pub const possible = "#bdf1ff"
 pub const corrected = "#6dffb0"
 pub const stuck = "#ff5f5f"
 pub const target = "#ffd75e"
+pub const real = "#ff9a3c"
 pub const line = "#fff6e8"
 pub const ink = "#1a0d0a"

@@ -20,7 +20,7 @@ pub fn paint_ground(sheet: Sheet, ground: Ground, seed: u32) {
   for pit in ground.pits { paint_pit(sheet, pit) }
   for cliff in ground.cliffs { paint_shadow(sheet, cliff) }
   for cliff in ground.cliffs { paint_cliff(sheet, cliff) }
-  sheet.cover_with(relief, opacity: 0.3)
+  sheet.faded(0.3, () => sheet.cover_with(relief))
 }
 
 // Lightens the slopes that face the sun and darkens the others, at two meters to a pixel.

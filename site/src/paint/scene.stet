@@ -3,6 +3,7 @@
 import browser
 import ../drawing
 import ../game
+import ../radio
 import ../rules/plan { Plan }
 import ../rules/vector { Vector }
 import ./ground { paint_ground }
@@ -10,11 +11,18 @@ import ./places { paint_landmarks, paint_site }
 import ./preview
 import ./sheet { Sheet, spare_canvas }
 import ./sprites
+import ./track
 import ./viewport { Viewport }
 
 // Everything that changes the picture within a mission. While it's the same, nothing is painted.
-live appearance =
-  (game.plan_number, game.trip.stage, game.trip.plan.route(), drawing.shown_step, drawing.cursor)
+live appearance = (
+  game.plan_number,
+  game.trip.stage,
+  game.trip.plan.route(),
+  drawing.shown_step,
+  drawing.cursor,
+  radio.steps_received,
+)
 
 pub fn keep_painted(canvas: HTMLCanvasElement) {
   loop { await paint_until_map_changes(canvas) }
@@ -33,7 +41,7 @@ fn paint_until_map_changes(canvas: HTMLCanvasElement) {
     if has_changed {
       trails.catch_up(game.trip.plan, game.plan_number, shown_step())
       sheet.cover_with(backdrop.pen.canvas)
-      paint_plan(sheet, trails)
+      paint_foreground(sheet, trails)
     }
 
     painted = @appearance
@@ -66,23 +74,41 @@ fn Trails.catch_up(edit self, plan: Plan, plan_number: Int, last_step: Int) {
   @waypoints = wanted
 }
 
+fn paint_foreground(sheet: Sheet, trails: Trails) {
+  for drive in game.trip.drives { track.paint_old_track(sheet, drive.track) }
+  if game.drive is some(drive) and radio.steps_received is some(steps) {
+    // The rovers that might have been fade behind the one that was.
+    sheet.faded(0.4, () => paint_plan(sheet, trails))
+    paint_sites(sheet)
+    track.paint_drive(sheet, drive.track, steps)
+  } else {
+    paint_plan(sheet, trails)
+    paint_sites(sheet)
+    paint_waiting_rover(sheet)
+  }
+}
+
 fn paint_plan(sheet: Sheet, trails: Trails) {
   cloud = game.trip.plan.frames[shown_step()].cloud
-  route = game.trip.plan.route()
   sheet.cover_with(trails.sheet.pen.canvas)
+  preview.paint_line(sheet, game.trip.plan.route())
+  if drawing.cursor is some(cursor) and game.is_drawing {
+    line_end = game.trip.plan.last_frame().waypoint
+    preview.paint_cursor(sheet, line_end, cursor, F64(game.trip.plan.meters_left()))
+  }
+
+  if shown_step() == 0 { return }
   for index, landmark in game.trip.plan.terrain.landmarks {
     preview.paint_sightings(sheet, cloud, index, landmark.position.meters())
   }
 
-  preview.paint_line(sheet, route)
-  if drawing.cursor is some(cursor) and game.is_drawing {
-    preview.paint_cursor(sheet, route[route.size - 1], cursor, F64(game.trip.plan.meters_left()))
-  }
+  preview.paint_cloud(sheet, cloud)
+}
 
-  paint_sites(sheet)
+fn paint_waiting_rover(sheet: Sheet) {
+  route = game.trip.plan.route()
   heading = (route[min(3, route.size - 1)] - route[0]).angle()
   sheet.facing(route[0], heading, () => sprites.paint_rover(sheet))
-  if route.size > 1 { preview.paint_cloud(sheet, cloud) }
 }
 
 fn paint_sites(sheet: Sheet) {

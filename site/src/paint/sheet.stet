@@ -34,9 +34,13 @@ pub fn pen_of(canvas: HTMLCanvasElement) -> CanvasRenderingContext2D {
 }
 
 // Stretches a picture over the whole map.
-pub fn Sheet.cover_with(self, picture: HTMLCanvasElement, opacity: F64 = 1.0) {
-  @pen.global_alpha = opacity
+pub fn Sheet.cover_with(self, picture: HTMLCanvasElement) {
   @pen.draw_image(picture, 0, 0, map_width, map_height)
+}
+
+pub fn Sheet.faded(self, opacity: F64, paint: fn()) {
+  @pen.global_alpha = opacity
+  paint()
   @pen.global_alpha = 1
 }
 

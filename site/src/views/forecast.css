@@ -12,6 +12,7 @@ dd { margin: 0; font: 700 1.9rem/1.1 var(--figures) }
 .rovers { display: grid; grid-template-columns: repeat(30, 1fr); gap: 2px }
 .rovers i { aspect-ratio: 1; border-radius: 50%; background: currentColor }
 .rovers .parked { background: #4a6570 }
+.rovers .real { z-index: 1; box-shadow: 0 0 0 2px #0e0a0d, 0 0 0 4px #fff; scale: 1.3 }
 
 .battery { display: grid; grid-template-columns: 1fr auto; gap: 0.3rem; align-items: baseline }
 .battery span { font: 600 0.85rem var(--figures) }

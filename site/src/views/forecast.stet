@@ -24,7 +24,9 @@ pub view Forecast() {
       <div class="stuck"><dt>"stuck"</dt><dd id="risk">{game.trip.plan.risk()}</dd></div>
     </dl>
     <div class="rovers" aria-hidden="true">
-      for index, fate in @fates key index { <i class={tone(fate)}></i> }
+      for index, fate in @fates key index {
+        <i class={tone(fate)} class.real={game.report?.rover == index}></i>
+      }
     </div>
   </section>
 }

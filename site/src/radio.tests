@@ -1,0 +1,78 @@
+import test_tabs { css, wait }
+import ./player { battery, color_at, draw, open_game, send_and_skip, text_of }
+import ./rules/expedition { Expedition }
+import ./rules/missions { MissionId }
+import ./rules/route { extended }
+import ./rules/vector { Vector }
+
+with test_tabs
+
+test "the news comes only after the wait and the drive" {
+  tab = open_game()
+  expect tab.is_disabled("Send to Mars")
+  draw(tab, [(660, 190), (843, 332)])
+  tab.double_click("Send to Mars")
+  for leg in Leg.all {
+    wait(1s)
+    expect text_of(tab, "#leg") == leg.title and tab.count(css("i.real")) == 0
+    wait(1.25s)
+  }
+
+  wait(1s)
+  expect tab.is_visible("Receiving…") and text_of(tab, "#sites li") == "End a sol at Blueberry Flat"
+  wait(4s)
+  expect tab.is_visible("Mission complete") and tab.count(css("i.real.sampled")) == 1
+  expect tab.count(css("#report .earned")) == 3
+}
+
+test "a plan can't be changed once it's sent" {
+  tab = open_game()
+  draw(tab, [(202, 400)])
+  tab.click("Send to Mars")
+  tab.click("Skip ahead")
+  draw(tab, [(400, 400)])
+  expect battery(tab) == "850 m left" and tab.is_disabled("Undo") and tab.is_disabled("Clear")
+}
+
+test "the track that's shown is the previewed track of the rover that the report names" {
+  var trip = Expedition(MissionId.first_tracks.mission(), 1)
+  trip.draw(extended(trip.plan.route(), Vector(552.0, 400.0)))
+  trip.send()
+  real = trip.downlink()?.rover else panic("nothing was sent")
+
+  tab = open_game()
+  draw(tab, [(552, 400)])
+  send_and_skip(tab)
+  expect text_of(tab, "#report h3") == "Sol 1 · No. {real + 1} was real"
+  expect tab.count(css("i.real:nth-child({real + 1})")) == 1
+  for step in [30, 60, 80] {
+    place = trip.plan.frames[step].cloud[real].position
+    color = color_at(tab, (place.x + 50) / 100, (place.y + 50) / 100)
+    expect color.r > 220 and color.b < 90
+  }
+}
+
+test "a sol that ends short is followed by a blank plan, until the sols run out" {
+  tab = open_game()
+  draw(tab, [(202, 400)])
+  send_and_skip(tab)
+  expect tab.is_visible("Parked for the night")
+  tab.click("Plan sol 2")
+  expect text_of(tab, "#sol") == "Sol 2 of 2" and battery(tab) == "950 m left"
+  expect tab.is_disabled("Undo")
+  draw(tab, [(300, 400)])
+  send_and_skip(tab)
+  expect tab.is_visible("Out of time") and tab.is_focused("Try again")
+}
+
+test "driving into a pit ends the mission" {
+  tab = open_game()
+  draw(tab, [(660, 180), (690, 450)])
+
+  // Three rovers stray so far that they never see the Thumb, and so they miss the pit too.
+  expect text_of(tab, "#risk") == "297"
+  send_and_skip(tab)
+  expect tab.is_visible("Stuck for good") and tab.has_text(css("#report"), "one of the 297 that")
+  tab.click("Try again")
+  expect text_of(tab, "#sol") == "Sol 1 of 2" and text_of(tab, "#risk") == "0"
+}
