@@ -99,6 +99,6 @@ pub fn clear() {
 }
 
 fn show(line: Route) {
-  game.draw(line)
+  game.set_route(line)
   @shown_step = min(@shown_step, F64(game.trip.plan.step_count()))
 }

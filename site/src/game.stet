@@ -1,10 +1,11 @@
 // The expedition that's being played.
+import router
 import ./rules/expedition { Expedition }
 import ./rules/missions { MissionId }
 import ./rules/route { Route }
 
-pub var mission_id = MissionId.first_tracks
-pub var trip = Expedition(MissionId.first_tracks.mission(), 1)
+pub var mission_id = linked_mission()
+pub var trip = Expedition(linked_mission().mission(), linked_seed() else fresh_seed())
 
 // This changes with each blank plan, which tells other modules to forget the last one.
 pub var plan_number = 0
@@ -15,6 +16,19 @@ pub live drive = @trip.downlink()
 // The drive, once its track has been watched to the end.
 pub live report = if @trip.stage == :received { @drive } else { none }
 
+fn linked_mission() -> MissionId {
+  MissionId.from_name(router.query("mission") else "") else :first_tracks
+}
+
+fn linked_seed() -> u32? { u32.of(try router.query("seed")?.to_int()) }
+
+// The address names the mission and the seed, so a friend who opens it gets the same rovers.
+task update_address {
+  restart on @mission_id, @trip.seed
+
+  router.replace("?mission={@mission_id.name}&seed={@trip.seed}")
+}
+
 pub fn begin(id: MissionId) {
   @mission_id = id
   @trip = Expedition(id.mission(), fresh_seed())
@@ -23,7 +37,7 @@ pub fn begin(id: MissionId) {
 
 fn fresh_seed() -> u32 { u32(Random.below(1_000_000)) }
 
-pub fn draw(route: Route) { @trip.draw(route) }
+pub fn set_route(route: Route) { @trip.draw(route) }
 pub fn send() { @trip.send() }
 pub fn receive() { @trip.receive() }
 

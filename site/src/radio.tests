@@ -74,5 +74,6 @@ test "driving into a pit ends the mission" {
   send_and_skip(tab)
   expect tab.is_visible("Stuck for good") and tab.has_text(css("#report"), "one of the 297 that")
   tab.click("Try again")
+  expect not tab.address().ends_with("seed=1")
   expect text_of(tab, "#sol") == "Sol 1 of 2" and text_of(tab, "#risk") == "0"
 }

@@ -1,0 +1,22 @@
+import test_tabs { BrowserTab }
+import ./player { draw, open_game, send_and_skip, text_of }
+
+with test_tabs
+
+fn real_rover_after(tab: BrowserTab, places: [(Int, Int)]) -> Text {
+  draw(tab, places)
+  send_and_skip(tab)
+  text_of(tab, "#report h3")
+}
+
+test "the address brings back the same real rover, whatever is drawn" {
+  tab = open_game(address: "/")
+  real = real_rover_after(tab, [(200, 400)])
+  expect real_rover_after(open_game(address: tab.address()), [(100, 250)]) == real
+  expect real_rover_after(open_game(address: "/?seed=2"), [(200, 400)]) != real
+}
+
+test "a mangled address starts the first mission, with a new seed" {
+  tab = open_game(address: "/?mission=venus&seed=-5")
+  expect tab.address().strip_prefix("/?mission=first_tracks&seed=")?.parse_digits(10) is not none
+}
