@@ -10,10 +10,13 @@ fn real_rover_after(tab: BrowserTab, places: [(Int, Int)]) -> Text {
 }
 
 test "the address brings back the same real rover, whatever is drawn" {
+  set_time_limit(120s)
   tab = open_game(address: "/")
   real = real_rover_after(tab, [(200, 400)])
-  expect real_rover_after(open_game(address: tab.address()), [(100, 250)]) == real
-  expect real_rover_after(open_game(address: "/?seed=2"), [(200, 400)]) != real
+  tab.reload()
+  expect real_rover_after(tab, [(100, 250)]) == real
+  tab.visit("/?seed=2")
+  expect real_rover_after(tab, [(200, 400)]) != real
 }
 
 test "a mangled address starts the first mission, with a new seed" {

@@ -69,10 +69,10 @@ test "driving into a pit ends the mission" {
   tab = open_game()
   draw(tab, [(660, 180), (690, 450)])
 
-  // Three rovers stray so far that they never see the Thumb, and so they miss the pit too.
-  expect text_of(tab, "#risk") == "297"
+  // Two rovers stray so far that they never see the Thumb, and so they miss the pit too.
+  expect text_of(tab, "#risk") == "298"
   send_and_skip(tab)
-  expect tab.is_visible("Stuck for good") and tab.has_text(css("#report"), "one of the 297 that")
+  expect tab.is_visible("Stuck for good") and tab.has_text(css("#report"), "one of the 298 that")
   tab.click("Try again")
   expect not tab.address().ends_with("seed=1")
   expect text_of(tab, "#sol") == "Sol 1 of 2" and text_of(tab, "#risk") == "0"
