@@ -3,20 +3,22 @@ import browser
 import random
 import extra/perlin
 import ../rules/outline { Outline }
-import ../rules/terrain { Ground, map_height, map_width }
+import ../rules/terrain { Terrain, map_height, map_width }
 import ../rules/vector { Vector }
+import ./places { paint_glow }
 import ./sheet { Sheet, pen_of, spare_canvas }
 
 const sunlight = Vector(0.78, 0.62)
 
-// The seed varies only the bumps and pebbles, which make no difference to a rover.
-pub fn paint_ground(sheet: Sheet, ground: Ground, seed: u32) {
+// The seed varies only the ripples and pebbles, which make no difference to a rover.
+pub fn paint_ground(sheet: Sheet, terrain: Terrain, relief: HTMLCanvasElement, seed: u32) {
+  ground = terrain.ground
   sheet.pen.fill_style = "#7e3c26"
   sheet.pen.fill_rect(0, 0, map_width, map_height)
-  relief = shaded_relief(seed)
   sheet.cover_with(relief)
   paint_pebbles(sheet, seed)
   for sand in ground.sands { paint_sand(sheet, sand, seed) }
+  for landmark in terrain.landmarks { paint_glow(sheet, ground, landmark) }
   for pit in ground.pits { paint_pit(sheet, pit) }
   for cliff in ground.cliffs { paint_shadow(sheet, cliff) }
   for cliff in ground.cliffs { paint_cliff(sheet, cliff) }
@@ -24,9 +26,9 @@ pub fn paint_ground(sheet: Sheet, ground: Ground, seed: u32) {
 }
 
 // Lightens the slopes that face the sun and darkens the others, at two meters to a pixel.
-fn shaded_relief(seed: u32) -> HTMLCanvasElement {
+pub fn shaded_relief() -> HTMLCanvasElement {
   (width, height) = (480, 300)
-  hills = perlin.Noise { grid_spacing: 110.0, seed, octaves: 6, gain: 0.52 }
+  hills = perlin.Noise { grid_spacing: 110.0, octaves: 6, gain: 0.52 }
   row = width + 1
   heights = List.filled_by(row * (height + 1), at => hills.sample(F64(at % row), F64(at / row)))
   var pixels = List<u8>()

@@ -3,36 +3,30 @@ import browser
 import math { tau }
 import ../rules/grid { Point }
 import ../rules/mission { Site }
-import ../rules/terrain { Ground, Landmark, Terrain }
+import ../rules/terrain { Ground, Landmark }
 import ../rules/vector { Vector }
 import ./colors
 import ./sheet { Sheet }
 import ./sprites
 
-pub fn paint_landmarks(sheet: Sheet, terrain: Terrain) {
-  for landmark in terrain.landmarks {
-    center = landmark.position.meters()
-    glow = sheet.pen.create_radial_gradient(
-      center.x,
-      center.y,
-      0,
-      center.x,
-      center.y,
-      Int(landmark.range),
-    )
-    glow.add_color_stop(0, "#2fe0a870")
-    glow.add_color_stop(1, "#12b39a38")
-    sheet.trace(edge_of_view(terrain.ground, landmark))
-    sheet.pen.close_path()
-    sheet.pen.fill_style = glow
-    sheet.pen.fill()
-    sheet.stroke("{colors.corrected}90", 1.0)
-    sheet.upright_at(center, () => {
-      sheet.label(landmark.name, 20.0, "#d5ffe8")
-      sheet.pen.translate(0, 8)
-      sprites.paint_landmark(sheet, landmark.kind)
-    })
-  }
+pub fn paint_glow(sheet: Sheet, ground: Ground, landmark: Landmark) {
+  Vector { x, y } = landmark.position.meters()
+  glow = sheet.pen.create_radial_gradient(x, y, 0, x, y, Int(landmark.range))
+  glow.add_color_stop(0, "#17b58c88")
+  glow.add_color_stop(1, "#0a948448")
+  sheet.trace(edge_of_view(ground, landmark))
+  sheet.pen.close_path()
+  sheet.pen.fill_style = glow
+  sheet.pen.fill()
+  sheet.stroke("{colors.corrected}90", 1.0)
+}
+
+pub fn paint_landmark(sheet: Sheet, landmark: Landmark) {
+  sheet.upright_at(landmark.position.meters(), () => {
+    sheet.label(landmark.name, 20.0, "#d5ffe8")
+    sheet.pen.translate(0, 8)
+    sprites.paint_landmark(sheet, landmark.kind)
+  })
 }
 
 // This asks the very rule that the rovers use how far each ray reaches, so the glow can be trusted.
@@ -56,7 +50,7 @@ pub fn paint_site(sheet: Sheet, site: Site, is_sampled: Bool) {
   sheet.fill("{color}24")
   sheet.stroke("{colors.ink}80", 4.5)
   sheet.stroke(color, if is_sampled { 1.0 } else { 2.2 })
-  sheet.upright_at(center, () => sheet.label(if is_sampled { "✓" } else { "◆" }, 0.0, color))
+  mark = if is_sampled { "✓" } else { "◆" }
   below = center + sheet.viewport.down() * F64(site.radius)
-  sheet.upright_at(below, () => sheet.label(site.name, 13.0, color))
+  sheet.upright_at(below, () => sheet.label("{mark} {site.name}", 13.0, color))
 }

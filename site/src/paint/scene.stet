@@ -6,8 +6,8 @@ import ../game
 import ../radio
 import ../rules/plan { Plan }
 import ../rules/vector { Vector }
-import ./ground { paint_ground }
-import ./places { paint_landmarks, paint_site }
+import ./ground { paint_ground, shaded_relief }
+import ./places { paint_landmark, paint_site }
 import ./preview
 import ./sheet { Sheet, spare_canvas }
 import ./sprites
@@ -25,15 +25,15 @@ live appearance = (
 )
 
 pub fn keep_painted(canvas: HTMLCanvasElement) {
-  loop { await paint_until_map_changes(canvas) }
+  relief = shaded_relief()
+  loop { await paint_until_map_changes(canvas, relief) }
 }
 
-fn paint_until_map_changes(canvas: HTMLCanvasElement) {
+fn paint_until_map_changes(canvas: HTMLCanvasElement, relief: HTMLCanvasElement) {
   (viewport, mission_id) = (viewport_of(canvas), game.mission_id)
   sheet = Sheet(canvas, viewport)
   backdrop = Sheet(spare_canvas(), viewport)
-  paint_ground(backdrop, game.trip.plan.terrain.ground, u32(Int(mission_id)))
-  paint_landmarks(backdrop, game.trip.plan.terrain)
+  paint_ground(backdrop, game.trip.plan.terrain, relief, u32(Int(mission_id)))
 
   var trails = Trails { sheet: Sheet(spare_canvas(), viewport) }
   var has_changed = true
@@ -79,11 +79,11 @@ fn paint_foreground(sheet: Sheet, trails: Trails) {
   if game.drive is some(drive) and radio.steps_received is some(steps) {
     // The rovers that might have been fade behind the one that was.
     sheet.faded(0.4, () => paint_plan(sheet, trails))
-    paint_sites(sheet)
+    paint_places(sheet)
     track.paint_drive(sheet, drive.track, steps)
   } else {
     paint_plan(sheet, trails)
-    paint_sites(sheet)
+    paint_places(sheet)
     paint_waiting_rover(sheet)
   }
 }
@@ -111,7 +111,8 @@ fn paint_waiting_rover(sheet: Sheet) {
   sheet.facing(route[0], heading, () => sprites.paint_rover(sheet))
 }
 
-fn paint_sites(sheet: Sheet) {
+fn paint_places(sheet: Sheet) {
+  for landmark in game.trip.plan.terrain.landmarks { paint_landmark(sheet, landmark) }
   for index, site in game.trip.mission.sites {
     paint_site(sheet, site, game.trip.has_sampled(index))
   }

@@ -11,7 +11,7 @@ pub fn paint_landmark(sheet: Sheet, kind: LandmarkKind) {
   sheet.stroke(colors.ink, 2.5)
   sheet.fill("#efe0c8")
   trace_corners(sheet, shady_side(kind))
-  sheet.fill("#a3826c")
+  sheet.fill(if kind == :wreck { "#f0602f" } else { "#a3826c" })
 }
 
 table silhouette(kind: LandmarkKind) -> List<(Int, Int)> {
