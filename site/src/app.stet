@@ -1,13 +1,18 @@
+import widgets/dialog
 import ./game
 import ./views/briefing { Briefing, Legend }
 import ./views/delay { Delay }
 import ./views/forecast { Battery, Forecast }
 import ./views/map { MapCanvas, Tools }
+import ./views/mission_bar { MissionBar }
 import ./views/report { NextStep, Report }
 
 view Page() {
   <div class="page dark">
-    <header><h1>"Twenty Minutes " <span>"to Mars"</span></h1></header>
+    <header>
+      <h1>"Twenty Minutes " <span>"to Mars"</span></h1>
+      <MissionBar/>
+    </header>
     <main>
       <div class="orders">
         if game.report is some(drive) { <Report drive={drive}/> } else { <Briefing/> }
@@ -20,5 +25,6 @@ view Page() {
         <NextStep/>
       </div>
     </main>
+    <dialog.ConfirmDialog/>
   </div>
 }

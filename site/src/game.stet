@@ -1,5 +1,6 @@
 // The expedition that's being played.
 import router
+import ./progress
 import ./rules/expedition { Expedition }
 import ./rules/missions { MissionId }
 import ./rules/route { Route }
@@ -11,13 +12,14 @@ pub var trip = Expedition(linked_mission().mission(), linked_seed() else fresh_s
 pub var plan_number = 0
 
 pub live is_drawing = @trip.stage == :drawing
+pub live is_under_way = (@trip.sol > 1 or not @is_drawing) and @trip.ending() is none
 pub live drive = @trip.downlink()
 
 // The drive, once its track has been watched to the end.
 pub live report = if @trip.stage == :received { @drive } else { none }
 
 fn linked_mission() -> MissionId {
-  MissionId.from_name(router.query("mission") else "") else :first_tracks
+  MissionId.from_name(router.query("mission") else "") else progress.first_unfinished()
 }
 
 fn linked_seed() -> u32? { u32.of(try router.query("seed")?.to_int()) }
@@ -39,7 +41,11 @@ fn fresh_seed() -> u32 { u32(Random.below(1_000_000)) }
 
 pub fn set_route(route: Route) { @trip.draw(route) }
 pub fn send() { @trip.send() }
-pub fn receive() { @trip.receive() }
+
+pub fn receive() {
+  @trip.receive()
+  if @trip.ending() is not none { progress.record(@mission_id, @trip.star_count()) }
+}
 
 pub fn begin_next_sol() {
   @trip.begin_next_sol()

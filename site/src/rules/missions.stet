@@ -12,6 +12,8 @@ pub table MissionId | title: Str {
   labyrinth         | "Labyrinth of Night"
 }
 
+pub fn MissionId.next(self) -> MissionId? { MissionId.all.get(Int(self) + 1) }
+
 pub fn MissionId.mission(self) -> Mission {
   match self {
     :first_tracks => first_tracks()

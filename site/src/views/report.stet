@@ -64,6 +64,14 @@ pub view NextStep() {
 view AfterReport() {
   match game.trip.ending() {
     none => <Onward on.click={game.begin_next_sol()}>"Plan sol {game.trip.sol + 1}"</Onward>
+    some(:complete) => {
+      if game.mission_id.next() is some(next) {
+        <button on.click={game.begin(game.mission_id)}>"Play again"</button>
+        <Onward on.click={game.begin(next)}>"Next mission"</Onward>
+      } else {
+        <Onward on.click={game.begin(game.mission_id)}>"That's the last one. Play again?"</Onward>
+      }
+    }
     some(_) => <Onward on.click={game.begin(game.mission_id)}>"Try again"</Onward>
   }
 }

@@ -1,0 +1,44 @@
+import test_tabs { css, wait }
+import ../player { battery, color_at, draw, open_game, send_and_skip, text_of }
+
+with test_tabs
+
+test "stars are kept, and the next visit starts at the next mission" {
+  set_time_limit(120s)
+  tab = open_game()
+  for place in [(660, 190), (843, 332)] {
+    draw(tab, [place])
+    send_and_skip(tab)
+    tab.click(css(".next-step .primary"))
+  }
+
+  expect text_of(tab, "h2") == "Eye of the Needle"
+  tab.visit("/")
+  expect text_of(tab, "h2") == "Eye of the Needle"
+  expect tab.is_visible("Mission 1, First Tracks: 2 stars") and tab.count(css("nav .earned")) == 2
+}
+
+test "a worse try doesn't take stars away" {
+  tab = open_game()
+  tab.store(:local, "stars", `{"first_tracks":3}`)
+  draw(tab, [(660, 180), (690, 450)])
+  send_and_skip(tab)
+  expect tab.is_visible("Stuck for good") and tab.count(css("nav .earned")) == 3
+}
+
+test "leaving a mission during the wait asks first, and its news never arrives" {
+  tab = open_game()
+  draw(tab, [(660, 190), (843, 332)])
+  tab.click("Send to Mars")
+  tab.click("Mission 2, Eye of the Needle: 0 stars")
+  tab.click("Cancel")
+  expect tab.is_visible("Skip ahead")
+  tab.click("Mission 2, Eye of the Needle: 0 stars")
+  tab.click("Abandon")
+  wait(12s)
+  expect text_of(tab, "h2") == "Eye of the Needle" and tab.count(css("nav .earned")) == 0
+  expect battery(tab) == "1100 m left" and tab.is_disabled("Undo")
+
+  // This map has a pit where the first had a landmark.
+  expect color_at(tab, 655, 130).g < 45
+}
