@@ -1,5 +1,6 @@
 import widgets/dialog
 import ./game
+import ./keys
 import ./views/briefing { Briefing, Legend }
 import ./views/delay { Delay }
 import ./views/forecast { Battery, Forecast }
@@ -8,7 +9,7 @@ import ./views/mission_bar { MissionBar }
 import ./views/report { NextStep, Report }
 
 view Page() {
-  <div class="page dark">
+  <div class="page dark" on.keydown={keys.run_shortcut(event)}>
     <header>
       <h1>"Twenty Minutes " <span>"to Mars"</span></h1>
       <MissionBar/>

@@ -7,6 +7,9 @@ import ./rules/vector { Vector }
 
 const preview_steps_per_second = 70.0
 
+// The keyboard draws as a pointer does, under an id that no real pointer has.
+const keyboard_pointer = -1
+
 data Stroke { pointer: Int, route_before: Route }
 
 var history = undo.History<Route>.new()
@@ -73,6 +76,16 @@ pub fn cancel(pointer: Int) {
 }
 
 pub fn hide_cursor() { @cursor = none }
+
+pub fn nudge_cursor(step: Vector) {
+  @cursor = on_the_map((@cursor else game.trip.plan.last_frame().waypoint) + step)
+}
+
+pub fn draw_to_cursor() {
+  place = @cursor else return
+  press(keyboard_pointer, place)
+  release(keyboard_pointer)
+}
 
 pub fn finish_stroke() {
   finished = @stroke.take() else return

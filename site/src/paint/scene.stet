@@ -50,7 +50,7 @@ fn paint_until_map_changes(canvas: HTMLCanvasElement, relief: HTMLCanvasElement)
   }
 }
 
-fn viewport_of(canvas: HTMLCanvasElement) -> Viewport {
+pub fn viewport_of(canvas: HTMLCanvasElement) -> Viewport {
   Viewport { width: F64(canvas.client_width), height: F64(canvas.client_height) }
 }
 

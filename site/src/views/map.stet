@@ -2,6 +2,7 @@ import browser
 import icons { Icon }
 import ../drawing
 import ../game
+import ../keys
 import ../paint/scene
 import ../paint/viewport { Viewport }
 import ../rules/vector { Vector }
@@ -10,12 +11,19 @@ fn place_of(event: PointerEvent) -> Vector {
   Viewport { width: event.width, height: event.height }.place_at(event.x, event.y)
 }
 
+fn steer(event: KeyEvent) {
+  canvas = document.element("canvas#map")
+  keys.steer(event, scene.viewport_of(canvas).down())
+}
+
 pub view MapCanvas() {
   <canvas
     id="map"
     class.drawing={game.is_drawing}
-    role="img"
-    aria-label="Map"
+    role="application"
+    aria-label="Map. Aim with the arrow keys, and press Enter to draw the line to there."
+    tabindex="0"
+    on.keydown={steer(event)}
     on.mount={await scene.keep_painted(element)}
     on.pointerdown={if event.button == 0 { drawing.press(event.id, place_of(event)) }}
     on.pointermove={drawing.move(event.id, place_of(event))}
