@@ -4,6 +4,7 @@ import ./keys
 import ./views/briefing { Briefing, Legend }
 import ./views/delay { Delay }
 import ./views/forecast { Battery, Forecast }
+import ./views/help { Help, Hint }
 import ./views/map { MapCanvas, Tools }
 import ./views/mission_bar { MissionBar }
 import ./views/report { NextStep, Report }
@@ -13,12 +14,13 @@ view Page() {
     <header>
       <h1>"Twenty Minutes " <span>"to Mars"</span></h1>
       <MissionBar/>
+      <Help/>
     </header>
     <main>
       <div class="orders">
         if game.report is some(drive) { <Report drive={drive}/> } else { <Briefing/> }
       </div>
-      <div class="stage"><MapCanvas/><Delay/></div>
+      <div class="stage"><MapCanvas/><Hint/><Delay/></div>
       <div class="under-map"><Legend/><Tools/></div>
       <div class="console">
         <Forecast/>

@@ -1,0 +1,62 @@
+import icons { Icon }
+import widgets/dialog
+import widgets/shortcuts
+import ../drawing
+import ../game
+import ../keys
+import ../rules/expedition { careful_risk }
+import ../rules/plan { rover_count }
+
+// A few words on the map, for when it isn't plain what to do next.
+pub view Hint() {
+  if game.is_drawing and not drawing.has_line {
+    <p class="hint">"Drag or click on the map to draw today's drive"</p>
+  } else if game.is_drawing and game.trip.plan.meters_left() == 0 {
+    <p class="hint">"The battery is empty. Undo, or send this much."</p>
+  }
+}
+
+pub view Help() {
+  var is_open = false
+
+  <button
+    class="ghost icon"
+    aria-label="How to play"
+    title="How to play"
+    on.click={@is_open = true}
+  >
+    <Icon name={icons.circle_question_mark}/>
+  </button>
+  if @is_open {
+    <dialog.Dialog aria-label="Instructions" on.close={@is_open = false}>
+      <div class="help">
+        <h2 tabindex="-1" autofocus>"How to drive on Mars"</h2>
+        <Instructions/>
+        <shortcuts.Sheet commands={keys.commands}/>
+        <button class="primary" on.click={@is_open = false}>"Got it"</button>
+      </div>
+    </dialog.Dialog>
+  }
+}
+
+view Instructions() {
+  <p>
+    "A command takes twenty minutes to arrive, so you draw a whole sol, or Martian day, at once. "
+    "The dots are {rover_count} rovers that yours might turn out to be. The seed picked the real one "
+    "before you began to draw."
+  </p>
+  <ul>
+    <li><b class="sand">"Sand"</b>" makes wheels slip, and scatters the rovers."</li>
+    <li><b class="pit">"Pits"</b>" keep any rover that touches them."</li>
+    <li><b class="gathers">"Landmarks"</b>" gather the rovers that can see them."</li>
+    <li>
+      <b class="gathers">"Cliffs"</b>" are safe to bump. Draw into one to line the rovers up."
+    </li>
+    <li><b class="ring">"Rings"</b>" give a sample if the sol ends inside one."</li>
+  </ul>
+  <p>
+    "Each night an orbiter finds the rover again. You get a star for taking every sample, another if "
+    "you didn't need the spare sol, and another if no plan had more than {careful_risk} rovers stuck."
+  </p>
+  <p>"With the focus on the map, the arrow keys aim, Shift aims finely, and Enter draws."</p>
+}

@@ -1,0 +1,22 @@
+import test_tabs { role }
+import ../player { battery, draw, open_game, text_of }
+
+with test_tabs
+
+test "the map says how to start, and why the line has stopped" {
+  tab = open_game()
+  expect text_of(tab, ".hint").starts_with("Drag or click")
+  draw(tab, [(900, 250)])
+  expect text_of(tab, ".hint") == ""
+  draw(tab, [(100, 250)])
+  expect text_of(tab, ".hint").starts_with("The battery is empty")
+}
+
+test "keys don't change the plan behind the instructions" {
+  tab = open_game()
+  draw(tab, [(202, 400)])
+  tab.click("How to play")
+  expect tab.count(role(:dialog)) == 1
+  for key in ["c", "escape"] { tab.press(key) }
+  expect tab.count(role(:dialog)) == 0 and battery(tab) == "850 m left"
+}
