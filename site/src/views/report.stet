@@ -1,7 +1,9 @@
 // The news from Mars, and the one button that moves the game on.
+import browser
 import icons { Icon }
 import ../drawing
 import ../game
+import ../paint/postcard { paint_postcard }
 import ../radio
 import ../rules/expedition { Drive, Ending, Star, careful_risk }
 import ../rules/mission { Fate }
@@ -33,6 +35,13 @@ pub view Report(drive: Drive) {
   <section class="report" id="report">
     <h3>"Sol {game.trip.sol} · No. {drive.rover + 1} was real"</h3>
     <h2>{headline(game.trip.ending(), drive.fate)}</h2>
+    <canvas
+      id="postcard"
+      class.askew={drive.fate == :stuck}
+      role="img"
+      aria-label="The rover's photograph, looking back along its track"
+      on.mount={paint_postcard(element, game.trip.plan.terrain, drive.track)}
+    ></canvas>
     <p>{news(drive)}</p>
     if game.trip.ending() == :complete {
       <ul>
