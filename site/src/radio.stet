@@ -11,10 +11,13 @@ pub table Leg | title: Str {
 const seconds_per_leg = 2.2
 const delay_seconds = seconds_per_leg * F64(Leg.all.size)
 const replay_steps_per_second = 45.0
+const closing_pause_seconds = 0.4
 
 // A track that ends in a pit has a rover sitting still at its end, which isn't worth watching.
 live moving_steps = game.drive?.track.count(rover => not rover.is_stuck) else 0
-live total_seconds = delay_seconds + F64(@moving_steps) / replay_steps_per_second
+
+live total_seconds =
+  delay_seconds + F64(@moving_steps) / replay_steps_per_second + closing_pause_seconds
 
 var seconds_since_sent = 0.0
 
@@ -33,7 +36,7 @@ pub live leg_progress = (@seconds_since_sent / seconds_per_leg).floor_mod(1.0)
 pub live steps_received: F64? = if game.is_drawing or @leg is not none {
   none
 } else {
-  (@seconds_since_sent - delay_seconds) * replay_steps_per_second
+  min((@seconds_since_sent - delay_seconds) * replay_steps_per_second, F64(@moving_steps))
 }
 
 pub fn send() {

@@ -43,7 +43,7 @@ test "the track that's shown is the previewed track of the rover that the report
   tab = open_game()
   draw(tab, [(552, 400)])
   send_and_skip(tab)
-  expect text_of(tab, "#report h3") == "Sol 1 · No. {real + 1} was real"
+  expect text_of(tab, "#report h3") == "Sol 1 · Yours was rover {real + 1}"
   expect tab.count(css("i.real:nth-child({real + 1})")) == 1
   for step in [30, 60, 80] {
     place = trip.plan.frames[step].cloud[real].position

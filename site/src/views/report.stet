@@ -33,7 +33,7 @@ table star_label(star: Star) -> Text {
 
 pub view Report(drive: Drive) {
   <section class="report" id="report">
-    <h3>"Sol {game.trip.sol} · No. {drive.rover + 1} was real"</h3>
+    <h3>"Sol {game.trip.sol} · Yours was rover {drive.rover + 1}"</h3>
     <h2>{headline(game.trip.ending(), drive.fate)}</h2>
     <canvas
       id="postcard"
