@@ -1,13 +1,20 @@
 // The most stars that each mission has earned, which are kept in the browser.
+import json { Json }
 import storage
 import ./rules/missions { MissionId }
 
-live best_stars = storage.slot("stars", Map<Text, Int>())
+data Progress { stars_by_mission: Map<Text, Int> = Map() }
+Progress is Json
 
-pub fn stars(id: MissionId) -> Int { @best_stars.value.get(id.name) else 0 }
+live saved = storage.slot("progress", Progress {})
+
+pub fn stars(id: MissionId) -> Int { @saved.value.stars_by_mission.get(id.name) else 0 }
 
 pub fn record(id: MissionId, count: Int) {
-  @best_stars.change(best => best[id.name] = max(count, best.get(id.name) else 0))
+  @saved.change(progress => {
+    edit best = progress.stars_by_mission.get_or_insert(id.name, 0)
+    best = max(best, count)
+  })
 }
 
 pub fn first_unfinished() -> MissionId {

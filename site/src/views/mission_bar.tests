@@ -20,7 +20,7 @@ test "stars are kept, and the next visit starts at the next mission" {
 
 test "a worse try doesn't take stars away" {
   tab = open_game()
-  tab.store(:local, "stars", `{"first_tracks":3}`)
+  tab.store(:local, "progress", `{"stars_by_mission":{"first_tracks":3}}`)
   draw(tab, [(660, 180), (690, 450)])
   send_and_skip(tab)
   expect tab.is_visible("Stuck for good") and tab.count(css("nav .earned")) == 3
