@@ -23,3 +23,5 @@ h3 {
   letter-spacing: 0.1em;
   text-transform: uppercase;
 }
+
+dialog:has(.help) { width: min(36rem, 100vw - 1.5rem); max-width: none }

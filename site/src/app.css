@@ -45,3 +45,30 @@ main {
   padding-top: 1rem;
   border-top: 1px solid #ffffff1a;
 }
+
+/* On an upright screen the map is turned on its side, and its tools stand next to it. */
+@media (orientation: portrait) and (max-width: 56rem) {
+  .page { --gutter: 0.75rem; padding-bottom: 0.75rem }
+
+  header { flex-wrap: wrap; justify-content: space-between; gap: 0.3rem 0; height: auto; padding: 0.5rem 0 }
+  h1 { width: 100%; font-size: 1rem }
+
+  main {
+    --map-width: max(16rem, (100svh - 20.5rem) / 1.6);
+
+    grid-template:
+      "orders orders"
+      "stage under"
+      "console console" / minmax(0, var(--map-width)) minmax(4.5rem, 1fr);
+    gap: 0.6rem;
+  }
+
+  .under-map { flex-flow: column-reverse; align-items: stretch }
+  .console { display: grid; grid-template-columns: 1.2fr 1fr; gap: 0.5rem; padding: 0; border: 0 }
+}
+
+/* A phone on its side has little height, so the frame gives up what it can. */
+@media (orientation: landscape) and (max-height: 30rem) {
+  .page { --panel: 15rem; --gutter: 0.75rem }
+  header { height: 3.4rem }
+}

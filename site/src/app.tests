@@ -1,4 +1,4 @@
-import test_tabs { wait }
+import test_tabs { css, wait }
 import ./player { battery, color_at, draw, map, open_game, pixels, point_at }
 
 with test_tabs
@@ -60,4 +60,22 @@ test "Rehearse runs the cloud along the line again" {
   expect color_at(tab, 660, 215).g < 150
   wait(3s)
   expect color_at(tab, 660, 215).g > 200
+}
+
+test "on a phone the map is turned, so that east is up for a finger and for the keys" {
+  tab = open_game()
+  tab.resize(390, 800)
+  wait(1s)
+  expect not tab.overflows_horizontally(css("html"))
+  scale = tab.bounding_box(map).height / 960.0
+  expect tab.color_at(map, 450.0 * scale, (960.0 - 690.0) * scale).g < 45
+  tab.finger_down(map, 400.0 * scale, (960.0 - 202.5) * scale)
+  tab.finger_up()
+  expect battery(tab) == "850 m left"
+  tab.click("Clear")
+
+  // There isn't room to go this far west.
+  for _ in 0..6 { tab.press_in(map, "up") }
+  tab.press("enter")
+  expect battery(tab) == "830 m left"
 }

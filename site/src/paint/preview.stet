@@ -42,8 +42,8 @@ fn look_of(rover: Rover) -> Look {
 
 pub fn paint_line(sheet: Sheet, route: [Vector]) {
   sheet.trace(route)
-  sheet.stroke("{colors.ink}a0", 4.5)
-  sheet.stroke(colors.line, 2.0)
+  sheet.stroke("{colors.ink}a0", 4.5 * sheet.viewport.sprite_scale())
+  sheet.stroke(colors.line, 2.0 * sheet.viewport.sprite_scale())
 }
 
 pub fn paint_cursor(sheet: Sheet, line_end: Vector, cursor: Vector, meters_left: F64) {

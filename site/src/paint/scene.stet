@@ -40,7 +40,7 @@ fn paint_until_map_changes(canvas: HTMLCanvasElement, relief: HTMLCanvasElement)
   while viewport_of(canvas) == viewport and game.mission_id == mission_id {
     if has_changed {
       trails.catch_up(game.trip.plan, game.plan_number, shown_step())
-      sheet.cover_with(backdrop.pen.canvas)
+      sheet.overlay(backdrop)
       paint_foreground(sheet, trails)
     }
 
@@ -90,7 +90,7 @@ fn paint_foreground(sheet: Sheet, trails: Trails) {
 
 fn paint_plan(sheet: Sheet, trails: Trails) {
   cloud = game.trip.plan.frames[shown_step()].cloud
-  sheet.cover_with(trails.sheet.pen.canvas)
+  sheet.overlay(trails.sheet)
   preview.paint_line(sheet, game.trip.plan.route())
   if drawing.cursor is some(cursor) and game.is_drawing {
     line_end = game.trip.plan.last_frame().waypoint

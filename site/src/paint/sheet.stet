@@ -38,6 +38,14 @@ pub fn Sheet.cover_with(self, picture: HTMLCanvasElement) {
   @pen.draw_image(picture, 0, 0, map_width, map_height)
 }
 
+// Copies another sheet that has the same viewport, pixel for pixel.
+pub fn Sheet.overlay(self, other: Sheet) {
+  @pen.save()
+  @pen.reset_transform()
+  @pen.draw_image(other.pen.canvas, 0, 0)
+  @pen.restore()
+}
+
 pub fn Sheet.faded(self, opacity: F64, paint: fn()) {
   @pen.global_alpha = opacity
   paint()
@@ -100,7 +108,17 @@ pub fn Sheet.label(self, text: Str, y: F64, color: Str) {
   @pen.set_line_dash(List<F64>())
   @pen.line_width = 3.5
   @pen.stroke_style = "{colors.ink}c0"
-  @pen.stroke_text(text, 0, y)
+  x = @shift_to_fit(text)
+  @pen.stroke_text(text, x, y)
   @pen.fill_style = color
-  @pen.fill_text(text, 0, y)
+  @pen.fill_text(text, x, y)
+}
+
+// How far to move an upright label sideways, so that the canvas's edge doesn't cut it off.
+fn Sheet.shift_to_fit(self, text: Str) -> F64 {
+  half_width = @pen.measure_text(text).width / 2.0 + 4.0
+  transform = @pen.get_transform()
+  room_on_left = transform.e / transform.a
+  room_on_right = F64(@pen.canvas.width) / transform.a - room_on_left
+  max(half_width - room_on_left, 0.0) - max(half_width - room_on_right, 0.0)
 }

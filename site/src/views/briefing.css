@@ -16,3 +16,12 @@ li { margin: 0 }
 .pit { background: #2b212b; border: 1px dashed #b9a2c4 }
 .view { background: #47785f; border: 1px solid var(--corrected) }
 .legend .cliff { background: #a98672; border: 2px solid #6d4b3d; border-radius: 2px }
+
+@media (orientation: portrait) and (max-width: 56rem) {
+  .briefing { grid-template-columns: 1fr auto; gap: 0.15rem; align-items: baseline }
+  h2 { grid-area: 1 / 1; font-size: 1.15rem }
+  p, #sites { grid-column: 1 / -1; font-size: 0.82rem }
+  #sites { display: flex; flex-wrap: wrap; gap: 0 0.75rem }
+  .legend { flex-direction: column; gap: 0.5rem; font-size: 0.7rem; line-height: 1.15 }
+  .legend i { flex: none }
+}

@@ -5,10 +5,16 @@ canvas {
   contain: size;
   border-radius: 12px;
   background: #7e3c26;
-  box-shadow: 0 0 0 1px #ffffff14, 0 20px 60px #0008;
+  box-shadow: 0 0 0 1px #ffffff14;
   user-select: none;
 }
 
 canvas.drawing { cursor: crosshair; touch-action: none }
 
 .tools { display: flex; gap: 0.4rem }
+
+@media (orientation: portrait) and (max-width: 56rem) {
+  canvas { aspect-ratio: 5 / 8 }
+  .tools { flex-direction: column }
+  .tools button { flex-direction: column; gap: 0.1rem; height: 3.1rem; padding: 0; font-size: 0.75rem }
+}

@@ -78,7 +78,7 @@ view AfterReport() {
         <button on.click={game.begin(game.mission_id)}>"Play again"</button>
         <Onward on.click={game.begin(next)}>"Next mission"</Onward>
       } else {
-        <Onward on.click={game.begin(game.mission_id)}>"That's the last one. Play again?"</Onward>
+        <Onward on.click={game.begin(game.mission_id)}>"Play again"</Onward>
       }
     }
     some(_) => <Onward on.click={game.begin(game.mission_id)}>"Try again"</Onward>
