@@ -7,7 +7,7 @@ import ./views/forecast { Battery, Forecast }
 import ./views/help { Help, Hint }
 import ./views/map { MapCanvas, Tools }
 import ./views/mission_bar { MissionBar }
-import ./views/report { NextStep, Report }
+import ./views/report { Goals, NextStep, Report }
 
 view Page() {
   <div class="page dark" on.keydown={keys.run_shortcut(event)}>
@@ -24,7 +24,7 @@ view Page() {
       <div class="under-map"><Legend/><Tools/></div>
       <div class="console">
         <Forecast/>
-        if game.report is none { <Battery/> }
+        if game.report is none { <Battery/><Goals/> }
         <NextStep/>
       </div>
     </main>

@@ -6,12 +6,16 @@ with test_tabs
 test "stars are kept, and the next visit starts at the next mission" {
   set_time_limit(120s)
   tab = open_game()
-  for place in [(660, 190), (843, 332)] {
-    draw(tab, [place])
-    send_and_skip(tab)
-    tab.click(css(".next-step .primary"))
-  }
+  draw(tab, [(660, 190)])
+  send_and_skip(tab)
+  tab.click("Plan sol 2")
+  expect tab.count(css(".goals li:not(.earned)")) == 3
+  draw(tab, [(843, 332)])
+  send_and_skip(tab)
+  expect tab.texts(css("#report li"))
+    == ["★ Take every sample", "☆ Finish with a sol to spare", "★ Send no plan with over 3 stuck"]
 
+  tab.click("Next mission")
   expect text_of(tab, "h2") == "Eye of the Needle"
   tab.visit("/")
   expect text_of(tab, "h2") == "Eye of the Needle"

@@ -1,4 +1,4 @@
-.report { display: grid; gap: 0.4rem }
+.report, .goals { display: grid; gap: 0.4rem }
 h2 { font-size: 1.45rem; line-height: 1.15 }
 p { color: var(--soft); line-height: 1.45 }
 ul { margin: 0; padding: 0; list-style: none }
@@ -31,3 +31,6 @@ canvas.askew { rotate: -3deg }
   .next-step { flex-direction: column-reverse }
   .next-step button { flex: none; height: 2.6rem }
 }
+
+/* The instructions list the stars too, so this can go where there's no room for it. */
+@media (max-width: 72rem), (max-height: 43rem) { .goals { display: none } }

@@ -26,9 +26,9 @@ fn news(drive: Drive) -> Text {
 }
 
 table star_label(star: Star) -> Text {
-  :every_sample => "Took every sample"
-  :on_schedule  => "Kept the spare sol"
-  :careful      => "No plan had more than {careful_risk} stuck"
+  :every_sample => "Take every sample"
+  :on_schedule  => "Finish with a sol to spare"
+  :careful      => "Send no plan with over {careful_risk} stuck"
 }
 
 pub view Report(drive: Drive) {
@@ -43,15 +43,21 @@ pub view Report(drive: Drive) {
       on.mount={paint_postcard(element, game.trip.plan.terrain, drive.track)}
     ></canvas>
     <p>{news(drive)}</p>
-    if game.trip.ending() == :complete {
-      <ul>
-        for star in Star.all {
-          is_earned = game.trip.has_earned(star)
-          <li class.earned={is_earned}>"{if is_earned { "★" } else { "☆" }} {star_label(star)}"</li>
-        }
-      </ul>
-    }
+    if game.trip.ending() == :complete { <Stars/> }
   </section>
+}
+
+pub view Goals() {
+  <section class="goals"><h3>"Stars to earn"</h3><Stars/></section>
+}
+
+view Stars() {
+  <ul>
+    for star in Star.all {
+      is_earned = game.trip.has_earned(star)
+      <li class.earned={is_earned}>"{if is_earned { "★" } else { "☆" }} {star_label(star)}"</li>
+    }
+  </ul>
 }
 
 pub view NextStep() {
