@@ -59,7 +59,7 @@ main {
     grid-template:
       "orders orders"
       "stage under"
-      "console console" / minmax(0, var(--map-width)) minmax(4.5rem, 1fr);
+      "console console" / minmax(0, var(--map-width)) minmax(5rem, 1fr);
     gap: 0.6rem;
   }
 

@@ -25,3 +25,5 @@ dd { margin: 0; font: 700 1.9rem/1.1 var(--figures) }
   dd { font-size: 1.5rem }
   .rovers { display: none }
 }
+
+@media (max-height: 30rem) { .rovers { display: none } }

@@ -19,3 +19,6 @@ ul { margin: 0; padding: 0; list-style: none }
 .pit { color: var(--stuck) }
 .gathers { color: var(--corrected) }
 .ring { color: var(--target) }
+
+/* A turned map has the rover at the bottom, where the hint would cover it. */
+@media (orientation: portrait) and (max-width: 56rem) { .hint { bottom: 45%; font-size: 0.8rem } }
