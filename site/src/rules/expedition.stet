@@ -48,6 +48,7 @@ pub fn Expedition.new(take mission: Mission, seed: u32) -> Expedition {
 pub fn Expedition.draw(edit self, route: Route) {
   // A plan can't be changed once it has left Earth.
   claim if old @stage != :drawing { identical(self, old self) }
+  claim identical(self, Expedition { ..old self, plan: @plan })
 
   if @stage == :drawing { @plan.follow(route) }
 }
@@ -63,6 +64,7 @@ pub fn Expedition.downlink(self) -> Drive? {
   claim (result is none) == (@stage == :drawing)
   claim if result is some(drive) {
     drive.rover == chosen_rover(@seed, @sol)
+      and drive.risk == @plan.risk()
       and drive.track.size == @plan.frames.size
       and every step, frame in @plan.frames {
         identical(drive.track[step], frame.cloud[drive.rover])
@@ -79,7 +81,7 @@ pub fn Expedition.downlink(self) -> Drive? {
 }
 
 pub fn Expedition.receive(edit self) {
-  claim identical(@plan, old @plan)
+  claim identical(self, Expedition { ..old self, stage: @stage, drives: @drives })
 
   if @stage != :sent { return }
   drive = @downlink() else return
