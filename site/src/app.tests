@@ -79,3 +79,10 @@ test "on a phone the map is turned, so that east is up for a finger and for the 
   tab.press("enter")
   expect battery(tab) == "830 m left"
 }
+
+test "random clicks and keys never crash the page" {
+  set_time_limit(240s)
+  tab = open_game()
+  draw(tab, [(400, 300)])
+  tab.run_random_steps(30)
+}

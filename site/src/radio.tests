@@ -77,3 +77,15 @@ test "driving into a pit ends the mission" {
   expect not tab.address().ends_with("seed=1")
   expect text_of(tab, "#sol") == "Sol 1 of 2" and text_of(tab, "#risk") == "0"
 }
+
+test "a sampled site is ticked off, and its ring counts for nothing on the next sol" {
+  tab = open_game(address: "/?mission=blind_side&seed=1")
+  draw(tab, [(480, 280), (640, 280), (780, 400), (812, 483)])
+  forecast = text_of(tab, ".forecast dd")
+  send_and_skip(tab)
+  expect tab.is_visible("Sample in the tube") and tab.has_text(css("#report"), "Frost")
+  expect text_of(tab, ".forecast dd") == forecast
+  tab.click("Plan sol 2")
+  expect text_of(tab, "#sites li") == "Sampled Shady Grove | End a sol at Lookout Point"
+  expect text_of(tab, ".forecast dd") == "0 | 300 | 0"
+}

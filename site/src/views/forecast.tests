@@ -37,6 +37,9 @@ test "the figures and the dots count the rovers that end in the pit, and in the 
 
 test "the battery runs out" {
   tab = open_game()
+  draw(tab, [(292, 400)])
+  full = tab.bounding_box(css(".gauge")).width
+  expect tab.bounding_box(css(".gauge div")).width.is_near(0.8 * full, 0.5)
   draw(tab, [(900, 250), (100, 250)])
   expect battery(tab) == "Empty"
 }
