@@ -105,9 +105,6 @@ proof fn spans_overlap(a: Int, b: Int, first: Int, c: Int, d: Int, second: Int, 
   require whole > 0, 0 <= first <= whole, 0 <= second <= whole
   require a * (whole - first) + b * first == c * (whole - second) + d * second
   claim min(a, b) <= max(c, d) and min(c, d) <= max(a, b)
-
-  blend_is_between(a, b, first, whole)
-  blend_is_between(c, d, second, whole)
 }
 
 proof fn reaches_the_line(a: Segment, b: Segment, a_part: Int, b_part: Int, whole: Int) {

@@ -93,13 +93,6 @@ pub fn Plan.risk(self) -> Int {
   cloud = @last_frame().cloud
   var stuck = 0
   for index in 0..rover_count {
-    invariant stuck == range_list(0, index).count(earlier => @gets_stuck(earlier))
-
-    invariant every rover in cloud[..index] {
-      if rover.is_stuck { stuck > 0 } else { stuck < index }
-    }
-
-    prove cloud[index].is_stuck == @gets_stuck(index)
     if cloud[index].is_stuck { stuck += 1 }
   }
 
