@@ -1,4 +1,5 @@
 import widgets/dialog
+import widgets/tooltips
 import ./game
 import ./keys
 import ./views/briefing { Briefing, Legend }
@@ -29,5 +30,6 @@ view Page() {
       </div>
     </main>
     <dialog.ConfirmDialog/>
+    <tooltips.Tooltips/>
   </div>
 }

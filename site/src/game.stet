@@ -34,7 +34,7 @@ task update_address {
 pub fn begin(id: MissionId) {
   @mission_id = id
   @trip = Expedition(id.mission(), fresh_seed())
-  @plan_number += 1
+  start_planning()
 }
 
 fn fresh_seed() -> u32 { u32(Random.below(1_000_000)) }
@@ -49,5 +49,10 @@ pub fn receive() {
 
 pub fn begin_next_sol() {
   @trip.begin_next_sol()
+  start_planning()
+}
+
+fn start_planning() {
   @plan_number += 1
+  Window.focus("map")
 }

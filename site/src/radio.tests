@@ -59,7 +59,7 @@ test "a sol that ends short is followed by a blank plan, until the sols run out"
   expect tab.is_visible("Parked for the night")
   tab.click("Plan sol 2")
   expect text_of(tab, "#sol") == "Sol 2 of 2" and battery(tab) == "950 m left"
-  expect tab.is_disabled("Undo")
+  expect tab.is_disabled("Undo") and tab.is_focused(css("#map"))
   draw(tab, [(300, 400)])
   send_and_skip(tab)
   expect tab.is_visible("Out of time") and tab.is_focused("Try again")

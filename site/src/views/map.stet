@@ -44,7 +44,11 @@ pub view Tools() {
     <button disabled={not drawing.has_line} on.click={drawing.clear()}>
       <Icon name={icons.eraser}/>"Clear"
     </button>
-    <button disabled={not drawing.has_line} on.click={drawing.rehearse()}>
+    <button
+      disabled={not drawing.has_line}
+      data-tip="Watch the cloud run along the line again"
+      on.click={drawing.rehearse()}
+    >
       <Icon name={icons.play}/>"Rehearse"
     </button>
   </div>

@@ -24,7 +24,7 @@ pub view MissionBar() {
       <button
         aria-label="Mission {index + 1}, {id.title}: {stars.with_noun("star")}"
         aria-current={if id == game.mission_id { "step" }}
-        title={id.title}
+        data-tip={id.title}
         on.click={choose(id)}
       >
         <b>{index + 1}</b>
