@@ -86,3 +86,12 @@ test "random clicks and keys never crash the page" {
   draw(tab, [(400, 300)])
   tab.run_random_steps(30)
 }
+
+test "a landmark sends no beam to rovers that can't see it" {
+  tab = open_game()
+  draw(tab, [(100, 178)])
+  wait(2s)
+
+  // This is between the Thumb and the rovers, which are due west of it and far out of range.
+  expect color_at(tab, 600, 180).g < 150
+}

@@ -89,3 +89,18 @@ test "a sampled site is ticked off, and its ring counts for nothing on the next 
   expect text_of(tab, "#sites li") == "Sampled Shady Grove | End a sol at Lookout Point"
   expect text_of(tab, ".forecast dd") == "0 | 300 | 0"
 }
+
+test "a stuck rover is ringed in red, where it sank" {
+  var trip = Expedition(MissionId.first_tracks.mission(), 1)
+  for place in [Vector(100.0, 442.0), Vector(802.0, 440.0)] {
+    trip.draw(extended(trip.plan.route(), place))
+  }
+
+  trip.send()
+  end = trip.downlink()?.track.last()?.position else panic("nothing was sent")
+
+  tab = open_game()
+  draw(tab, [(100, 442), (802, 440)])
+  send_and_skip(tab)
+  expect [22, 23, 24].any(east => color_at(tab, end.x / 100 + east, end.y / 100).r > 200)
+}
