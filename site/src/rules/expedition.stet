@@ -15,6 +15,17 @@ pub type Ending = complete | stuck | out_of_sols
 // What really happened on a sol, and the risk that was showing when its plan was sent.
 pub data Drive { rover: RoverIndex, track: List<Rover>, fate: Fate, risk: Int }
 
+// The drive's track is, step for step, the one that the plan shows for its rover.
+spec fn is_as_previewed(drive: Drive, plan: Plan) -> Bool {
+  drive.risk == plan.risk()
+    and drive.track.size == plan.frames.size
+    and every step, frame in plan.frames { identical(drive.track[step], frame.cloud[drive.rover]) }
+}
+
+spec fn keeps_drives(earlier: [Drive], later: [Drive]) -> Bool {
+  earlier.size <= later.size and every index, drive in earlier { identical(later[index], drive) }
+}
+
 pub type Expedition {
   pub readonly mission: Mission,
   pub readonly seed: u32,
@@ -28,6 +39,11 @@ pub type Expedition {
   claim @real_rover == chosen_rover(@seed, @sol)
   // Each sol is driven once.
   claim @drives.size == if @stage == :received { @sol } else { @sol - 1 }
+  // What's recorded for a sol is its real rover's previewed drive, and that's never rewritten.
+  claim if @stage == :received {
+    @drives[@sol - 1].rover == @real_rover and is_as_previewed(@drives[@sol - 1], @plan)
+  }
+  claim every method { keeps_drives(old @drives, @drives) }
 
 fn chosen_rover(seed: u32, sol: Int) -> Int {
   var rng = random.stream(seed, 2 * sol)
@@ -63,12 +79,7 @@ pub fn Expedition.send(edit self) {
 pub fn Expedition.downlink(self) -> Drive? {
   claim (result is none) == (@stage == :drawing)
   claim if result is some(drive) {
-    drive.rover == chosen_rover(@seed, @sol)
-      and drive.risk == @plan.risk()
-      and drive.track.size == @plan.frames.size
-      and every step, frame in @plan.frames {
-        identical(drive.track[step], frame.cloud[drive.rover])
-      }
+    drive.rover == chosen_rover(@seed, @sol) and is_as_previewed(drive, @plan)
   }
 
   // Nobody loses a rover to a plan that showed no risk, or keeps one that was shown as doomed.
@@ -82,6 +93,11 @@ pub fn Expedition.downlink(self) -> Drive? {
 
 pub fn Expedition.receive(edit self) {
   claim identical(self, Expedition { ..old self, stage: @stage, drives: @drives })
+  claim if old @stage == :sent {
+    @stage == :received and identical(some(@drives[@sol - 1]), (old self).downlink())
+  } else {
+    identical(self, old self)
+  }
 
   if @stage != :sent { return }
   drive = @downlink() else return
