@@ -39,11 +39,20 @@ pub type Expedition {
   claim @real_rover == chosen_rover(@seed, @sol)
   // Each sol is driven once.
   claim @drives.size == if @stage == :received { @sol } else { @sol - 1 }
+  // Every sol is planned on the mission's own map, with its own battery.
+  claim identical(@plan.terrain, @mission.terrain) and @plan.max_steps == @mission.steps_per_sol
+  // The first sol starts at the landing site, and each later one where the last track ended.
+  claim if @sol == 1 {
+    @plan.starts_at(@mission.start)
+  } else {
+    @drives[@sol - 2].track.last() is some(end) and @plan.starts_at(end.position)
+  }
   // What's recorded for a sol is its real rover's previewed drive, and that's never rewritten.
   claim if @stage == :received {
     @drives[@sol - 1].rover == @real_rover and is_as_previewed(@drives[@sol - 1], @plan)
   }
   claim every method { keeps_drives(old @drives, @drives) }
+  claim every method { identical(@mission, old @mission) and @seed == old @seed }
 
 fn chosen_rover(seed: u32, sol: Int) -> Int {
   var rng = random.stream(seed, 2 * sol)
@@ -56,6 +65,9 @@ fn blank_plan(mission: Mission, start: Point, seed: u32, sol: Int) -> Plan {
 }
 
 pub fn Expedition.new(take mission: Mission, seed: u32) -> Expedition {
+  claim identical(result.mission, mission) and result.seed == seed
+  claim result.sol == 1 and result.stage == :drawing and result.plan.step_count() == 0
+
   plan = blank_plan(mission, mission.start, seed, 1)
   real_rover = chosen_rover(seed, 1)
   Expedition { mission, seed, sol: 1, stage: :drawing, plan, drives: [], real_rover }

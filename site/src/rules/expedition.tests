@@ -52,6 +52,13 @@ test "the next sol starts with every rover where the real one stopped" {
   )
 }
 
+test "a later sol has the mission's pits and its battery" {
+  var trip = new_expedition()
+  trip.drive_to(150.0, 300.0)
+  trip.draw_to(150.0, 590.0)
+  expect trip.sol == 2 and trip.plan.risk() == 300 and trip.plan.step_count() == 30
+}
+
 test "a sample a sol, with no risk, earns every star" {
   var trip = new_expedition()
   trip.drive_to(220.0, 300.0)

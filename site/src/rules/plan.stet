@@ -40,8 +40,15 @@ pub type Plan {
     }
   }
 
+// The line and every rover start at this place, and no rover is stuck or in doubt yet.
+pub spec fn Plan.starts_at(self, start: Point) -> Bool {
+  identical(@frames[0].waypoint, start.meters()) and every rover in @frames[0].cloud {
+    rover.position == start and rover.drift == Vector {} and not rover.is_stuck
+  }
+}
+
 pub fn Plan.new(take terrain: Terrain, start: Point, max_steps: u16, edit rng: Rng) -> Plan {
-  claim result.frames.size == 1
+  claim result.frames.size == 1 and result.starts_at(start)
 
   cloud = List.filled_by(rover_count, _ => Rover(start, Dice(edit rng)))
   Plan { terrain, max_steps, frames: [Frame { waypoint: start.meters(), cloud }] }
