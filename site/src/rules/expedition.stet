@@ -26,6 +26,15 @@ spec fn keeps_drives(earlier: [Drive], later: [Drive]) -> Bool {
   earlier.size <= later.size and every index, drive in earlier { identical(later[index], drive) }
 }
 
+// Each sol goes through the three stages in order.
+spec fn stages_passed(sol: Int, stage: Stage) -> Int {
+  3 * (sol - 1) + match stage {
+    :drawing => 0
+    :sent => 1
+    :received => 2
+  }
+}
+
 pub type Expedition {
   pub readonly mission: Mission,
   pub readonly seed: u32,
@@ -53,6 +62,14 @@ pub type Expedition {
   }
   claim every method { keeps_drives(old @drives, @drives) }
   claim every method { identical(@mission, old @mission) and @seed == old @seed }
+  // Time only goes forward, so a plan that has been sent can't be taken back or changed.
+  claim every method {
+    0 <= stages_passed(@sol, @stage) - stages_passed(old @sol, old @stage) <= 1
+  }
+  claim every method {
+    if @stage != :drawing { identical(@plan, old @plan) }
+  }
+  claim if @stage != :drawing { @plan.step_count() > 0 }
 
 fn chosen_rover(seed: u32, sol: Int) -> Int {
   var rng = random.stream(seed, 2 * sol)
@@ -83,6 +100,7 @@ pub fn Expedition.draw(edit self, route: Route) {
 
 pub fn Expedition.send(edit self) {
   claim identical(self, Expedition { ..old self, stage: @stage })
+  claim @stage == if old @stage == :drawing and @plan.frames.size > 1 { :sent } else { old @stage }
 
   if @stage == :drawing and @plan.step_count() > 0 { @stage = :sent }
 }
@@ -119,6 +137,12 @@ pub fn Expedition.receive(edit self) {
 
 // Overnight an orbiter photographs the rover, so each sol starts with no doubt about where it is.
 pub fn Expedition.begin_next_sol(edit self) {
+  claim if old @stage == :received and (old self).ending() is none {
+    @sol == old @sol + 1 and @stage == :drawing and @plan.step_count() == 0
+  } else {
+    identical(self, old self)
+  }
+
   if @stage != :received or @ending() is not none { return }
   start = @plan.last_frame().cloud[@real_rover].position
   @sol += 1

@@ -42,6 +42,20 @@ test "an empty plan isn't sent" {
   expect trip.stage == :drawing and trip.downlink() is none
 }
 
+test "sending or receiving twice changes nothing, and a sent plan can't be skipped" {
+  var trip = new_expedition()
+  trip.draw_to(150.0, 300.0)
+  for _ in 0..2 { trip.send() }
+  trip.begin_next_sol()
+  expect trip.sol == 1 and trip.stage == :sent
+  for _ in 0..2 {
+    trip.receive()
+    trip.send()
+  }
+
+  expect trip.stage == :received and trip.drives.size == 1
+}
+
 test "the next sol starts with every rover where the real one stopped" {
   var trip = new_expedition()
   trip.drive_to(150.0, 300.0)
