@@ -108,7 +108,7 @@ pub fn clear() {
   finish_stroke()
   if not @has_line { return }
   @history.record(game.trip.plan.route())
-  show([game.trip.plan.frames[0].waypoint])
+  show(game.trip.plan.route().cleared())
 }
 
 fn show(line: Route) {

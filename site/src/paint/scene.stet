@@ -91,7 +91,7 @@ fn paint_foreground(sheet: Sheet, trails: Trails) {
 fn paint_plan(sheet: Sheet, trails: Trails) {
   cloud = game.trip.plan.frames[shown_step()].cloud
   sheet.overlay(trails.sheet)
-  preview.paint_line(sheet, game.trip.plan.route())
+  preview.paint_line(sheet, game.trip.plan.route().waypoints)
   if drawing.cursor is some(cursor) and game.is_drawing {
     line_end = game.trip.plan.last_frame().waypoint
     preview.paint_cursor(sheet, line_end, cursor, F64(game.trip.plan.meters_left()))
@@ -106,7 +106,7 @@ fn paint_plan(sheet: Sheet, trails: Trails) {
 }
 
 fn paint_waiting_rover(sheet: Sheet) {
-  route = game.trip.plan.route()
+  route = game.trip.plan.route().waypoints
   heading = (route[min(3, route.size - 1)] - route[0]).angle()
   sheet.facing(route[0], heading, () => sprites.paint_rover(sheet))
 }

@@ -3,7 +3,10 @@
 import random { Rng }
 import ./dice { Dice }
 import ./grid { Point }
-import ./route { Route, meters_per_step }
+import ./route {
+  Route, equal_places_step_alike, is_on_the_grid, is_one_step, measured_length, meters_per_step,
+  steps_add_up,
+}
 import ./rover { Rover }
 import ./terrain { Terrain }
 import ./vector { Vector }
@@ -31,6 +34,11 @@ pub type Plan {
   pub readonly frames: List<Frame>,
 }
   claim 1 <= @frames.size <= @max_steps + 1
+  // The battery is counted in steps, so each step has to be the same number of meters.
+  claim every frame in @frames { is_on_the_grid(frame.waypoint) }
+  claim every step in 1..@frames.size {
+    is_one_step(@frames[step - 1].waypoint, @frames[step].waypoint)
+  }
   // However the line was drawn, undone and redrawn, the preview is never out of date.
   claim every step in 1..@frames.size { follows(@frames[step], @frames[step - 1], @terrain) }
   // A rover that gets stuck stays stuck, so the last frame has them all.
@@ -55,26 +63,41 @@ pub fn Plan.new(take terrain: Terrain, start: Point, max_steps: u16, edit rng: R
 }
 
 pub fn Plan.step_count(self) -> Int { @frames.size - 1 }
-pub fn Plan.meters_left(self) -> Int { (@max_steps - @step_count()) * meters_per_step }
 pub fn Plan.last_frame(self) -> read Frame { @frames[@frames.size - 1] }
-pub fn Plan.route(self) -> Route { @frames.map(frame => frame.waypoint) }
+pub fn Plan.route(self) -> Route { Route(@frames.map(frame => frame.waypoint)) }
+
+pub fn Plan.battery_meters(self) -> Int { Int(@max_steps) * meters_per_step }
+
+pub fn Plan.meters_left(self) -> Int {
+  // What's left and what's been drawn add up to a full battery.
+  spec drawn = measured_length(@frames.map(frame => frame.waypoint), @frames.size - 1)
+  claim result >= 0 and (drawn + F64(result) - F64(@battery_meters())).abs() <= 0.1
+
+  proof steps_add_up(@frames.map(frame => frame.waypoint), @frames.size - 1)
+  (@max_steps - @step_count()) * meters_per_step
+}
 
 // Takes as much of the route as the battery allows. Only the part that has changed is driven again.
 pub fn Plan.follow(edit self, route: Route) {
-  claim @frames.size == min(route.size, @max_steps + 1)
+  // A line from anywhere else would begin with a jump that the battery didn't pay for.
+  require route.start() == @frames[0].waypoint
+  claim @frames.size == min(route.waypoints.size, @max_steps + 1)
   claim identical(@frames[0], old @frames[0])
-  claim every step in 1..@frames.size {
-    @frames[step].waypoint == route[step] or identical(@frames[step].waypoint, route[step])
-  }
+  claim every step in 1..@frames.size { @frames[step].waypoint == route.waypoints[step] }
 
+  line = route.waypoints
   var kept = 1
-  while kept < min(route.size, @frames.size) and @frames[kept].waypoint == route[kept] { kept += 1 }
+  while kept < min(line.size, @frames.size) and @frames[kept].waypoint == line[kept] { kept += 1 }
   @frames.truncate(kept)
-  for waypoint in route[kept..min(route.size, Int(@max_steps) + 1)] { @add_step(waypoint) }
+  for step in kept..min(line.size, Int(@max_steps) + 1) {
+    proof equal_places_step_alike(line[step - 1], @frames[step - 1].waypoint, line[step])
+    @add_step(line[step])
+  }
 }
 
 fn Plan.add_step(edit self, waypoint: Vector) {
   require @frames.size <= @max_steps
+  proved require is_on_the_grid(waypoint), is_one_step(@frames[@frames.size - 1].waypoint, waypoint)
 
   cloud =
     @last_frame().cloud.map(rover => rover.stepped(@terrain.ground, @terrain.landmarks, waypoint))

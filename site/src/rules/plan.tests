@@ -44,3 +44,20 @@ test "the line ends where the battery does" {
   plan.draw_to(400.0, 100.0)
   expect plan.step_count() == 10 and plan.last_frame().waypoint == Vector(150.0, 300.0)
 }
+
+// Some clicks are off the map, as a drag can be.
+type Meters = Int where -100 <= it <= 1100
+
+test "the meters that are drawn and the meters that are left add up" (
+  clicks: List<(Meters, Meters)>,
+) {
+  var plan = new_plan(max_steps: 40)
+  for (x, y) in clicks { plan.draw_to(F64(x), F64(y)) }
+  var drawn = 0.0
+  for step in 1..plan.frames.size {
+    (from, to) = (plan.frames[step - 1].waypoint, plan.frames[step].waypoint)
+    drawn += (to.x - from.x).hypot(to.y - from.y)
+  }
+
+  expect (drawn + F64(plan.meters_left())).is_near(200.0, 1e-6)
+}

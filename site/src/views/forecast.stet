@@ -2,7 +2,6 @@
 import ../game
 import ../rules/mission { Fate }
 import ../rules/plan { rover_count }
-import ../rules/route { meters_per_step }
 
 table tone(fate: Fate) -> Literal {
   :stuck      => "stuck"
@@ -33,7 +32,7 @@ pub view Forecast() {
 
 pub view Battery() {
   live meters_left = game.trip.plan.meters_left()
-  live percent = 100 * @meters_left / (Int(game.trip.plan.max_steps) * meters_per_step)
+  live percent = 100 * @meters_left / game.trip.plan.battery_meters()
 
   <section class="battery" class.flat={@meters_left == 0}>
     <h3>"Battery"</h3>
