@@ -62,6 +62,10 @@ pub type Expedition {
   }
   claim every method { keeps_drives(old @drives, @drives) }
   claim every method { identical(@mission, old @mission) and @seed == old @seed }
+  // A sol's rovers are dealt once, before anything is drawn.
+  claim every method {
+    if @sol == old @sol { identical(@plan.frames[0], old @plan.frames[0]) }
+  }
   // Time only goes forward, so a plan that has been sent can't be taken back or changed.
   claim every method {
     0 <= stages_passed(@sol, @stage) - stages_passed(old @sol, old @stage) <= 1
@@ -91,6 +95,8 @@ pub fn Expedition.new(take mission: Mission, seed: u32) -> Expedition {
 }
 
 pub fn Expedition.draw(edit self, route: Route) {
+  claim if old @stage == :drawing { @plan.is_drawn_along(route) }
+
   // A plan can't be changed once it has left Earth.
   claim if old @stage != :drawing { identical(self, old self) }
   claim identical(self, Expedition { ..old self, plan: @plan })

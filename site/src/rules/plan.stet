@@ -77,13 +77,18 @@ pub fn Plan.meters_left(self) -> Int {
   (@max_steps - @step_count()) * meters_per_step
 }
 
+// The plan's line is the route, up to where the battery runs out.
+pub spec fn Plan.is_drawn_along(self, route: Route) -> Bool {
+  @frames.size == min(route.waypoints.size, @max_steps + 1)
+    and every step, frame in @frames { frame.waypoint == route.waypoints[step] }
+}
+
 // Takes as much of the route as the battery allows. Only the part that has changed is driven again.
 pub fn Plan.follow(edit self, route: Route) {
   // A line from anywhere else would begin with a jump that the battery didn't pay for.
   require route.start() == @frames[0].waypoint
-  claim @frames.size == min(route.waypoints.size, @max_steps + 1)
+  claim @is_drawn_along(route)
   claim identical(@frames[0], old @frames[0])
-  claim every step in 1..@frames.size { @frames[step].waypoint == route.waypoints[step] }
 
   line = route.waypoints
   var kept = 1

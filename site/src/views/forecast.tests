@@ -43,3 +43,16 @@ test "the battery runs out" {
   draw(tab, [(900, 250), (100, 250)])
   expect battery(tab) == "Empty"
 }
+
+test "the longest battery can be drawn to its end, and undone from there" {
+  tab = open_game(address: "/?mission=wall&seed=1")
+  for (x, reading) in [
+    (782, "750 m left"), (178, "150 m left"), (322, "10 m left"), (500, "Empty"),
+  ] {
+    draw(tab, [(x, 290)])
+    expect battery(tab) == reading
+  }
+
+  tab.click("Undo")
+  expect battery(tab) == "10 m left"
+}
