@@ -74,6 +74,13 @@ pub type Expedition {
     if @stage != :drawing { identical(@plan, old @plan) }
   }
   claim if @stage != :drawing { @plan.step_count() > 0 }
+  // No site gives two samples.
+  claim every later, drive in @drives {
+    if drive.fate is :sampled(site) {
+      0 <= site < @mission.sites.size
+        and every earlier in 0..later { @drives[earlier].fate != drive.fate }
+    }
+  }
 
 fn chosen_rover(seed: u32, sol: Int) -> Int {
   var rng = random.stream(seed, 2 * sol)
@@ -118,6 +125,8 @@ pub fn Expedition.downlink(self) -> Drive? {
     drive.rover == chosen_rover(@seed, @sol) and is_as_previewed(drive, @plan)
   }
 
+  claim if result is some(drive) { drive.fate == @forecast()[drive.rover] }
+
   // Nobody loses a rover to a plan that showed no risk, or keeps one that was shown as doomed.
   claim if result is some(drive) and @plan.risk() == 0 { drive.fate != :stuck }
   claim if result is some(drive) and @plan.risk() == rover_count { drive.fate == :stuck }
@@ -159,11 +168,23 @@ pub fn Expedition.begin_next_sol(edit self) {
 
 // The sites that were sampled before this sol.
 pub fn Expedition.sampled_sites(self) -> List<Int> {
+  claim every site: Int {
+    result.has(site) == any index in 0..@sol - 1 { @drives[index].fate == :sampled(site) }
+  }
+
   @drives[..@sol - 1].filter_map(drive => if drive.fate is :sampled(site) { site } else { none })
 }
 
 // How the sol ends for each of the possible rovers.
 pub fn Expedition.forecast(self) -> List<Fate> {
+  claim result.size == rover_count
+  claim every index, rover in @plan.last_frame().cloud {
+    @mission.is_fate_of(result[index], rover, @sampled_sites())
+  }
+
+  // The red dots and the figure beside them agree.
+  claim result.count(fate => fate == :stuck) == @plan.risk()
+
   sampled = @sampled_sites()
   @plan.last_frame().cloud.map(rover => @mission.fate_of(rover, sampled))
 }
