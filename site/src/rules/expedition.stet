@@ -6,6 +6,8 @@ import ./plan { Plan, RoverIndex, rover_count }
 import ./route { Route }
 import ./rover { Rover }
 
+part expedition_proofs
+
 // A plan counts as careful if it risks no more than one rover in a hundred.
 pub const careful_risk = 3
 
@@ -24,6 +26,14 @@ spec fn is_as_previewed(drive: Drive, plan: Plan) -> Bool {
 
 spec fn keeps_drives(earlier: [Drive], later: [Drive]) -> Bool {
   earlier.size <= later.size and every index, drive in earlier { identical(later[index], drive) }
+}
+
+spec fn are_samples_distinct(drives: [Drive], site_count: Int) -> Bool {
+  every later, drive in drives {
+    if drive.fate is :sampled(site) {
+      0 <= site < site_count and every earlier in 0..later { drives[earlier].fate != drive.fate }
+    }
+  }
 }
 
 // Each sol goes through the three stages in order.
@@ -74,13 +84,11 @@ pub type Expedition {
     if @stage != :drawing { identical(@plan, old @plan) }
   }
   claim if @stage != :drawing { @plan.step_count() > 0 }
+  // Nothing is driven once the rover is stuck, or the spare sol is over.
+  claim @sol <= @mission.sites.size + 1
+  claim every index in 0..@sol - 1 { @drives[index].fate != :stuck }
   // No site gives two samples.
-  claim every later, drive in @drives {
-    if drive.fate is :sampled(site) {
-      0 <= site < @mission.sites.size
-        and every earlier in 0..later { @drives[earlier].fate != drive.fate }
-    }
-  }
+  claim are_samples_distinct(@drives, @mission.sites.size)
 
 fn chosen_rover(seed: u32, sol: Int) -> Int {
   var rng = random.stream(seed, 2 * sol)
@@ -190,12 +198,22 @@ pub fn Expedition.forecast(self) -> List<Fate> {
 }
 
 pub fn Expedition.has_sampled(self, site: Int) -> Bool {
+  claim result == any drive in @drives { drive.fate == :sampled(site) }
+
   @drives.any(drive => drive.fate == :sampled(site))
 }
 
 pub fn Expedition.sample_count(self) -> Int { @drives.count(drive => drive.fate is :sampled(_)) }
 
 pub fn Expedition.ending(self) -> Ending? {
+  spec is_stuck = any drive in @drives { drive.fate == :stuck }
+  spec has_every_sample = every site in 0..@mission.sites.size { @has_sampled(site) }
+  claim (result == :stuck) == is_stuck
+  claim (result == :complete) == (has_every_sample and not is_stuck)
+  claim (result is none)
+    == (not is_stuck and not has_every_sample and @drives.size <= @mission.sites.size)
+
+  proof counting_finds_every_sample(@drives, @mission.sites.size)
   if @drives.any(drive => drive.fate == :stuck) { return :stuck }
   if @sample_count() == @mission.sites.size { return :complete }
   if @drives.size == @mission.sol_limit() { return :out_of_sols }
@@ -205,6 +223,16 @@ pub fn Expedition.ending(self) -> Ending? {
 pub type Star = every_sample | on_schedule | careful
 
 pub fn Expedition.has_earned(self, star: Star) -> Bool {
+  spec is_complete = @ending() == :complete
+  claim if star == :every_sample { result == is_complete }
+  claim if star == :on_schedule {
+    result == (is_complete and every drive in @drives { drive.fate is :sampled(_) })
+  }
+
+  claim if star == :careful {
+    result == (is_complete and every drive in @drives { drive.risk <= 3 })
+  }
+
   @ending() == :complete and match star {
     :every_sample => true
     :on_schedule => @drives.size == @mission.sites.size
@@ -212,4 +240,9 @@ pub fn Expedition.has_earned(self, star: Star) -> Bool {
   }
 }
 
-pub fn Expedition.star_count(self) -> Int { Star.all.count(star => @has_earned(star)) }
+pub fn Expedition.star_count(self) -> Int {
+  claim result
+    == Int(@has_earned(:every_sample)) + Int(@has_earned(:on_schedule)) + Int(@has_earned(:careful))
+
+  Star.all.count(star => @has_earned(star))
+}
