@@ -2,6 +2,8 @@
 // no rounding can let a rover or a line of sight slip through the joint between two cliff faces.
 import ./vector { Vector }
 
+part grid_proofs
+
 // The grid reaches well past the map, since cliffs and dunes run off its edges.
 const reach = 200_000
 pub const centimeters_per_meter = 100
@@ -96,24 +98,39 @@ pub proof fn no_meeting_is_missed(a: Segment, b: Segment, a_part: Int, b_part: I
   reaches_the_line(b, a, b_part, a_part, whole)
 }
 
-proof fn blend_is_between(from: Int, to: Int, part: Int, whole: Int) {
-  require 0 <= part <= whole
-  claim min(from, to) * whole <= from * (whole - part) + to * part <= max(from, to) * whole
+spec data Meeting { a_part: Int, b_part: Int, whole: Int }
+
+spec fn meet_at(a: Segment, b: Segment, at: Meeting) -> Bool {
+  at.whole > 0
+    and 0 <= at.a_part <= at.whole
+    and 0 <= at.b_part <= at.whole
+    and along(a, at.a_part, at.whole) == along(b, at.b_part, at.whole)
 }
 
-proof fn spans_overlap(a: Int, b: Int, first: Int, c: Int, d: Int, second: Int, whole: Int) {
-  require whole > 0, 0 <= first <= whole, 0 <= second <= whole
-  require a * (whole - first) + b * first == c * (whole - second) + d * second
-  claim min(a, b) <= max(c, d) and min(c, d) <= max(a, b)
+spec fn have_a_place_in_common(a: Segment, b: Segment) -> Bool {
+  any at: Meeting { meet_at(a, b, at) }
 }
 
-proof fn reaches_the_line(a: Segment, b: Segment, a_part: Int, b_part: Int, whole: Int) {
-  require whole > 0, 0 <= a_part <= whole
-  require along(a, a_part, whole) == along(b, b_part, whole)
-  claim not a.is_to_one_side_of(b)
+// Nor does it give a false alarm, which would sink a rover or hide a landmark for no reason.
+pub proof fn no_meeting_is_imagined(a: Segment, b: Segment) {
+  require a.meets(b)
+  claim have_a_place_in_common(a, b)
 
-  // The shared place is on b's line, so the sides of a's two ends blend to zero.
-  prove b.side(a.from) * (whole - a_part) + b.side(a.to) * a_part == 0
+  prove b.side(a.from) - b.side(a.to) == a.side(b.to) - a.side(b.from)
 
-  blend_is_between(b.side(a.from), b.side(a.to), a_part, whole)
+  if b.side(a.from) != b.side(a.to) {
+    lines_cross(a, b)
+  } else {
+    // The two lie along one line.
+    one_holds_an_end(a, b)
+    if spans(a, b.from) {
+      end_lies_on(a, b, b.from)
+    } else if spans(a, b.to) {
+      end_lies_on(a, b, b.to)
+    } else if spans(b, a.from) {
+      end_lies_on(b, a, a.from)
+    } else {
+      end_lies_on(b, a, a.to)
+    }
+  }
 }
