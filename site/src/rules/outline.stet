@@ -3,9 +3,13 @@ import ./grid { Bounds, Point, Segment }
 // The closed edge of a region of the map, such as a cliff or a patch of sand.
 pub type Outline { pub readonly edges: List<Segment>, pub readonly bounds: Bounds }
   claim every edge in @edges { @bounds.encloses(edge.bounds()) }
+  // There's no gap for a rover or a line of sight to slip through.
+  claim @edges.size >= 3 and @edges[@edges.size - 1].to == @edges[0].from
+  claim every index in 1..@edges.size { @edges[index - 1].to == @edges[index].from }
 
 pub fn Outline.new(corners: [Point]) -> Outline {
   require corners.size >= 3
+  claim result.edges.map(edge => edge.from) == corners
 
   var edges = List<Segment>()
   var bounds = Segment(corners[0], corners[0]).bounds()

@@ -19,6 +19,7 @@ const cliff_clearance = 2.5
 
 // Each step in sight of a landmark leaves this share of the rover's drift.
 pub const drift_left_by_a_sighting = 0.82
+claim 0.0 <= drift_left_by_a_sighting < 1.0
 
 pub data Rover {
   position: Point,
@@ -75,6 +76,8 @@ pub proof fn only_a_clear_view_corrects(
     identical(aided, Rover { ..unaided, drift, sighting: aided.sighting })
   }
 
+  // The beams on the map join a landmark to just the rovers that it corrects.
+  claim (aided.sighting is not none) == (has_view and not aided.is_stuck)
   claim if aided.sighting is some(index) {
     0 <= index < landmarks.size and is_clear_view(ground, aided.position, landmarks[index])
   }
