@@ -101,6 +101,7 @@ fn blank_plan(mission: Mission, start: Point, seed: u32, sol: Int) -> Plan {
 }
 
 pub fn Expedition.new(take mission: Mission, seed: u32) -> Expedition {
+  claim never panics
   claim identical(result.mission, mission) and result.seed == seed
   claim result.sol == 1 and result.stage == :drawing and result.plan.step_count() == 0
 
@@ -110,6 +111,8 @@ pub fn Expedition.new(take mission: Mission, seed: u32) -> Expedition {
 }
 
 pub fn Expedition.draw(edit self, route: Route) {
+  require route.start() == @plan.frames[0].waypoint
+  claim never panics
   claim if old @stage == :drawing { @plan.is_drawn_along(route) }
 
   // A plan can't be changed once it has left Earth.
@@ -120,6 +123,7 @@ pub fn Expedition.draw(edit self, route: Route) {
 }
 
 pub fn Expedition.send(edit self) {
+  claim never panics
   claim identical(self, Expedition { ..old self, stage: @stage })
   claim @stage == if old @stage == :drawing and @plan.frames.size > 1 { :sent } else { old @stage }
 
@@ -128,6 +132,7 @@ pub fn Expedition.send(edit self) {
 
 // The real rover's drive, which is a secret until the plan has been sent.
 pub fn Expedition.downlink(self) -> Drive? {
+  claim never panics
   claim (result is none) == (@stage == :drawing)
   claim if result is some(drive) {
     drive.rover == chosen_rover(@seed, @sol) and is_as_previewed(drive, @plan)
@@ -145,6 +150,7 @@ pub fn Expedition.downlink(self) -> Drive? {
 }
 
 pub fn Expedition.receive(edit self) {
+  claim never panics
   claim identical(self, Expedition { ..old self, stage: @stage, drives: @drives })
   claim if old @stage == :sent {
     @stage == :received and identical(some(@drives[@sol - 1]), (old self).downlink())
@@ -160,6 +166,7 @@ pub fn Expedition.receive(edit self) {
 
 // Overnight an orbiter photographs the rover, so each sol starts with no doubt about where it is.
 pub fn Expedition.begin_next_sol(edit self) {
+  claim never panics
   claim if old @stage == :received and (old self).ending() is none {
     @sol == old @sol + 1 and @stage == :drawing and @plan.step_count() == 0
   } else {
@@ -185,6 +192,7 @@ pub fn Expedition.sampled_sites(self) -> List<Int> {
 
 // How the sol ends for each of the possible rovers.
 pub fn Expedition.forecast(self) -> List<Fate> {
+  claim never panics
   claim result.size == rover_count
   claim every index, rover in @plan.last_frame().cloud {
     @mission.is_fate_of(result[index], rover, @sampled_sites())
@@ -241,6 +249,7 @@ pub fn Expedition.has_earned(self, star: Star) -> Bool {
 }
 
 pub fn Expedition.star_count(self) -> Int {
+  claim never panics
   claim result
     == Int(@has_earned(:every_sample)) + Int(@has_earned(:on_schedule)) + Int(@has_earned(:careful))
 
