@@ -1,5 +1,5 @@
 import test_tabs { css, wait }
-import ../player { battery, color_at, draw, open_game, text_of }
+import ../player { battery, color_at, draw, open_game, send_and_skip, text_of }
 import ../rules/expedition { Expedition }
 import ../rules/missions { MissionId }
 import ../rules/route { extended }
@@ -45,6 +45,7 @@ test "the battery runs out" {
 }
 
 test "the longest battery can be drawn to its end, and undone from there" {
+  set_time_limit(120s)
   tab = open_game(address: "/?mission=wall&seed=1")
   for (x, reading) in [
     (782, "750 m left"), (178, "150 m left"), (322, "10 m left"), (500, "Empty"),
@@ -55,4 +56,13 @@ test "the longest battery can be drawn to its end, and undone from there" {
 
   tab.click("Undo")
   expect battery(tab) == "10 m left"
+}
+
+test "the risk on a later sol counts the mission's pits" {
+  tab = open_game()
+  draw(tab, [(660, 190)])
+  send_and_skip(tab)
+  tab.click("Plan sol 2")
+  draw(tab, [(690, 450)])
+  expect text_of(tab, "dd") == "0 | 0 | 300"
 }

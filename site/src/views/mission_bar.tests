@@ -22,6 +22,15 @@ test "stars are kept, and the next visit starts at the next mission" {
   expect tab.is_visible("Mission 1, First Tracks: 2 stars") and tab.count(css("nav .earned")) == 2
 }
 
+test "stars go to the mission that earned them" {
+  tab = open_game(address: "/?mission=needle&seed=1")
+  draw(tab, [(290, 110), (400, 200), (480, 410), (560, 310), (760, 306), (862, 208)])
+  send_and_skip(tab)
+  tab.reload()
+  expect tab.is_visible("Mission 2, Eye of the Needle: 3 stars")
+  expect tab.count(css("nav .earned")) == 3
+}
+
 test "a worse try doesn't take stars away" {
   tab = open_game()
   tab.store(:local, "progress", `{"stars_by_mission":{"first_tracks":3}}`)

@@ -1,0 +1,60 @@
+import test_tabs { BrowserTab, TestColor, wait }
+import ../player { color_at, draw, open_game, send_and_skip }
+import ../rules/expedition { Expedition }
+import ../rules/missions { MissionId }
+import ../rules/route { extended }
+import ../rules/rover { Rover }
+
+with test_tabs
+
+// A line due east, across the first mission's sand, as the rules work it out.
+fn sent_east() -> Expedition {
+  var trip = Expedition(MissionId.first_tracks.mission(), 1)
+  trip.draw(extended(trip.plan.route(), Vector(552.0, 400.0)))
+  trip.send()
+  trip
+}
+
+fn color_under(tab: BrowserTab, rover: Rover) -> TestColor {
+  place = rover.position.meters() * player.pixels(tab, 1)
+  tab.color_at(player.map, place.x, place.y)
+}
+
+test "every possible rover is painted where the plan has it" {
+  set_time_limit(120s)
+  tab = open_game()
+  draw(tab, [(552, 400)])
+  wait(3s)
+  for rover in sent_east().plan.last_frame().cloud { expect color_under(tab, rover).b > 200 }
+}
+
+test "the real rover's track is still in the dust on the next sol, and the preview has gone" {
+  set_time_limit(120s)
+  trip = sent_east()
+  drive = trip.downlink() else panic("nothing was sent")
+  real = [30, 50, 70, 80].map(step => drive.track[step])
+  others = trip.plan.frames[50].cloud[..40].filter(rover => {
+    not drive.track.any(passed => passed.position.is_within(6, rover.position))
+  })
+
+  expect others.size >= 20
+
+  tab = open_game()
+  wait(1s)
+  under_real = real.map(rover => color_under(tab, rover))
+  under_others = others.map(rover => color_under(tab, rover))
+  draw(tab, [(552, 400)])
+  wait(3s)
+  send_and_skip(tab)
+  tab.click("Plan sol 2")
+  wait(1s)
+  for index, rover in real { expect color_under(tab, rover).r < under_real[index].r - 15 }
+  expect others.map(rover => color_under(tab, rover)) == under_others
+}
+
+test "a ring is painted at the radius that gives a sample, and a cliff where it stands" {
+  tab = open_game()
+  wait(1s)
+  expect [862, 866, 870].map(x => color_at(tab, x, 330).g > 200) == [false, true, false]
+  expect color_at(tab, 885, 85).b > 100 and color_at(tab, 885, 160).b < 60
+}
