@@ -116,12 +116,10 @@ pub proof fn no_meeting_is_imagined(a: Segment, b: Segment) {
   require a.meets(b)
   claim have_a_place_in_common(a, b)
 
-  prove b.side(a.from) - b.side(a.to) == a.side(b.to) - a.side(b.from)
-
+  // Either their lines cross, or they lie along one line and one of them holds an end of the other.
   if b.side(a.from) != b.side(a.to) {
     lines_cross(a, b)
   } else {
-    // The two lie along one line.
     one_holds_an_end(a, b)
     if spans(a, b.from) {
       end_lies_on(a, b, b.from)

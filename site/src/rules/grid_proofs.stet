@@ -77,6 +77,7 @@ proof fn one_holds_an_end(a: Segment, b: Segment) {
   require a.side(b.from) == 0, a.side(b.to) == 0, b.side(a.from) == 0, b.side(a.to) == 0
   claim spans(a, b.from) or spans(a, b.to) or spans(b, a.from) or spans(b, a.to)
 
+  // Along one line, each of the four ends can be placed by a single coordinate.
   one_axis_decides(a, b.from)
   one_axis_decides(a, b.to)
   one_axis_decides(b, a.from)

@@ -42,11 +42,6 @@ proof fn stays_on_the_grid(from: F64, to: F64, distance: F64, count: F64) {
   require from.abs() <= 2000.0, to.abs() <= 1000.0, 4.0 <= distance <= 5000.0
   require 1.0 <= count <= 2000.0, step_length * count <= distance + 1e-5
   claim (from + (to - from) * (step_length / distance) * count).abs() <= 2000.0
-
-  spec share = step_length / distance * count
-  prove 0.0009 <= share <= 1.0001
-  prove (from + (to - from) * share).abs() <= 1999.5
-  prove ((to - from) * (step_length / distance) * count - (to - from) * share).abs() <= 0.001
 }
 
 proof fn whole_steps_arrive(from: Vector, goal: Vector, count: Int) {
@@ -57,9 +52,7 @@ proof fn whole_steps_arrive(from: Vector, goal: Vector, count: Int) {
     spec step = (goal - from).with_length(step_length)
     spec share = (from.distance_to(goal) - step_length * F64(count)) / step_length
     spec gap = goal - (from + step * F64(count))
-    prove 4.0 <= from.distance_to(goal) <= 5000.0
     prove is_step_long(step)
-    prove share.abs() <= 1.00001
     prove (gap.x - step.x * share).abs() <= 1e-7
     prove (gap.y - step.y * share).abs() <= 1e-7
     part_of_a_step_is_shorter(gap, step, share)
@@ -71,9 +64,7 @@ proof fn part_of_a_step_is_shorter(gap: Vector, step: Vector, share: F64) {
   require (gap.x - step.x * share).abs() <= 1e-7, (gap.y - step.y * share).abs() <= 1e-7
   claim gap.length() <= step_length + 0.001
 
-  prove share * share <= 1.0001
   prove (gap.dot(gap) - step.dot(step) * (share * share)).abs() <= 1e-4
-  prove gap.dot(gap) <= step_length * step_length + 0.005
 }
 
 // `==` can't tell 0.0 from -0.0, and neither can a step's length.
