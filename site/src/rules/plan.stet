@@ -64,7 +64,12 @@ pub fn Plan.new(take terrain: Terrain, start: Point, max_steps: u16, edit rng: R
 
 pub fn Plan.step_count(self) -> Int { @frames.size - 1 }
 pub fn Plan.last_frame(self) -> read Frame { @frames[@frames.size - 1] }
-pub fn Plan.route(self) -> Route { Route(@frames.map(frame => frame.waypoint)) }
+
+pub fn Plan.route(self) -> Route {
+  claim result.waypoints.size == @frames.size and @is_drawn_along(result)
+
+  Route(@frames.map(frame => frame.waypoint))
+}
 
 pub fn Plan.battery_meters(self) -> Int { Int(@max_steps) * meters_per_step }
 

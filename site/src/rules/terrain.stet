@@ -11,6 +11,8 @@ pub const map_height = 600.0
 const margin = 8.0
 
 pub fn on_the_map(place: Vector) -> Vector {
+  claim if 8.0 <= place.x <= 952.0 and 8.0 <= place.y <= 592.0 { result == place }
+
   Vector(place.x.clamp(margin, map_width - margin), place.y.clamp(margin, map_height - margin))
 }
 
