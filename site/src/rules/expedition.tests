@@ -36,6 +36,24 @@ test "the seed picks the real rover, whatever is drawn" {
   expect picks.size >= 18
 }
 
+test "every rover is about as likely to be the real one, so the risk gives fair odds" {
+  sol = each(1, 2)
+  var picks = List.filled(300, 0)
+  for seed in 0..30_000 { picks[chosen_rover(u32(seed), sol)] += 1 }
+
+  // Each count should be near 100, and this allows five standard deviations.
+  expect picks.all(count => 50 <= count <= 150)
+}
+
+test "the rovers' luck changes with the seed and with the sol" {
+  mission = new_expedition().mission
+  clouds = [(1, 1), (1, 2), (2, 1)].map(((seed, sol)) => {
+    blank_plan(mission, mission.start, u32(seed), sol).frames[0].cloud
+  })
+
+  expect clouds[0] != clouds[1] and clouds[0] != clouds[2] and clouds[1] != clouds[2]
+}
+
 test "an empty plan isn't sent" {
   var trip = new_expedition()
   trip.send()
