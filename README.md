@@ -28,11 +28,12 @@ the mission over with that seed, and "Try again" takes a new one.
 ## The rules, and what's proved
 
 The rules are in site/src/rules, which has no vars or views. These are proved for every map, seed and
-line, as long as the code returns and doesn't panic.
+line.
 
-- **The real rover is one of the previewed rovers.** The track that comes back is, step for step, the
-  one that was previewed for it. Which rover it is depends only on the seed and the sol's number.
-  Drawing can't change that, or a plan that has been sent. (expedition.stet)
+- **The real rover is one of the previewed rovers.** The track that comes back and is recorded is,
+  step for step, the one that was previewed for it, and it ends as the forecast said. A recorded drive
+  is never rewritten. Which rover it is depends only on the seed and the sol's number.
+  (expedition.stet)
 - **The risk is the exact count of rovers that get stuck** anywhere along the line, however it was
   drawn and undone. A rover gets stuck just when a step of its own touches a pit's rim. A plan with a
   risk of 0 never loses the real rover, and one with a risk of 300 always does. (plan.stet,
@@ -41,20 +42,49 @@ line, as long as the code returns and doesn't panic.
   range and the line to it touches no cliff's edge. Any other rover takes its step just as it would on
   a map with no landmarks. Every rover that has such a view, and isn't stuck, is corrected.
   (rover.stet, terrain.stet)
-- No rover drives through a cliff's edge, and no plan is longer than the battery allows. The test for
-  whether two lines touch, which all of these use, never misses a place where they do. (grid.stet)
+- **Every sol is planned on its mission's map, with its mission's battery.** All the rovers start at
+  the landing site, or where the last track ended. (expedition.stet)
+- **The plan is the line that it was given,** as far as the battery lasts. Extending a line keeps what
+  was there, and brings its end to within a step of the place that's aimed at, if that's at least
+  8 m inside the map. (expedition.stet, route.stet)
+- **No line is longer than the battery allows.** Each step is 5 m, to a micrometer. The line's measured
+  length and the meters that are left add up to a full battery, to 10 cm. This is about the line, and
+  a rover that slips or catches up may drive further. (route.stet, plan.stet)
+- **A plan that has been sent can't be changed or taken back.** Each sol is drawn, sent and received,
+  once and in that order, and its track is withheld until it's sent. (expedition.stet)
+- **Samples, endings and stars go as "How to play" says.** No site gives two samples, and nothing is
+  driven after a stuck rover or the spare sol. (mission.stet, expedition.stet)
+- No rover drives through a cliff's edge, and every outline is closed. The test for whether two lines
+  touch, which pits, cliffs and views all use, is true just when they share a place. (rover.stet,
+  outline.stet, grid.stet)
 
-These are only tested.
+### Where the proofs stop
 
-- That the test for touching lines gives no false alarms, and that outlines are closed.
-- That sand scatters the cloud, that a correction or a cliff really gathers it, and that different
-  seeds pick different rovers.
-- Samples, endings, stars, and where the next sol starts.
-- That each mission has a careful plan that nine rovers in ten finish, on three seeds, and that a
-  straight line won't do. Other seeds may need a slightly different plan.
+- They're about one try at a mission. A reload starts a new one with the same seed, so a player who
+  has seen the real rover can use that, and the stars still count.
+- They stop at the page. Turning a pointer or a key into a line, passing it to the rules, undo, the
+  wait, the saved stars and all that's shown are only tested.
+- That a line starts at the rover is checked on every call, and one that didn't would panic. Apart
+  from that, starting and playing an expedition is proved not to panic. Building the six maps is only
+  tested.
+- They cover calls that return, and take it that the seed's random numbers do.
+
+### What's only tested
+
+- That sand scatters the cloud, that a correction or a cliff really gathers it, and that a line heads
+  straight for the click.
+- That every rover is about as likely to be the real one, and that luck changes with the seed and sol.
+- That each mission has a careful plan that nine rovers in ten finish, on seeds 1 to 3 and 100 to 119,
+  and that a straight line won't do on seed 1. No fixed plan suits every seed. The weakest is the Sand
+  Sea's second sol, which got more than 3 rovers stuck on 32 of seeds 0 to 1,999.
+- That all three stars can be earned, on those 23 seeds, on generated ones and on the hardest known.
+  The test plays as a patient player, who starts from the known plan, and reloads and redraws if that
+  falls short. In a run outside the tests, it earned them on every mission for each seed from 0 to
+  9,999, though a few Sand Sea seeds took hundreds of tries, and one took 2,000. To try more seeds,
+  run `stet test site/src/rules/missions.tests --only patient --for 5m`.
 - All that the page shows and does. Page tests read back the figures, and sample the canvas for the
-  ground, the line, the stuck rovers and the real track. Of the rover's photograph, only the camera's
-  geometry is tested.
+  ground, a ring, the line, all 300 rovers, the real track and an old one. Of the rover's photograph,
+  only the camera's geometry is tested.
 
 ## The code
 
