@@ -55,3 +55,14 @@ test "leaving a mission during the wait asks first, and its news never arrives" 
   // This map has a pit where the first had a landmark.
   expect color_at(tab, 655, 130).g < 45
 }
+
+test "a mission's button asks before it throws away the first sol's line" {
+  tab = open_game()
+  draw(tab, [(202, 400)])
+  for mission in ["Mission 1, First Tracks: 0 stars", "Mission 2, Eye of the Needle: 0 stars"] {
+    tab.click(mission)
+    expect tab.is_visible("Abandon this mission?")
+    tab.click("Cancel")
+    expect battery(tab) == "850 m left" and tab.address() == "/?mission=first_tracks&seed=1"
+  }
+}
