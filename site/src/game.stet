@@ -12,7 +12,7 @@ pub var trip = Expedition(linked_mission().mission(), linked_seed() else fresh_s
 pub var plan_number = 0
 
 pub live is_drawing = @trip.stage == :drawing
-pub live is_under_way = (@trip.sol > 1 or not @is_drawing) and @trip.ending() is none
+pub live is_under_way = @trip.is_under_way()
 pub live drive = @trip.downlink()
 
 // The drive, once its track has been watched to the end.

@@ -29,6 +29,10 @@ pub fn draw(tab: BrowserTab, places: [(Int, Int)]) {
 
 pub fn send_and_skip(tab: BrowserTab) {
   tab.click("Send to Mars")
+  skip_to_report(tab)
+}
+
+fn skip_to_report(tab: BrowserTab) {
   tab.click("Skip ahead")
   tab.click("Skip ahead")
   wait(1s)
@@ -41,3 +45,32 @@ pub fn color_at(tab: BrowserTab, x: Int, y: Int) -> TestColor {
 pub fn text_of(tab: BrowserTab, selector: Str) -> Text { tab.texts(css(selector)).join(" | ") }
 
 pub fn battery(tab: BrowserTab) -> Text { text_of(tab, "#battery") }
+
+// What a try at the first mission passes through, and whether there's work to lose there.
+pub table Milestone | has_work: Bool {
+  opened        | false
+  line_drawn    | true
+  plan_sent     | true
+  report_shown  | true
+  next_sol      | true
+  mission_over  | false
+}
+
+pub fn game_at(goal: Milestone) -> BrowserTab {
+  tab = open_game()
+  for milestone in Milestone.all[..Int(goal) + 1] {
+    match milestone {
+      :opened => {}
+      :line_drawn => draw(tab, [(202, 400)])
+      :plan_sent => tab.click("Send to Mars")
+      :report_shown => skip_to_report(tab)
+      :next_sol => tab.click("Plan sol 2")
+      :mission_over => {
+        draw(tab, [(300, 400)])
+        send_and_skip(tab)
+      }
+    }
+  }
+
+  tab
+}

@@ -228,6 +228,14 @@ pub fn Expedition.ending(self) -> Ending? {
   none
 }
 
+// Whether starting over would cost the player anything.
+pub fn Expedition.is_under_way(self) -> Bool {
+  claim never panics
+  claim result == (@ending() is none and (@plan.frames.size > 1 or @drives.size > 0))
+
+  (@sol > 1 or @stage != :drawing) and @ending() is none
+}
+
 pub type Star = every_sample | on_schedule | careful
 
 pub fn Expedition.has_earned(self, star: Star) -> Bool {

@@ -1,5 +1,5 @@
 import test_tabs { css, wait }
-import ../player { battery, color_at, draw, open_game, send_and_skip, text_of }
+import ../player { Milestone, battery, color_at, draw, game_at, open_game, send_and_skip, text_of }
 
 with test_tabs
 
@@ -65,4 +65,14 @@ test "a mission's button asks before it throws away the first sol's line" {
     tab.click("Cancel")
     expect battery(tab) == "850 m left" and tab.address() == "/?mission=first_tracks&seed=1"
   }
+}
+
+test "a mission's button asks just when there's work to lose" {
+  set_time_limit(120s)
+  milestone = each(Milestone.all)
+  tab = game_at(milestone)
+  tab.click("Mission 2, Eye of the Needle: 0 stars")
+  expect tab.count(css("dialog")) == Int(milestone.has_work)
+  if milestone.has_work { tab.click("Abandon") }
+  expect text_of(tab, "h2") == "Eye of the Needle"
 }
