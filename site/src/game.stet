@@ -1,5 +1,6 @@
 // The expedition that's being played.
 import router
+import widgets/dialog
 import ./progress
 import ./rules/expedition { Expedition }
 import ./rules/missions { MissionId }
@@ -12,7 +13,7 @@ pub var trip = Expedition(linked_mission().mission(), linked_seed() else fresh_s
 pub var plan_number = 0
 
 pub live is_drawing = @trip.stage == :drawing
-pub live is_under_way = @trip.is_under_way()
+live is_under_way = @trip.is_under_way()
 pub live drive = @trip.downlink()
 
 // The drive, once its track has been watched to the end.
@@ -31,7 +32,17 @@ task update_address {
   router.replace("?mission={@mission_id.name}&seed={@trip.seed}")
 }
 
-pub fn begin(id: MissionId) {
+// This is the only way to start over, so no button can throw a try away without asking.
+pub action begin(id: MissionId) {
+  skip if running
+
+  if @is_under_way {
+    detail = "All that you've drawn and driven on it will be forgotten."
+    if not await dialog.confirm("Abandon this mission?", detail: detail, accept: "Abandon") {
+      return
+    }
+  }
+
   @mission_id = id
   @trip = Expedition(id.mission(), fresh_seed())
   start_planning()

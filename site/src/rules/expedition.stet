@@ -233,7 +233,7 @@ pub fn Expedition.is_under_way(self) -> Bool {
   claim never panics
   claim result == (@ending() is none and (@plan.frames.size > 1 or @drives.size > 0))
 
-  (@sol > 1 or @stage != :drawing) and @ending() is none
+  (@sol > 1 or @plan.step_count() > 0) and @ending() is none
 }
 
 pub type Star = every_sample | on_schedule | careful
