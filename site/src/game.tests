@@ -1,5 +1,5 @@
 import test_tabs { BrowserTab }
-import ./player { draw, open_game, send_and_skip, text_of }
+import ./player { Milestone, draw, game_at, open_game, send_and_skip, text_of }
 
 with test_tabs
 
@@ -22,4 +22,13 @@ test "the address brings back the same real rover, whatever is drawn" {
 test "a mangled address starts the first mission, with a new seed" {
   tab = open_game(address: "/?mission=venus&seed=-5")
   expect tab.address().strip_prefix("/?mission=first_tracks&seed=")?.parse_digits(10) is not none
+}
+
+test "the browser asks before leaving, just when there's work to lose" {
+  set_time_limit(120s)
+  milestone = each(Milestone.all)
+  tab = game_at(milestone)
+  tab.reload()
+  expect tab.browser_messages().count(message => message == "Leave site?")
+    == Int(milestone.has_work)
 }
