@@ -23,7 +23,8 @@ It's written in Stet, whose pages are experimental. It has been tried only in Ch
   one for sending no plan with more than 3 rovers stuck. The browser keeps your best.
 
 The address holds the mission and its seed, so a link gives a friend the same rovers. A reload starts
-the mission over with that seed, and "Try again" takes a new one.
+the mission over with that seed, and "Try again" takes a new one. Only the stars are saved, so once a
+mission has a line or a drive, you're asked before you leave the page or choose a mission.
 
 ## The rules, and what's proved
 

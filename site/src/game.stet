@@ -6,6 +6,8 @@ import ./rules/expedition { Expedition }
 import ./rules/missions { MissionId }
 import ./rules/route { Route }
 
+const abandon_question = "Abandon this mission?"
+
 pub var mission_id = linked_mission()
 pub var trip = Expedition(linked_mission().mission(), linked_seed() else fresh_seed())
 
@@ -32,15 +34,20 @@ task update_address {
   router.replace("?mission={@mission_id.name}&seed={@trip.seed}")
 }
 
+// A try isn't saved, so it ends with the page.
+task ask_before_leaving {
+  run while @is_under_way
+
+  await router.ask_before_leaving(abandon_question)
+}
+
 // This is the only way to start over, so no button can throw a try away without asking.
 pub action begin(id: MissionId) {
   skip if running
 
   if @is_under_way {
     detail = "All that you've drawn and driven on it will be forgotten."
-    if not await dialog.confirm("Abandon this mission?", detail: detail, accept: "Abandon") {
-      return
-    }
+    if not await dialog.confirm(abandon_question, detail: detail, accept: "Abandon") { return }
   }
 
   @mission_id = id

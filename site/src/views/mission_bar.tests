@@ -75,4 +75,7 @@ test "a mission's button asks just when there's work to lose" {
   expect tab.count(css("dialog")) == Int(milestone.has_work)
   if milestone.has_work { tab.click("Abandon") }
   expect text_of(tab, "h2") == "Eye of the Needle"
+
+  // The address follows, and the browser doesn't ask a second time.
+  expect tab.address().starts_with("/?mission=needle&") and tab.browser_messages().is_empty()
 }
