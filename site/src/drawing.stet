@@ -67,11 +67,11 @@ pub fn release(pointer: Int) {
   if @stroke?.pointer == pointer { finish_stroke() }
 }
 
-// The browser has taken the pointer away, so the stroke probably wasn't meant.
+// The browser has taken the pointer away, so the stroke probably wasn't meant. If it was, Redo
+// brings it back.
 pub fn cancel(pointer: Int) {
   if @stroke is some(stroke) and stroke.pointer == pointer {
-    show(stroke.route_before)
-    @stroke = none
+    if stroke.route_before == game.trip.plan.route() { finish_stroke() } else { undo_stroke() }
   }
 }
 
