@@ -95,3 +95,9 @@ test "a landmark sends no beam to rovers that can't see it" {
   // This is between the Thumb and the rovers, which are due west of it and far out of range.
   expect color_at(tab, 600, 180).g < 150
 }
+
+test "on a small phone on its side, no drawing tool lies under Send to Mars" {
+  tab = open_game()
+  tab.resize(568, 320)
+  expect not tab.bounding_box("Rehearse").overlaps(tab.bounding_box("Send to Mars"))
+}
