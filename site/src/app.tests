@@ -1,5 +1,5 @@
-import test_tabs { css, wait }
-import ./player { battery, color_at, draw, map, open_game, pixels, point_at }
+import test_tabs { BrowserTab, css, wait }
+import ./player { battery, color_at, draw, map, open_game, pixels, point_at, send_and_skip }
 
 with test_tabs
 
@@ -100,4 +100,33 @@ test "on a small phone on its side, no drawing tool lies under Send to Mars" {
   tab = open_game()
   tab.resize(568, 320)
   expect not tab.bounding_box("Rehearse").overlaps(tab.bounding_box("Send to Mars"))
+}
+
+fn is_laid_out_well(tab: BrowserTab) -> Bool {
+  top = tab.bounding_box(css("header")).y
+  boxes = tab.bounding_boxes(css("h1, button, canvas"))
+  for index, box in boxes {
+    if box.y < top or boxes[..index].any(other => other.overlaps(box)) { return false }
+  }
+
+  tab.bounding_box(map).width >= 200.0 and not tab.overflows_horizontally(css("html"))
+}
+
+test "in a window of any shape, the map is usable, and nothing is covered or cut off" {
+  set_time_limit(240s)
+  tab = open_game()
+  draw(tab, [(660, 190), (843, 332)])
+  is_complete = each(false, true)
+  if is_complete { send_and_skip(tab) }
+
+  // These lie on both sides of each size at which the layout changes.
+  var bad_sizes = List<(Int, Int)>()
+  for width in [320, 544, 545, 640, 896, 897] {
+    for height in [256, 480, 481, 1000] {
+      tab.resize(width, height)
+      if not is_laid_out_well(tab) { bad_sizes.push((width, height)) }
+    }
+  }
+
+  expect bad_sizes == []
 }
