@@ -11,7 +11,7 @@
   background: none;
 }
 
-header { display: flex; align-items: center; gap: 0.75rem; height: 4.25rem }
+header { display: flex; align-items: center; gap: 0.75rem; min-height: 4.25rem }
 
 h1 { margin-right: auto; font-size: 1.2rem; letter-spacing: 0.14em; text-transform: uppercase }
 h1 span { color: #ff8a55; white-space: nowrap }
@@ -46,11 +46,11 @@ main {
   border-top: 1px solid #ffffff1a;
 }
 
-/* On an upright screen the map is turned on its side, and its tools stand next to it. */
-@media (orientation: portrait) and (max-width: 56rem) {
+/* On an upright or very narrow screen the map is turned on its side, and its tools stand next to it. */
+@media (orientation: portrait) and (max-width: 56rem), (max-width: 34rem) {
   .page { --gutter: 0.75rem; padding-bottom: 0.75rem }
 
-  header { flex-wrap: wrap; justify-content: space-between; gap: 0.3rem 0; height: auto; padding: 0.5rem 0 }
+  header { flex-wrap: wrap; justify-content: space-between; gap: 0.3rem 0; padding: 0.5rem 0 }
   h1 { width: 100%; font-size: 1rem }
 
   main {
@@ -67,8 +67,8 @@ main {
   .console { display: grid; grid-template-columns: 1.2fr 1fr; gap: 0.5rem; padding: 0; border: 0 }
 }
 
-/* A phone on its side has little height, so the frame gives up what it can. */
-@media (orientation: landscape) and (max-height: 30rem) {
+/* A phone on its side or a small window has little room, so the frame gives up what it can. */
+@media (orientation: landscape) and ((max-height: 30rem) or (max-width: 56rem)) {
   .page { --panel: 15rem; --gutter: 0.75rem }
-  header { height: 3.4rem }
+  header { min-height: 3.4rem }
 }

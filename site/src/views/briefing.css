@@ -17,7 +17,7 @@ li { margin: 0 }
 .view { background: #47785f; border: 1px solid var(--corrected) }
 .legend .cliff { background: #a98672; border: 2px solid #6d4b3d; border-radius: 2px }
 
-@media (orientation: portrait) and (max-width: 56rem) {
+@media (orientation: portrait) and (max-width: 56rem), (max-width: 34rem) {
   .briefing { grid-template-columns: 1fr auto; gap: 0.15rem; align-items: baseline }
   h2 { grid-area: 1 / 1; font-size: 1.15rem }
   p, #sites { grid-column: 1 / -1; font-size: 0.82rem }

@@ -20,7 +20,7 @@ dd { margin: 0; font: 700 1.9rem/1.1 var(--figures) }
 .gauge { grid-column: 1 / -1; height: 6px; border-radius: 3px; background: #ffffff1a }
 .gauge div { height: 100%; border-radius: inherit; background: var(--primary) }
 
-@media (orientation: portrait) and (max-width: 56rem) {
+@media (orientation: portrait) and (max-width: 56rem), (max-width: 34rem) {
   .forecast { grid-row: span 2; gap: 0.2rem; align-content: start }
   dd { font-size: 1.5rem }
   .rovers { display: none }

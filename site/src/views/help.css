@@ -21,4 +21,4 @@ ul { margin: 0; padding: 0; list-style: none }
 .ring { color: var(--target) }
 
 /* A turned map has the rover at the bottom, where the hint would cover it. */
-@media (orientation: portrait) and (max-width: 56rem) { .hint { bottom: 45%; font-size: 0.8rem } }
+@media (orientation: portrait) and (max-width: 56rem), (max-width: 34rem) { .hint { bottom: 45%; font-size: 0.8rem } }

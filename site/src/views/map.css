@@ -11,9 +11,9 @@ canvas {
 
 canvas.drawing { cursor: crosshair; touch-action: none }
 
-.tools { display: flex; gap: 0.4rem }
+.tools { display: flex; flex-wrap: wrap; gap: 0.4rem }
 
-@media (orientation: portrait) and (max-width: 56rem) {
+@media (orientation: portrait) and (max-width: 56rem), (max-width: 34rem) {
   canvas { aspect-ratio: 5 / 8 }
   .tools { flex-direction: column }
   .tools button { flex-direction: column; gap: 0.1rem; height: 3.1rem; padding: 0; font-size: 0.75rem }

@@ -23,7 +23,7 @@ canvas.askew { rotate: -3deg }
 .next-step { display: flex; gap: 0.5rem; margin-top: auto }
 .next-step button { flex: 1; height: 2.9rem; font-size: 1rem; font-weight: 600 }
 
-@media (orientation: portrait) and (max-width: 56rem) {
+@media (orientation: portrait) and (max-width: 56rem), (max-width: 34rem) {
   .report { grid-template-columns: 1fr 1fr; gap: 0.15rem 0.6rem; align-items: center; font-size: 0.82rem }
   h2, h3, ul { grid-column: 1 / -1 }
   h2 { font-size: 1.15rem }
