@@ -48,12 +48,12 @@ pub fn battery(tab: BrowserTab) -> Text { text_of(tab, "#battery") }
 
 // What a try at the first mission passes through, and whether there's work to lose there.
 pub table Milestone | has_work: Bool {
-  opened        | false
-  line_drawn    | true
-  plan_sent     | true
-  report_shown  | true
-  next_sol      | true
-  mission_over  | false
+  opened            | false
+  line_drawn        | true
+  plan_sent         | true
+  report_shown      | true
+  next_sol          | true
+  mission_over      | false
 }
 
 pub fn game_at(goal: Milestone) -> BrowserTab {

@@ -70,6 +70,14 @@ pub type Expedition {
   claim if @stage == :received {
     @drives[@sol - 1].rover == @real_rover and is_as_previewed(@drives[@sol - 1], @plan)
   }
+  // It ends as the forecast said, whichever method records it.
+  claim if @stage == :received {
+    @mission.is_fate_of(
+      @drives[@sol - 1].fate,
+      @plan.last_frame().cloud[@real_rover],
+      @sampled_sites(),
+    )
+  }
   claim every method { keeps_drives(old @drives, @drives) }
   claim every method { identical(@mission, old @mission) and @seed == old @seed }
   // A sol's rovers are dealt once, before anything is drawn.
