@@ -10,7 +10,7 @@ pub const meters_per_step = 5
 // Waypoints are rounded, so a step's length is allowed to be a micrometer out.
 pub spec fn is_one_step(from: Vector, to: Vector) -> Bool {
   opaque
-  (from.distance_to(to) - F64(meters_per_step)).abs() <= 1e-6
+  (from.distance_to(to) - 5.0).abs() <= 1e-6
 }
 
 pub spec fn is_on_the_grid(place: Vector) -> Bool {

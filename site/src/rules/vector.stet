@@ -9,8 +9,16 @@ pub fn Vector.at_angle(radians: F64) -> Vector { Vector(radians.cos(), radians.s
 pub fn Vector.dot(self, other: Vector) -> F64 { @x * other.x + @y * other.y }
 pub fn Vector.length(self) -> F64 { @dot(self).sqrt() }
 pub fn Vector.angle(self) -> F64 { @y.atan2(@x) }
-pub fn Vector.distance_to(self, other: Vector) -> F64 { (other - self).length() }
 pub fn Vector.turned_right(self) -> Vector { Vector(-@y, @x) }
+
+// The claims about a line's length measure it with this, so it has to be a true ruler.
+pub fn Vector.distance_to(self, other: Vector) -> F64 {
+  spec east = other.x - @x
+  spec south = other.y - @y
+  claim identical(result, (east * east + south * south).sqrt())
+
+  (other - self).length()
+}
 
 // The place that's the given share of the way from here to `other`.
 pub fn Vector.toward(self, other: Vector, share: F64) -> Vector { self + (other - self) * share }
