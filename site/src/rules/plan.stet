@@ -66,6 +66,7 @@ pub fn Plan.step_count(self) -> Int { @frames.size - 1 }
 pub fn Plan.last_frame(self) -> read Frame { @frames[@frames.size - 1] }
 
 pub fn Plan.route(self) -> Route {
+  claim never panics
   claim result.waypoints.size == @frames.size and @is_drawn_along(result)
 
   Route(@frames.map(frame => frame.waypoint))
@@ -74,6 +75,8 @@ pub fn Plan.route(self) -> Route {
 pub fn Plan.battery_meters(self) -> Int { Int(@max_steps) * meters_per_step }
 
 pub fn Plan.meters_left(self) -> Int {
+  claim never panics
+
   // What's left and what's been drawn add up to a full battery.
   spec drawn = measured_length(@frames.map(frame => frame.waypoint), @frames.size - 1)
   claim result >= 0 and (drawn + F64(result) - F64(@battery_meters())).abs() <= 0.1

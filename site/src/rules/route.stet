@@ -46,11 +46,17 @@ pub fn Route.new(take waypoints: List<Vector>) -> Route {
 
 pub fn Route.start(self) -> Vector { @waypoints[0] }
 pub fn Route.end(self) -> Vector { @waypoints[@waypoints.size - 1] }
-pub fn Route.cleared(self) -> Route { Route { waypoints: [@start()] } }
+
+pub fn Route.cleared(self) -> Route {
+  claim never panics
+
+  Route { waypoints: [@start()] }
+}
 
 // Continues the route straight toward a place, until that's less than a step away.
 pub fn extended(take route: Route, toward: Vector) -> Route {
   spec earlier = old route.waypoints
+  claim never panics
   claim result.waypoints.size >= earlier.size
   claim every step, waypoint in earlier { identical(result.waypoints[step], waypoint) }
   claim if is_on_the_grid(on_the_map(toward)) { has_arrived(result.end(), on_the_map(toward)) }
