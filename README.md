@@ -11,6 +11,18 @@ them again. Then you send the plan, wait for the speed of light, and learn which
 
 It's written in Stet, whose pages are experimental. It has been tried only in Chromium.
 
+## Open questions for the owner
+
+The spec doesn't settle these.
+
+- **Should a second try on the same seed earn stars?** Today it does. A player who loses the rover
+  can reload, get the same real rover, and earn all three. The page could instead give no stars for a
+  seed on which this browser has already sent a plan. But on some seeds, the only known way to three
+  stars was found by reloading.
+- **Should a reload carry on with the try?** Today it asks, and then starts over. A phone that
+  discards the tab can't ask, and the try is lost. Saving each sol's line would mend that, and would
+  stop a reload from taking back a plan that has been sent.
+
 ## How to play
 
 - **Drag or click** on the map to extend the line, as far as the battery lasts. Or aim with the arrow
@@ -52,8 +64,10 @@ line.
 - **No line is longer than the battery allows.** Each step is 5 m, to a micrometer. The line's measured
   length and the meters that are left add up to a full battery, to 10 cm. This is about the line, and
   a rover that slips or catches up may drive further. (route.stet, plan.stet)
-- **A plan that has been sent can't be changed or taken back.** Each sol is drawn, sent and received,
-  once and in that order, and its track is withheld until it's sent. (expedition.stet)
+- **Within a try, a plan that has been sent can't be changed or taken back.** Each sol is drawn, sent
+  and received, once and in that order, and its track is withheld until it's sent. (expedition.stet)
+- **A try counts as under way** just when it has a line or a drive, and hasn't ended. That the page
+  then asks before leaving it is only tested. (expedition.stet)
 - **Samples, endings and stars go as "How to play" says.** No site gives two samples, and nothing is
   driven after a stuck rover or the spare sol. (mission.stet, expedition.stet)
 - No rover drives through a cliff's edge, and every outline is closed. The test for whether two lines
@@ -67,14 +81,14 @@ line.
 - They stop at the page. Turning a pointer or a key into a line, passing it to the rules, undo, the
   wait, the saved stars and all that's shown are only tested.
 - That a line starts at the rover is checked on every call, and one that didn't would panic. Apart
-  from that, starting and playing an expedition is proved not to panic. Building the six maps is only
-  tested.
+  from that, starting and playing an expedition, and extending or clearing its line, are proved not
+  to panic. Building the six maps is only tested.
 - They cover calls that return, and take it that the seed's random numbers do.
 
 ### What's only tested
 
-- That sand scatters the cloud, that a correction or a cliff really gathers it, and that a line heads
-  straight for the click.
+- That the rovers follow the line, that sand scatters them, that a correction or a cliff really
+  gathers them, and that a line heads straight for the click.
 - That every rover is about as likely to be the real one, and that luck changes with the seed and sol.
 - That each mission has a careful plan that nine rovers in ten finish, on seeds 1 to 3 and 100 to 119,
   and that a straight line won't do on seed 1. No fixed plan suits every seed. The weakest is the Sand
@@ -86,7 +100,7 @@ line.
   run `stet test site/src/rules/missions.tests --only patient --for 5m`.
 - All that the page shows and does. Page tests read back the figures, and sample the canvas for the
   ground, a ring, the line, all 300 rovers, the real track and an old one. Of the rover's photograph,
-  only the camera's geometry is tested.
+  only the camera's geometry is tested. The layout is tried in 24 windows, from 320 by 256 up.
 
 ## The code
 
