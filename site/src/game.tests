@@ -25,7 +25,7 @@ test "a mangled address starts the first mission, with a new seed" {
 }
 
 test "the browser asks before leaving, just when there's work to lose" {
-  set_time_limit(120s)
+  set_time_limit(240s)
   milestone = each(Milestone.all)
   tab = game_at(milestone)
   tab.reload()

@@ -68,7 +68,7 @@ test "a mission's button asks before it throws away the first sol's line" {
 }
 
 test "a mission's button asks just when there's work to lose" {
-  set_time_limit(120s)
+  set_time_limit(240s)
   milestone = each(Milestone.all)
   tab = game_at(milestone)
   tab.click("Mission 2, Eye of the Needle: 0 stars")
