@@ -11,18 +11,6 @@ them again. Then you send the plan, wait for the speed of light, and learn which
 
 It's written in Stet, whose pages are experimental. It has been tried only in Chromium.
 
-## Open questions for the owner
-
-The spec doesn't settle these.
-
-- **Should a second try on the same seed earn stars?** Today it does. A player who loses the rover
-  can reload, get the same real rover, and earn all three. The page could instead give no stars for a
-  seed on which this browser has already sent a plan. But on some seeds, the only known way to three
-  stars was found by reloading.
-- **Should a reload carry on with the try?** Today it asks, and then starts over. A phone that
-  discards the tab can't ask, and the try is lost. Saving each sol's line would mend that, and would
-  stop a reload from taking back a plan that has been sent.
-
 ## How to play
 
 - **Drag or click** on the map to extend the line, as far as the battery lasts. Or aim with the arrow
@@ -35,9 +23,26 @@ The spec doesn't settle these.
 - Each of the six missions has three stars: one for every sample, one for keeping the spare sol, and
   one for sending no plan with more than 3 rovers stuck. The browser keeps your best.
 
-The address holds the mission and its seed, so a link gives a friend the same rovers. A reload starts
-the mission over with that seed, and "Try again" takes a new one. Only the stars are saved, so once a
-mission has a line or a drive, you're asked before you leave the page or choose a mission.
+## Carrying on
+
+The address holds the mission and its seed, so a link gives a friend the same rovers.
+
+- **The browser keeps a try,** by its mission and seed, from its first finished stroke. It keeps the
+  ten most recently played. Opening a try doesn't count as playing it.
+- **A reload, or a kept try's address, shows it as it was left,** but with nothing to undo or redo.
+- **A plan is kept as sent from the moment of sending.** A reload during the wait begins the wait
+  again, and leads to that plan's report and its stars.
+- **An address with neither mission nor seed** carries on with the most recently played try that's
+  under way. If there's none, it starts the first mission that has no stars, on a new seed.
+- **Tabs on the same try share it.** Once one has sent a sol's plan, the others show that plan, and
+  can't send another. Taking in another tab's change empties Undo and Redo.
+- **The missions' buttons, "Try again" and "Play again" take a new seed.** They ask before leaving a
+  try that's under way, and "Abandon" forgets it. A second try on the same seed still earns stars.
+- **The browser asks before leaving** only if the try is under way and isn't safely kept, as when
+  saving has failed. The game then plays on, and each move tries to save it again.
+- **A tab whose try has been forgotten elsewhere,** by "Abandon" or for ten newer ones, still shows it,
+  and asks before leaving. A move in that tab keeps it again, unless a second try has taken its seed.
+- **A kept try that can't be read starts over,** and costs no stars and no other try.
 
 ## The rules, and what's proved
 
