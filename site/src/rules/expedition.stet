@@ -1,10 +1,13 @@
 // One try at a mission, sol by sol. This is the only module that knows which rover is real.
+import json { Json }
 import random
 import ./grid { Point }
+import ./logbook { Logbook }
 import ./mission { Fate, Mission }
 import ./plan { Plan, RoverIndex, rover_count }
 import ./route { Route }
 import ./rover { Rover }
+import ./vector { Vector }
 
 part expedition_proofs
 
@@ -12,6 +15,8 @@ part expedition_proofs
 pub const careful_risk = 3
 
 pub type Stage = drawing | sent | received
+pub Stage is Json
+
 pub type Ending = complete | stuck | out_of_sols
 
 // What really happened on a sol, and the risk that was showing when its plan was sent.
@@ -52,12 +57,14 @@ pub type Expedition {
   pub readonly stage: Stage,
   pub readonly plan: Plan,
   pub readonly drives: List<Drive>,
+  earlier_lines: List<List<Vector>>,
   real_rover: RoverIndex,
 }
   // The seed picks each sol's real rover, so nothing that's drawn can change it.
   claim @real_rover == chosen_rover(@seed, @sol)
   // Each sol is driven once.
   claim @drives.size == if @stage == :received { @sol } else { @sol - 1 }
+  claim @earlier_lines.size == @sol - 1
   // Every sol is planned on the mission's own map, with its own battery.
   claim identical(@plan.terrain, @mission.terrain) and @plan.max_steps == @mission.steps_per_sol
   // The first sol starts at the landing site, and each later one where the last track ended.
@@ -115,7 +122,16 @@ pub fn Expedition.new(take mission: Mission, seed: u32) -> Expedition {
 
   plan = blank_plan(mission, mission.start, seed, 1)
   real_rover = chosen_rover(seed, 1)
-  Expedition { mission, seed, sol: 1, stage: :drawing, plan, drives: [], real_rover }
+  Expedition {
+    mission,
+    seed,
+    sol: 1,
+    stage: :drawing,
+    plan,
+    drives: [],
+    earlier_lines: [],
+    real_rover,
+  }
 }
 
 pub fn Expedition.draw(edit self, route: Route) {
@@ -183,10 +199,15 @@ pub fn Expedition.begin_next_sol(edit self) {
 
   if @stage != :received or @ending() is not none { return }
   start = @plan.last_frame().cloud[@real_rover].position
+  @earlier_lines.push(@plan.route().waypoints)
   @sol += 1
   @real_rover = chosen_rover(@seed, @sol)
   @plan = blank_plan(@mission, start, @seed, @sol)
   @stage = :drawing
+}
+
+pub fn Expedition.logbook(self) -> Logbook {
+  Logbook { earlier_lines: @earlier_lines, line: @plan.route().waypoints, stage: @stage }
 }
 
 // The sites that were sampled before this sol.

@@ -44,6 +44,21 @@ pub fn Route.new(take waypoints: List<Vector>) -> Route {
   Route { waypoints }
 }
 
+// For waypoints that come from outside, and may be anything.
+pub fn Route.of(waypoints: [Vector]) -> Route? {
+  claim (result is not none) == is_route(waypoints)
+  claim if result is some(route) { identical(route.waypoints, waypoints) }
+
+  if waypoints.is_empty() { return none }
+  if not waypoints.all(place => place.x.abs() <= 2000.0 and place.y.abs() <= 2000.0) { return none }
+  for step in 1..waypoints.size {
+    length = waypoints[step - 1].distance_to(waypoints[step])
+    if not ((length - F64(meters_per_step)).abs() <= 1e-6) { return none }
+  }
+
+  Route { waypoints }
+}
+
 pub fn Route.start(self) -> Vector { @waypoints[0] }
 pub fn Route.end(self) -> Vector { @waypoints[@waypoints.size - 1] }
 

@@ -1,6 +1,9 @@
+import json { Json }
+
 // A place or a movement on the map, in meters. x runs east and y runs south.
 pub data Vector { x: F64 = 0.0, y: F64 = 0.0 }
 pub Vector is vector
+pub Vector is Json
 
 pub fn Vector.new(x: F64, y: F64) -> Vector { Vector { x, y } }
 

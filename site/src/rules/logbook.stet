@@ -1,0 +1,35 @@
+// All that has to be kept of a try. The rest follows from its mission and its seed.
+import json { Json }
+import ./expedition { Expedition, Stage }
+import ./mission { Mission }
+import ./route { Route }
+import ./vector { Vector }
+
+// The waypoints of each earlier sol's line and of the present one's, and how far that sol has got.
+pub data Logbook { earlier_lines: List<List<Vector>>, line: List<Vector>, stage: Stage }
+pub Logbook is Json
+
+// Plays a try again from its logbook. This is none if no try could have written that.
+pub fn replayed(take mission: Mission, seed: u32, logbook: Logbook) -> Expedition? {
+  claim never panics
+  claim if result is some(trip) {
+    identical(trip.mission, mission) and trip.seed == seed and trip.logbook() == logbook
+  }
+
+  var trip = Expedition(mission, seed)
+  for line in logbook.earlier_lines {
+    play_sol(edit trip, line, :received)
+    trip.begin_next_sol()
+  }
+
+  play_sol(edit trip, logbook.line, logbook.stage)
+  if trip.logbook() == logbook { trip } else { none }
+}
+
+fn play_sol(edit trip: Expedition, line: [Vector], until: Stage) {
+  route = Route.of(line) else return
+  if route.start() != trip.plan.frames[0].waypoint { return }
+  trip.draw(route)
+  if until != :drawing { trip.send() }
+  if until == :received { trip.receive() }
+}
