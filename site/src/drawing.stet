@@ -31,7 +31,7 @@ task start_afresh {
   @history.clear()
   @stroke = none
   @cursor = none
-  @shown_step = 0.0
+  @shown_step = F64(game.trip.plan.step_count())
 }
 
 task run_cloud {
@@ -64,7 +64,9 @@ pub fn move(pointer: Int, place: Vector) {
 }
 
 pub fn release(pointer: Int) {
-  if @stroke?.pointer == pointer { finish_stroke() }
+  if @stroke?.pointer != pointer { return }
+  finish_stroke()
+  game.keep()
 }
 
 // The browser has taken the pointer away, so the stroke probably wasn't meant. If it was, Redo
@@ -96,12 +98,14 @@ pub fn undo_stroke() {
   finish_stroke()
   var line: Route = game.trip.plan.route()
   if @history.undo(edit line) { show(line) }
+  game.keep()
 }
 
 pub fn redo_stroke() {
   finish_stroke()
   var line: Route = game.trip.plan.route()
   if @history.redo(edit line) { show(line) }
+  game.keep()
 }
 
 pub fn clear() {
@@ -109,6 +113,7 @@ pub fn clear() {
   if not @has_line { return }
   @history.record(game.trip.plan.route())
   show(game.trip.plan.route().cleared())
+  game.keep()
 }
 
 fn show(line: Route) {

@@ -3,23 +3,48 @@ import router
 import widgets/dialog
 import ./progress
 import ./rules/expedition { Expedition }
+import ./rules/logbook { replayed }
 import ./rules/missions { MissionId }
 import ./rules/route { Route }
+import ./shelf { KeptTry, TryName }
 
 const abandon_question = "Abandon this mission?"
 
-pub var mission_id = linked_mission()
-pub var trip = Expedition(linked_mission().mission(), linked_seed() else fresh_seed())
+// A try, and what the browser had kept of it when this tab last looked.
+data Attempt { mission_id: MissionId, trip: Expedition, kept: KeptTry? = none }
 
-// This changes with each blank plan, which tells other modules to forget the last one.
+var attempt = opening_attempt()
+
+pub live mission_id = @attempt.mission_id
+pub live trip = @attempt.trip
+
+// This changes with each new plan, which tells other modules to forget the last one.
 pub var plan_number = 0
 
 pub live is_drawing = @trip.stage == :drawing
 live is_under_way = @trip.is_under_way()
+live is_safely_kept = @attempt.kept?.logbook == @trip.logbook()
+live try_name = TryName { mission_id: @mission_id, seed: @trip.seed }
 pub live drive = @trip.downlink()
 
 // The drive, once its track has been watched to the end.
 pub live report = if @trip.stage == :received { @drive } else { none }
+
+fn opening_attempt() -> Attempt {
+  id = linked_mission()
+  name = TryName { mission_id: id, seed: linked_seed() else fresh_seed(id) }
+  resumed(name) else blank(name)
+}
+
+fn blank(name: TryName) -> Attempt {
+  Attempt { mission_id: name.mission_id, trip: Expedition(name.mission_id.mission(), name.seed) }
+}
+
+fn resumed(name: TryName) -> Attempt? {
+  kept = try shelf.find(name)
+  played = try replayed(name.mission_id.mission(), name.seed, kept.logbook)
+  Attempt { mission_id: name.mission_id, trip: played, kept }
+}
 
 fn linked_mission() -> MissionId {
   MissionId.from_name(router.query("mission") else "") else progress.first_unfinished()
@@ -34,9 +59,17 @@ task update_address {
   router.replace("?mission={@mission_id.name}&seed={@trip.seed}")
 }
 
-// A try isn't saved, so it ends with the page.
+// This covers a try that's opened at its ending too, in case its stars couldn't be saved then.
+task record_stars {
+  restart on @mission_id, @trip.star_count()
+
+  if @trip.star_count() > progress.stars(@mission_id) {
+    progress.record(@mission_id, @trip.star_count())
+  }
+}
+
 task ask_before_leaving {
-  run while @is_under_way
+  run while @is_under_way and not @is_safely_kept
 
   await router.ask_before_leaving(abandon_question)
 }
@@ -48,26 +81,43 @@ pub action begin(id: MissionId) {
   if @is_under_way {
     detail = "All that you've drawn and driven on it will be forgotten."
     if not await dialog.confirm(abandon_question, detail: detail, accept: "Abandon") { return }
+    shelf.forget(@try_name)
   }
 
-  @mission_id = id
-  @trip = Expedition(id.mission(), fresh_seed())
+  @attempt = blank(TryName { mission_id: id, seed: fresh_seed(id) })
   start_planning()
 }
 
-fn fresh_seed() -> u32 { u32(Random.below(1_000_000)) }
+// A seed that has a kept try is passed over, or a blank try would take its place.
+fn fresh_seed(mission_id: MissionId) -> u32 {
+  loop {
+    seed = u32(Random.below(1_000_000))
+    if shelf.find(TryName { mission_id, seed }) is none { return seed }
+  }
+}
 
-pub fn set_route(route: Route) { @trip.draw(route) }
-pub fn send() { @trip.send() }
+// The line isn't kept until `keep` is called, since a stroke changes it many times.
+pub fn set_route(route: Route) { @attempt.trip.draw(route) }
+
+pub fn send() {
+  @attempt.trip.send()
+  keep()
+}
 
 pub fn receive() {
-  @trip.receive()
-  if @trip.ending() is not none { progress.record(@mission_id, @trip.star_count()) }
+  @attempt.trip.receive()
+  keep()
 }
 
 pub fn begin_next_sol() {
-  @trip.begin_next_sol()
+  @attempt.trip.begin_next_sol()
+  keep()
   start_planning()
+}
+
+pub fn keep() {
+  if @is_safely_kept or (@attempt.kept is none and not @is_under_way) { return }
+  if shelf.keep(@try_name, @trip.logbook()) is some(kept) { @attempt.kept = kept }
 }
 
 fn start_planning() {

@@ -27,12 +27,16 @@ pub fn draw(tab: BrowserTab, places: [(Int, Int)]) {
   tab.pointer_up()
 }
 
+pub fn click_on_map(tab: BrowserTab, places: [(Int, Int)]) {
+  for place in places { draw(tab, [place]) }
+}
+
 pub fn send_and_skip(tab: BrowserTab) {
   tab.click("Send to Mars")
   skip_to_report(tab)
 }
 
-fn skip_to_report(tab: BrowserTab) {
+pub fn skip_to_report(tab: BrowserTab) {
   tab.click("Skip ahead")
   tab.click("Skip ahead")
   wait(1s)
@@ -46,6 +50,14 @@ pub fn text_of(tab: BrowserTab, selector: Str) -> Text { tab.texts(css(selector)
 
 pub fn battery(tab: BrowserTab) -> Text { text_of(tab, "#battery") }
 
+pub fn figures(tab: BrowserTab) -> Text { text_of(tab, ".forecast dd") }
+
+pub fn report(tab: BrowserTab) -> Text { text_of(tab, "#report h3, #report h2") }
+
+pub fn times_asked(tab: BrowserTab) -> Int {
+  tab.browser_messages().count(message => message == "Leave site?")
+}
+
 // What a try at the first mission passes through, and whether there's work to lose there.
 pub table Milestone | has_work: Bool {
   opened            | false
@@ -56,8 +68,9 @@ pub table Milestone | has_work: Bool {
   mission_over      | false
 }
 
-pub fn game_at(goal: Milestone) -> BrowserTab {
+pub fn game_at(goal: Milestone, can_save: Bool = true) -> BrowserTab {
   tab = open_game()
+  tab.set_storage_full(not can_save)
   for milestone in Milestone.all[..Int(goal) + 1] {
     match milestone {
       :opened => {}

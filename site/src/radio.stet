@@ -35,6 +35,8 @@ pub live leg_progress = (@seconds_since_sent / seconds_per_leg).floor_mod(1.0)
 // How many steps of the real track have arrived.
 pub live steps_received: F64? = if game.is_drawing or @leg is not none {
   none
+} else if not @is_busy {
+  F64(@moving_steps)
 } else {
   min((@seconds_since_sent - delay_seconds) * replay_steps_per_second, F64(@moving_steps))
 }
