@@ -31,6 +31,10 @@ pub live drive = @trip.downlink()
 pub live report = if @trip.stage == :received { @drive } else { none }
 
 fn opening_attempt() -> Attempt {
+  if router.query("mission") is none and router.query("seed") is none {
+    for name in shelf.tries_under_way() { return resumed(name) else continue }
+  }
+
   id = linked_mission()
   name = TryName { mission_id: id, seed: linked_seed() else fresh_seed(id) }
   resumed(name) else blank(name)
@@ -117,7 +121,7 @@ pub fn begin_next_sol() {
 
 pub fn keep() {
   if @is_safely_kept or (@attempt.kept is none and not @is_under_way) { return }
-  if shelf.keep(@try_name, @trip.logbook()) is some(kept) { @attempt.kept = kept }
+  if shelf.keep(@try_name, @trip) is some(kept) { @attempt.kept = kept }
 }
 
 fn start_planning() {

@@ -1,27 +1,60 @@
 // The tries that are kept in the browser. Each has a key of its own, so one that's damaged can't
 // cost another.
 import json { Json }
+import ./rules/expedition { Expedition }
 import ./rules/logbook { Logbook }
 import ./rules/missions { MissionId }
 
 const key_prefix = "try/"
+const capacity = 10
 
 pub data TryName { mission_id: MissionId, seed: u32 }
 
-pub data KeptTry { logbook: Logbook }
+pub data KeptTry {
+  // The try that was played last has the highest turn. A clock could be set back, and this can't.
+  turn: Int,
+  // The logbook implies this, but it takes a while to play a logbook through.
+  is_under_way: Bool,
+  logbook: Logbook,
+}
+
 KeptTry is Json { is_saved = true }
 
 fn TryName.key(self) -> Text { "{key_prefix}{@mission_id.name}/{@seed}" }
+
+fn TryName.from_key(key: Str) -> TryName? {
+  (mission, seed) = (try key.strip_prefix(key_prefix)).cut('/')
+  TryName { mission_id: try MissionId.from_name(mission), seed: try u32.of(try seed?.to_int()) }
+}
 
 // This is none if there's no such try, or it can't be read.
 pub fn find(name: TryName) -> KeptTry? {
   json.try_decode<KeptTry>(try Storage.get(:local, name.key()))
 }
 
+// The most recently played comes first, and those that can't be read come last.
+fn contents() -> List<(TryName, KeptTry?)> {
+  names = Storage.keys(:local).filter_map(key => TryName.from_key(key))
+  names
+    .map(name => (name, find(name)))
+    .sorted_by(((_, kept)) => (kept is not none, kept?.turn else 0))
+    .reversed()
+}
+
+// The most recently played comes first.
+pub fn tries_under_way() -> List<TryName> {
+  contents().filter_map(((name, kept)) => if kept?.is_under_way == true { name } else { none })
+}
+
 // Returns what's now kept, or none if it couldn't be saved.
-pub fn keep(name: TryName, take logbook: Logbook) -> KeptTry? {
-  kept = KeptTry { logbook }
-  if Storage.set(:local, name.key(), json.encode(kept)) { kept } else { none }
+pub fn keep(name: TryName, trip: Expedition) -> KeptTry? {
+  others = contents().filter(((other, _)) => other != name)
+  last_turn = others.first()?.1?.turn else 0
+  turn = last_turn.checked_add(1) else last_turn
+  kept = KeptTry { turn, is_under_way: trip.is_under_way(), logbook: trip.logbook() }
+  if not Storage.set(:local, name.key(), json.encode(kept)) { return none }
+  for index in capacity - 1..others.size { forget(others[index].0) }
+  kept
 }
 
 pub fn forget(name: TryName) { _ = Storage.set(:local, name.key(), none) }

@@ -1,0 +1,81 @@
+import test_tabs { BrowserTab }
+import ./player { battery, draw, figures, game_at, open_game, report, send_and_skip, text_of }
+
+with test_tabs
+
+fn address(seed: Int) -> Text { "/?mission=first_tracks&seed={seed}" }
+
+fn play(tab: BrowserTab, seed: Int) {
+  tab.visit(address(seed))
+  tab.press_in(player.map, "right")
+  tab.press("enter")
+}
+
+fn kept_seeds(tab: BrowserTab) -> List<Int> {
+  tab.stored_keys(:local)
+    .filter_map(key => TryName.from_key(key))
+    .map(name => Int(name.seed))
+    .sorted()
+}
+
+test "a bare address carries on with the try that was played last, and not one that was opened" {
+  set_time_limit(120s)
+  tab = open_game(address: address(77))
+  draw(tab, [(600, 220)])
+  send_and_skip(tab)
+  tab.click("Plan sol 2")
+  draw(tab, [(842, 330)])
+  tab.visit("/?mission=labyrinth&seed=5")
+  tab.visit("/")
+  expect tab.address() == address(77) and text_of(tab, "#sol") == "Sol 2 of 2"
+  expect figures(tab) == "300 | 0 | 0" and battery(tab) == "685 m left"
+  send_and_skip(tab)
+  expect report(tab) == "Sol 2 · Yours was rover 82 | Mission complete"
+  expect text_of(tab, "#report .earned") == "★ Take every sample | ★ Send no plan with over 3 stuck"
+}
+
+type Passed = ended | cleared | unplayable
+
+test "a bare address passes over a try that isn't under way, or can't be read" {
+  set_time_limit(240s)
+  tab = game_at(:line_drawn)
+  tab.visit(address(2))
+  draw(tab, [(690, 440)])
+  match each(Passed.all) {
+    :ended => send_and_skip(tab)
+    :cleared => tab.click("Clear")
+    :unplayable => {
+      text = tab.stored(:local, "try/first_tracks/2")?.replace(`"x":100`, `"x":300`)
+      tab.store(:local, "try/first_tracks/2", text, is_heard: false)
+    }
+  }
+
+  tab.visit("/")
+  expect tab.address() == address(1) and battery(tab) == "850 m left"
+}
+
+test "an address that names only a mission starts a new try" {
+  set_time_limit(120s)
+  tab = game_at(:line_drawn)
+  tab.visit("/?mission=first_tracks")
+  expect tab.address() != address(1) and battery(tab) == "950 m left"
+}
+
+test "the ten most recently played are kept, and one that can't be read is the first to go" {
+  set_time_limit(240s)
+  tab = open_game()
+  for seed in [1, 2, 3, 4, 5, 6, 7, 8, 9, 10, 1] { play(tab, seed) }
+  tab.visit(address(2))
+  tab.visit(address(11))
+  expect kept_seeds(tab) == [1, 2, 3, 4, 5, 6, 7, 8, 9, 10]
+  play(tab, 11)
+  expect kept_seeds(tab) == [1, 3, 4, 5, 6, 7, 8, 9, 10, 11]
+  tab.store(:local, "try/first_tracks/9", "?")
+  play(tab, 12)
+  expect kept_seeds(tab) == [1, 3, 4, 5, 6, 7, 8, 10, 11, 12]
+
+  // A try that couldn't be saved takes no other's place.
+  tab.set_storage_full(true)
+  play(tab, 13)
+  expect kept_seeds(tab) == [1, 3, 4, 5, 6, 7, 8, 10, 11, 12]
+}
