@@ -19,7 +19,7 @@ view Page() {
     </header>
     <main>
       <div class="orders">
-        if game.report is some(drive) { <Report drive={drive}/> } else { <Briefing/> }
+        if game.report is some(drive) { <Report key={game.plan_number} drive={drive}/> } else { <Briefing/> }
       </div>
       <div class="stage"><MapCanvas/><Hint/><Delay/></div>
       <div class="under-map"><Legend/><Tools/></div>

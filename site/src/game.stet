@@ -1,5 +1,7 @@
 // The expedition that's being played.
+import page
 import router
+import storage
 import widgets/dialog
 import ./progress
 import ./rules/expedition { Expedition }
@@ -10,8 +12,14 @@ import ./shelf { KeptTry, TryName }
 
 const abandon_question = "Abandon this mission?"
 
-// A try, and what the browser had kept of it when this tab last looked.
-data Attempt { mission_id: MissionId, trip: Expedition, kept: KeptTry? = none }
+data Attempt {
+  mission_id: MissionId,
+  trip: Expedition,
+  // It's given an id when it's first kept.
+  id: Text? = none,
+  // What the browser had under its name when this tab last looked.
+  kept: KeptTry? = none,
+}
 
 var attempt = opening_attempt()
 
@@ -47,7 +55,7 @@ fn blank(name: TryName) -> Attempt {
 fn resumed(name: TryName) -> Attempt? {
   kept = try shelf.find(name)
   played = try replayed(name.mission_id.mission(), name.seed, kept.logbook)
-  Attempt { mission_id: name.mission_id, trip: played, kept }
+  Attempt { mission_id: name.mission_id, trip: played, id: kept.id, kept }
 }
 
 fn linked_mission() -> MissionId {
@@ -110,7 +118,9 @@ pub fn send() {
 
 pub fn receive() {
   @attempt.trip.receive()
-  keep()
+
+  // This isn't the player's move, so it mustn't bring back a try that another tab has abandoned.
+  if shelf.find(@try_name) is not none { keep() }
 }
 
 pub fn begin_next_sol() {
@@ -119,9 +129,39 @@ pub fn begin_next_sol() {
   start_planning()
 }
 
+// Saves the try, unless another tab has got there first, and then this one shows that tab's. It
+// looks again each time, since a tab that was frozen may not have heard.
 pub fn keep() {
-  if @is_safely_kept or (@attempt.kept is none and not @is_under_way) { return }
-  if shelf.keep(@try_name, @trip) is some(kept) { @attempt.kept = kept }
+  if @is_safely_kept or (@attempt.id is none and not @is_under_way) { return }
+  if shelf.find(@try_name) is some(kept) and not may_replace(kept) {
+    if take_up_kept_try() { return }
+  }
+
+  id = @attempt.id else page.uuid()
+  kept = shelf.keep(@try_name, id, @trip) else return
+  @attempt.id = id
+  @attempt.kept = kept
+}
+
+fn may_replace(kept: KeptTry) -> Bool {
+  (@attempt.id is none or @attempt.id == kept.id) and @trip.logbook().follows(kept.logbook)
+}
+
+live other_tabs = storage.watch(shelf.key_prefix, on.outside_change: hear_other_tabs())
+
+fn hear_other_tabs() {
+  found = shelf.find(@try_name)
+  if found == @attempt.kept { return }
+  @attempt.kept = found
+  kept = found else return
+  if kept.logbook.follows(@trip.logbook()) { _ = take_up_kept_try() } else { keep() }
+}
+
+// Returns false if it can't be read.
+fn take_up_kept_try() -> Bool {
+  @attempt = resumed(@try_name) else return false
+  @plan_number += 1
+  true
 }
 
 fn start_planning() {

@@ -7,6 +7,7 @@ import ./player {
 with test_tabs
 
 const seed_77 = "/?mission=first_tracks&seed=77"
+const key_77 = "try/first_tracks/77"
 
 fn real_rover_after(tab: BrowserTab, places: [(Int, Int)]) -> Text {
   draw(tab, places)
@@ -146,11 +147,10 @@ test "a kept try that can't be read starts over, and costs no stars and no other
   tab.visit(seed_77)
   draw(tab, [(600, 220)])
   tab.click("Send to Mars")
-  key = "try/first_tracks/77"
-  text = tab.stored(:local, key) else panic("the try wasn't kept")
+  text = tab.stored(:local, key_77) else panic("the try wasn't kept")
   tab.store(
     :local,
-    key,
+    key_77,
     each(text.first_bytes(500), text.replace(`"x":100`, `"x":300`)),
     is_heard: false,
   )
@@ -161,4 +161,99 @@ test "a kept try that can't be read starts over, and costs no stars and no other
   expect battery(tab) == "750 m left" and tab.is_visible("Mission 3, Nose to the Wall: 2 stars")
   tab.visit("/?mission=first_tracks&seed=1")
   expect battery(tab) == "850 m left"
+}
+
+fn open_two_tabs() -> (BrowserTab, BrowserTab) {
+  (open_game(address: seed_77), open_game(address: seed_77))
+}
+
+test "once one tab has sent a plan, another shows it, and can't send a different one" {
+  set_time_limit(120s)
+  (first, second) = open_two_tabs()
+  draw(first, [(600, 220)])
+  expect battery(second) == "420 m left"
+  first.click("Send to Mars")
+  second.press_in(player.map, "right")
+  for key in ["enter", "ctrl+enter"] { second.press(key) }
+  expect text_of(second, "#leg") == "Your plan is on its way to Mars"
+  wait(12s)
+  for tab in [first, second, first, second] {
+    expect report(tab) == "Sol 1 · Yours was rover 272 | Parked for the night"
+    expect figures(tab) == "0 | 300 | 0"
+    tab.reload()
+  }
+
+  // The second sol's wait starts from its beginning, in the tab that didn't send it too.
+  second.click("Plan sol 2")
+  draw(first, [(842, 330)])
+  first.click("Send to Mars")
+  expect text_of(second, "#leg") == "Your plan is on its way to Mars"
+}
+
+test "two tabs take turns at a line, and neither undoes the other's stroke" {
+  set_time_limit(120s)
+  (first, second) = open_two_tabs()
+  draw(first, [(202, 400)])
+  draw(second, [(302, 400)])
+  expect battery(first) == "750 m left" and first.is_disabled("Undo")
+  second.click("Undo")
+  expect battery(first) == "850 m left"
+
+  // A different try is no reason to forget anything.
+  draw(open_game(), [(202, 400)])
+  expect second.is_enabled("Redo")
+}
+
+test "a tab that hasn't heard of a sent plan can't change it, whatever it does next" {
+  set_time_limit(240s)
+  tab = open_game(address: seed_77)
+  draw(tab, [(600, 220)])
+  drawn = tab.stored(:local, key_77) else panic("the try wasn't kept")
+  draw(tab, [(842, 330)])
+  sent = drawn.replace(`"drawing"`, `"sent"`)
+  tab.store(:local, key_77, sent, is_heard: false)
+  for key in each("ctrl+enter", "ctrl+z", "c", "left enter").words() {
+    tab.press_in(player.map, key)
+  }
+
+  expect tab.stored(:local, key_77) == sent and battery(tab) == "420 m left"
+  skip_to_report(tab)
+  expect report(tab) == "Sol 1 · Yours was rover 272 | Parked for the night"
+}
+
+test "a stroke that another tab saves at the moment of sending doesn't take the plan back" {
+  set_time_limit(120s)
+  tab = open_game(address: seed_77)
+  draw(tab, [(600, 220)])
+  late_stroke = tab.stored(:local, key_77)
+  draw(tab, [(842, 330)])
+  tab.click("Send to Mars")
+  tab.store(:local, key_77, late_stroke)
+  tab.reload()
+  expect tab.is_visible("No going back now") and battery(tab) == "155 m left"
+}
+
+test "a try that one tab abandons isn't brought back by another, and gives way to a second try" {
+  set_time_limit(120s)
+  (first, second) = open_two_tabs()
+  draw(first, [(600, 220)])
+  first.click("Send to Mars")
+  first.click("Mission 2, Eye of the Needle: 0 stars")
+  first.click("Abandon")
+  skip_to_report(second)
+  first.visit(seed_77)
+  expect second.is_visible("Parked for the night") and battery(first) == "950 m left"
+  draw(first, [(202, 400)])
+  expect battery(first) == "850 m left" and battery(second) == "850 m left"
+}
+
+test "a tab whose try has been forgotten asks before leaving, until a move keeps it again" {
+  set_time_limit(120s)
+  tab = game_at(:report_shown)
+  tab.store(:local, "try/first_tracks/1", none)
+  has_moved = each(false, true)
+  if has_moved { tab.click("Plan sol 2") }
+  tab.reload()
+  expect times_asked(tab) == Int(not has_moved)
+  expect text_of(tab, "#sol") == "Sol {1 + Int(has_moved)} of 2"
 }

@@ -44,7 +44,6 @@ pub live steps_received: F64? = if game.is_drawing or @leg is not none {
 pub fn send() {
   if not drawing.has_line { return }
   drawing.finish_stroke()
-  @seconds_since_sent = 0.0
   game.send()
 }
 
@@ -55,7 +54,9 @@ pub fn skip_ahead() {
 
 task listen {
   run while @is_busy
+  restart on game.plan_number
 
+  @seconds_since_sent = 0.0
   var last_frame = await Window.next_frame()
   while @seconds_since_sent < @total_seconds {
     now = await Window.next_frame()

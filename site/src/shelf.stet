@@ -5,12 +5,14 @@ import ./rules/expedition { Expedition }
 import ./rules/logbook { Logbook }
 import ./rules/missions { MissionId }
 
-const key_prefix = "try/"
+pub const key_prefix = "try/"
 const capacity = 10
 
 pub data TryName { mission_id: MissionId, seed: u32 }
 
 pub data KeptTry {
+  // This tells a try from a second one on the same seed.
+  id: Text,
   // The try that was played last has the highest turn. A clock could be set back, and this can't.
   turn: Int,
   // The logbook implies this, but it takes a while to play a logbook through.
@@ -47,11 +49,11 @@ pub fn tries_under_way() -> List<TryName> {
 }
 
 // Returns what's now kept, or none if it couldn't be saved.
-pub fn keep(name: TryName, trip: Expedition) -> KeptTry? {
+pub fn keep(name: TryName, id: Str, trip: Expedition) -> KeptTry? {
   others = contents().filter(((other, _)) => other != name)
   last_turn = others.first()?.1?.turn else 0
   turn = last_turn.checked_add(1) else last_turn
-  kept = KeptTry { turn, is_under_way: trip.is_under_way(), logbook: trip.logbook() }
+  kept = KeptTry { id, turn, is_under_way: trip.is_under_way(), logbook: trip.logbook() }
   if not Storage.set(:local, name.key(), json.encode(kept)) { return none }
   for index in capacity - 1..others.size { forget(others[index].0) }
   kept

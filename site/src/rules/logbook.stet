@@ -9,6 +9,25 @@ import ./vector { Vector }
 pub data Logbook { earlier_lines: List<List<Vector>>, line: List<Vector>, stage: Stage }
 pub Logbook is Json
 
+pub spec fn Logbook.has_sent(self, sol: Int, line: [Vector]) -> Bool {
+  if 1 <= sol <= @earlier_lines.size { return @earlier_lines[sol - 1] == line }
+  sol == @earlier_lines.size + 1 and @stage != :drawing and @line == line
+}
+
+// Whether a player could get here from there. A line that hasn't been sent may still be redrawn.
+pub fn Logbook.follows(self, earlier: Logbook) -> Bool {
+  // No plan that has been sent is changed or taken back.
+  claim every sol: Int, line: List<Vector> {
+    if result and earlier.has_sent(sol, line) { @has_sent(sol, line) }
+  }
+
+  sols = earlier.earlier_lines.size
+  if not @earlier_lines.starts_with(earlier.earlier_lines) { return false }
+  if earlier.stage == :drawing { return true }
+  if @earlier_lines.size > sols { return @earlier_lines[sols] == earlier.line }
+  @line == earlier.line and Int(@stage) >= Int(earlier.stage)
+}
+
 // Plays a try again from its logbook. This is none if no try could have written that.
 pub fn replayed(take mission: Mission, seed: u32, logbook: Logbook) -> Expedition? {
   claim never panics

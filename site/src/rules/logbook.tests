@@ -79,6 +79,27 @@ test "a try carries on from each of its endings" {
   expect trip.ending() == ending and reloaded(trip) == trip
 }
 
+test "a logbook follows from each earlier one, and from no later one that has got further" (
+  moves: Moves,
+) {
+  var trip = after([]), earlier = List<Logbook>()
+  for move in moves {
+    earlier.push(trip.logbook())
+    make(edit trip, move)
+    now = trip.logbook()
+    for past in earlier {
+      has_got_further = (now.earlier_lines.size, now.stage) != (past.earlier_lines.size, past.stage)
+      expect now.follows(past) and past.follows(now) == not has_got_further
+    }
+  }
+}
+
+test "two logbooks that have sent different plans don't follow from each other" {
+  east = after([:stroke(130, 100)] + List.filled(each(1..=3), Move.advance)).logbook()
+  north = after([:stroke(100, 70)] + List.filled(each(1..=3), Move.advance)).logbook()
+  expect not east.follows(north)
+}
+
 type Damage = no_line | jump | wrong_start | too_long | empty_plan_sent | sol_missing | past_the_end
 
 test "a logbook that no try could have written isn't played" {
