@@ -2,6 +2,7 @@
 import page
 import router
 import storage
+import tab
 import widgets/dialog
 import ./progress
 import ./rules/expedition { Expedition }
@@ -148,6 +149,13 @@ fn may_replace(kept: KeptTry) -> Bool {
 }
 
 live other_tabs = storage.watch(shelf.key_prefix, on.outside_change: hear_other_tabs())
+
+// A tab that's frozen in the background hears nothing.
+task catch_up_when_shown {
+  run while tab.visible
+
+  hear_other_tabs()
+}
 
 fn hear_other_tabs() {
   found = shelf.find(@try_name)

@@ -1,5 +1,7 @@
 import test_tabs { BrowserTab }
 import ./player { battery, draw, figures, game_at, open_game, report, send_and_skip, text_of }
+import ./rules/route { extended }
+import ./rules/vector { Vector }
 
 with test_tabs
 
@@ -78,4 +80,38 @@ test "the ten most recently played are kept, and one that can't be read is the f
   tab.set_storage_full(true)
   play(tab, 13)
   expect kept_seeds(tab) == [1, 3, 4, 5, 6, 7, 8, 10, 11, 12]
+}
+
+// The most that a try can hold is the Labyrinth's four sols, each with its battery run flat.
+fn longest_try() -> Text {
+  var trip = Expedition(MissionId.labyrinth.mission(), 5)
+  for sol in 1..=4 {
+    for turn in 0..20 {
+      trip.draw(extended(trip.plan.route(), Vector(40.0 + 61.0 * F64(turn % 2), 480.0 + F64(turn))))
+    }
+
+    if sol == 4 { break }
+    trip.send()
+    trip.receive()
+    trip.begin_next_sol()
+  }
+
+  json.encode(KeptTry { id: "longest", turn: 1, is_under_way: true, logbook: trip.logbook() })
+}
+
+test "the longest try carries on, from among ten of its size" {
+  set_time_limit(240s)
+  text = longest_try()
+  tab = open_game()
+  for seed in 1..=10 { tab.store(:local, "try/labyrinth/{seed}", text) }
+  tab.visit("/?mission=labyrinth&seed=5")
+  expect text_of(tab, "#sol") == "Sol 4 of 4" and battery(tab) == "Empty"
+  tab.click("Clear")
+  tab.click("Undo")
+  tab.store(:local, "try/labyrinth/5", text.replace(`"drawing"`, `"sent"`), is_heard: false)
+  tab.hide()
+  tab.show()
+  expect tab.is_visible("No going back now")
+  player.skip_to_report(tab)
+  expect tab.is_visible("Out of time")
 }
