@@ -20,3 +20,10 @@ test "keys don't change the plan behind the instructions" {
   for key in ["c", "escape"] { tab.press(key) }
   expect tab.count(role(:dialog)) == 0 and battery(tab) == "850 m left"
 }
+
+test "a double click on Got it only closes the instructions" {
+  tab = open_game(address: "/?mission=first_tracks&seed=77")
+  tab.click("How to play")
+  tab.double_click("Got it")
+  expect tab.count(role(:dialog)) == 0 and battery(tab) == "950 m left" and tab.is_disabled("Undo")
+}
