@@ -15,7 +15,7 @@ It's written in Stet, whose pages are experimental. It has been tried only in Ch
 
 - **Drag or click** on the map to extend the line, as far as the battery lasts. Or aim with the arrow
   keys and draw with Enter. The **?** button lists the other keys. A touch that the browser
-  interrupts is undone, and Redo brings it back.
+  interrupts is undone, and Redo brings it back. A double click that closes a dialog does nothing more.
 - **End the sol in a gold ring** to take its sample. A mission has a sol for each ring, and one to
   spare. A stuck rover ends it.
 - **Pass through a landmark's green glow** to gather the cloud, or **draw into a cliff** to line it

@@ -1,5 +1,6 @@
 import widgets/dialog
 import widgets/tooltips
+import ./dialog_guard
 import ./game
 import ./keys
 import ./views/briefing { Briefing, Legend }
@@ -11,7 +12,7 @@ import ./views/mission_bar { MissionBar }
 import ./views/report { Goals, NextStep, Report }
 
 view Page() {
-  <div class="page dark" on.keydown={keys.run_shortcut(event)}>
+  <div class="page dark" on.mount={dialog_guard.listen()} on.keydown={keys.run_shortcut(event)}>
     <header>
       <h1>"Twenty Minutes " <span>"to Mars"</span></h1>
       <MissionBar/>
