@@ -1,6 +1,7 @@
-import test_tabs { BrowserTab, TestColor, wait }
-import ../player { color_at, draw, open_game, send_and_skip }
+import test_tabs { BrowserTab, TestColor, css, wait }
+import ../player { click_on_map, color_at, draw, figures, open_game, send_and_skip }
 import ../rules/expedition { Expedition }
+import ../rules/grid { Point }
 import ../rules/missions { MissionId }
 import ../rules/route { extended }
 import ../rules/rover { Rover }
@@ -57,4 +58,33 @@ test "a ring is painted at the radius that gives a sample, and a cliff where it 
   wait(1s)
   expect [862, 866, 870].map(x => color_at(tab, x, 330).g > 200) == [false, true, false]
   expect color_at(tab, 885, 85).b > 100 and color_at(tab, 885, 160).b < 60
+}
+
+// A line to Opal Alcove, which leaves some rovers against a cliff and some just short of the ring.
+const to_the_alcove: List<(Int, Int)> = [(270, 420), (250, 290), (240, 130), (323, 54)]
+
+fn open_at_the_alcove() -> (BrowserTab, Expedition) {
+  var trip = Expedition(MissionId.labyrinth.mission(), 5)
+  for (x, y) in to_the_alcove {
+    trip.draw(extended(trip.plan.route(), Vector(F64(x), F64(y))))
+  }
+
+  tab = open_game(address: "/?mission=labyrinth&seed=5")
+  click_on_map(tab, to_the_alcove)
+  tab.hover(css("h1"))
+  wait(3s)
+  (tab, trip)
+}
+
+fn is_green(color: TestColor) -> Bool { color.g > color.r + 40 and color.g > color.b + 20 }
+
+test "rovers that are held against a cliff aren't green, and trails in a landmark's glow are" {
+  set_time_limit(120s)
+  (tab, trip) = open_at_the_alcove()
+  expect figures(tab) == "264 | 33 | 3"
+  under_cliff = Point.nearest(Vector(320.0, 280.0))
+  held = trip.plan.last_frame().cloud.filter(rover => rover.position.is_within(45, under_cliff))
+  expect held.size >= 10 and held.all(rover => rover.is_touching_cliff and rover.sighting is none)
+  for rover in held { expect not is_green(color_under(tab, rover)) }
+  expect is_green(color_at(tab, 236, 150)) and color_at(tab, 236, 150).g > 180
 }
