@@ -20,7 +20,11 @@ view Page() {
     </header>
     <main>
       <div class="orders">
-        if game.report is some(drive) { <Report key={game.plan_number} drive={drive}/> } else { <Briefing/> }
+        if game.report is some(drive) {
+          <Report key={game.plan_number} drive={drive}/>
+        } else {
+          <Briefing/>
+        }
       </div>
       <div class="stage"><MapCanvas/><Hint/><Delay/></div>
       <div class="under-map"><Legend/><Tools/></div>

@@ -18,7 +18,7 @@ pub fn paint_trails(sheet: Sheet, from: Frame, to: Frame) {
     for look in [Look.unsure, Look.corrected] {
       sheet.pen.begin_path()
       for index in batch..rover_count by trail_batches {
-        if look_of(from.cloud[index]) != look { continue }
+        if trail_look(from.cloud[index], to.cloud[index]) != look { continue }
         (start, end) = (from.cloud[index].position.meters(), to.cloud[index].position.meters())
         sheet.pen.move_to(start.x, start.y)
         sheet.pen.line_to(end.x, end.y)
@@ -36,8 +36,23 @@ table Look  | color: Str {
 }
 
 fn look_of(rover: Rover) -> Look {
+  claim (result.color == colors.corrected) == is_being_corrected(rover)
+  claim (result.color == colors.stuck) == rover.is_stuck
+
   if rover.is_stuck { return :stuck }
   if rover.sighting is not none or rover.is_touching_cliff { :corrected } else { :unsure }
+}
+
+// The look of the step from one to the other.
+fn trail_look(from: Rover, to: Rover) -> Look {
+  claim if not from.is_stuck { (result.color == colors.corrected) == is_being_corrected(to) }
+
+  look_of(from)
+}
+
+// rover.stet proves that a sighting means a clear view of a landmark, and a correction by it.
+spec fn is_being_corrected(rover: Rover) -> Bool {
+  rover.sighting is not none and not rover.is_stuck
 }
 
 pub fn paint_line(sheet: Sheet, route: [Vector]) {
