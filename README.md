@@ -19,7 +19,8 @@ It's written in Stet, whose pages are experimental. It has been tried only in Ch
 - **End the sol in a gold ring** to take its sample. A mission has a sol for each ring, and one to
   spare. A stuck rover ends it.
 - **Pass through a landmark's green glow** to gather the cloud, or **draw into a cliff** to line it
-  up. Each night an orbiter finds the rover, so every sol starts with no doubt.
+  up. A rover and its trail are green just while a landmark corrects it, and otherwise violet while
+  it's against a cliff. Each night an orbiter finds the rover, so every sol starts with no doubt.
 - Each of the six missions has three stars: one for every sample, one for keeping the spare sol, and
   one for sending no plan with more than 3 rovers stuck. The browser keeps your best.
 

@@ -3,9 +3,10 @@
 @palette { color: #ffb454; gray: warm }
 
 :root {
-  /* These four mean the same as they do on the map, in src/paint/colors.stet. */
+  /* These five mean the same as they do on the map, in src/paint/colors.stet. */
   --possible: #bdf1ff;
   --corrected: #6dffb0;
+  --at-cliff: #e08cff;
   --stuck: #ff5f5f;
   --target: #ffd75e;
 

@@ -1,6 +1,7 @@
 // What the colors on the map mean. style.css gives them the same meanings.
 pub const possible = "#bdf1ff"
 pub const corrected = "#6dffb0"
+pub const at_cliff = "#e08cff"
 pub const stuck = "#ff5f5f"
 pub const target = "#ffd75e"
 pub const real = "#ff9a3c"

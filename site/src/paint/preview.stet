@@ -15,7 +15,7 @@ const trail_batches = 5
 pub fn paint_trails(sheet: Sheet, from: Frame, to: Frame) {
   sheet.pen.line_cap = :butt
   for batch in 0..trail_batches {
-    for look in [Look.unsure, Look.corrected] {
+    for look in [Look.unsure, Look.at_cliff, Look.corrected] {
       sheet.pen.begin_path()
       for index in batch..rover_count by trail_batches {
         if trail_look(from.cloud[index], to.cloud[index]) != look { continue }
@@ -31,6 +31,7 @@ pub fn paint_trails(sheet: Sheet, from: Frame, to: Frame) {
 
 table Look  | color: Str {
   unsure    | colors.possible
+  at_cliff  | colors.at_cliff
   corrected | colors.corrected
   stuck     | colors.stuck
 }
@@ -38,16 +39,18 @@ table Look  | color: Str {
 fn look_of(rover: Rover) -> Look {
   claim (result.color == colors.corrected) == is_being_corrected(rover)
   claim (result.color == colors.stuck) == rover.is_stuck
+  claim (result.color == colors.at_cliff) == (rover.is_touching_cliff and not rover.is_stuck and rover.sighting is none)
 
   if rover.is_stuck { return :stuck }
-  if rover.sighting is not none or rover.is_touching_cliff { :corrected } else { :unsure }
+  if rover.sighting is not none { return :corrected }
+  if rover.is_touching_cliff { :at_cliff } else { :unsure }
 }
 
-// The look of the step from one to the other.
+// The look of the step from one to the other. The step into a pit is drawn as any other is.
 fn trail_look(from: Rover, to: Rover) -> Look {
-  claim if not from.is_stuck { (result.color == colors.corrected) == is_being_corrected(to) }
+  claim (result.color == colors.corrected) == is_being_corrected(to)
 
-  look_of(from)
+  if to.is_stuck and not from.is_stuck { :unsure } else { look_of(to) }
 }
 
 // rover.stet proves that a sighting means a clear view of a landmark, and a correction by it.

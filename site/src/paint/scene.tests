@@ -77,14 +77,15 @@ fn open_at_the_alcove() -> (BrowserTab, Expedition) {
 }
 
 fn is_green(color: TestColor) -> Bool { color.g > color.r + 40 and color.g > color.b + 20 }
+fn is_violet(color: TestColor) -> Bool { color.r > color.g + 40 and color.b > color.r }
 
-test "rovers that are held against a cliff aren't green, and trails in a landmark's glow are" {
+test "rovers that are held against a cliff are violet, and trails in a landmark's glow are" {
   set_time_limit(120s)
   (tab, trip) = open_at_the_alcove()
   expect figures(tab) == "264 | 33 | 3"
   under_cliff = Point.nearest(Vector(320.0, 280.0))
   held = trip.plan.last_frame().cloud.filter(rover => rover.position.is_within(45, under_cliff))
   expect held.size >= 10 and held.all(rover => rover.is_touching_cliff and rover.sighting is none)
-  for rover in held { expect not is_green(color_under(tab, rover)) }
+  for rover in held { expect is_violet(color_under(tab, rover)) }
   expect is_green(color_at(tab, 236, 150)) and color_at(tab, 236, 150).g > 180
 }

@@ -18,6 +18,7 @@ ul { margin: 0; padding: 0; list-style: none }
 .sand { color: #e6ab6e }
 .pit { color: var(--stuck) }
 .gathers { color: var(--corrected) }
+.lines-up { color: var(--at-cliff) }
 .ring { color: var(--target) }
 
 /* A turned map has the rover at the bottom, where the hint would cover it. */

@@ -48,9 +48,15 @@ view Instructions() {
   <ul>
     <li><b class="sand">"Sand"</b>" makes wheels slip, and scatters the rovers."</li>
     <li><b class="pit">"Pits"</b>" keep any rover that touches them."</li>
-    <li><b class="gathers">"Landmarks"</b>" gather the rovers that can see them."</li>
     <li>
-      <b class="gathers">"Cliffs"</b>" are safe to bump. Draw into one to line the rovers up."
+      <b class="gathers">"Landmarks"</b>
+      " gather the rovers that can see them. A rover and its trail are "
+      <b class="gathers">"green"</b>" just while a landmark is correcting it."
+    </li>
+    <li>
+      <b class="lines-up">"Cliffs"</b>
+      " are safe to bump. Draw into one to line the rovers up. A rover that's against one is "
+      <b class="lines-up">"violet"</b>", unless a landmark is correcting it."
     </li>
     <li><b class="ring">"Rings"</b>" give a sample if the sol ends inside one."</li>
   </ul>

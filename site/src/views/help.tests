@@ -27,3 +27,10 @@ test "a double click on Got it only closes the instructions" {
   tab.double_click("Got it")
   expect tab.count(role(:dialog)) == 0 and battery(tab) == "950 m left" and tab.is_disabled("Undo")
 }
+
+test "the instructions say what green and violet mean" {
+  tab = open_game()
+  tab.click("How to play")
+  expect tab.has_text(role(:dialog), "are green just while a landmark is correcting it")
+  expect tab.has_text(role(:dialog), "against one is violet")
+}
