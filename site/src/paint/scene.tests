@@ -78,6 +78,11 @@ fn open_at_the_alcove() -> (BrowserTab, Expedition) {
 
 fn is_green(color: TestColor) -> Bool { color.g > color.r + 40 and color.g > color.b + 20 }
 fn is_violet(color: TestColor) -> Bool { color.r > color.g + 40 and color.b > color.r }
+fn is_pale_blue(color: TestColor) -> Bool { color.b > 200 and color.b > color.r + 30 }
+
+fn is_a_dot(color: TestColor) -> Bool {
+  is_pale_blue(color) or is_violet(color) or (is_green(color) and color.g > 200)
+}
 
 test "rovers that are held against a cliff are violet, and trails in a landmark's glow are" {
   set_time_limit(120s)
@@ -88,4 +93,16 @@ test "rovers that are held against a cliff are violet, and trails in a landmark'
   expect held.size >= 10 and held.all(rover => rover.is_touching_cliff and rover.sighting is none)
   for rover in held { expect is_violet(color_under(tab, rover)) }
   expect is_green(color_at(tab, 236, 150)) and color_at(tab, 236, 150).g > 180
+}
+
+test "the rovers that stop just short of a ring show over its name" {
+  set_time_limit(120s)
+  (tab, trip) = open_at_the_alcove()
+  ring = trip.mission.sites[0].position
+  short = trip.plan.last_frame().cloud.filter(rover => {
+    rover.position.is_within(70, ring) and not rover.position.is_within(26, ring)
+  })
+
+  expect short.size >= 3
+  for rover in short { expect is_a_dot(color_under(tab, rover)) }
 }
