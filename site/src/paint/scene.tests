@@ -106,3 +106,25 @@ test "the rovers that stop just short of a ring show over its name" {
   expect short.size >= 3
   for rover in short { expect is_a_dot(color_under(tab, rover)) }
 }
+
+test "nothing that marks a place is painted over a possible rover, on a large map or a small one" {
+  set_time_limit(240s)
+
+  // The cloud ends on a landmark, on its name, on a ring's edge and on the ring's name.
+  (x, y) = each((660, 172), (660, 200), (814, 330), (840, 369))
+  var trip = Expedition(MissionId.first_tracks.mission(), 1)
+  for place in [Vector(600.0, 220.0), Vector(F64(x), F64(y))] {
+    trip.draw(extended(trip.plan.route(), place))
+  }
+
+  tab = open_game()
+  click_on_map(tab, [(600, 220), (x, y)])
+  tab.hover(css("h1"))
+  for (width, height) in [(1280, 800), (568, 320)] {
+    tab.resize(width, height, pixel_ratio: 2.0)
+    wait(3s)
+    for rover in trip.plan.last_frame().cloud[..40] {
+      if not rover.is_stuck { expect is_a_dot(color_under(tab, rover)) }
+    }
+  }
+}
