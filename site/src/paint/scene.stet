@@ -80,10 +80,12 @@ fn paint_foreground(sheet: Sheet, trails: Trails) {
     // The rovers that might have been fade behind the one that was.
     sheet.faded(0.4, () => paint_plan(sheet, trails))
     paint_places(sheet)
+    sheet.faded(0.4, () => paint_cloud(sheet))
     track.paint_drive(sheet, drive.track, steps)
   } else {
     paint_plan(sheet, trails)
     paint_places(sheet)
+    paint_cloud(sheet)
     paint_waiting_rover(sheet)
   }
 }
@@ -97,12 +99,16 @@ fn paint_plan(sheet: Sheet, trails: Trails) {
     preview.paint_cursor(sheet, line_end, cursor, F64(game.trip.plan.meters_left()))
   }
 
-  if shown_step() == 0 { return }
   for index, landmark in game.trip.plan.terrain.landmarks {
     preview.paint_sightings(sheet, cloud, index, landmark.position.meters())
   }
+}
 
-  preview.paint_cloud(sheet, cloud)
+// This goes over the places, so that no name, ring or landmark hides a possible rover.
+fn paint_cloud(sheet: Sheet) {
+  if shown_step() > 0 {
+    preview.paint_cloud(sheet, game.trip.plan.frames[shown_step()].cloud)
+  }
 }
 
 fn paint_waiting_rover(sheet: Sheet) {
