@@ -128,3 +128,16 @@ test "nothing that marks a place is painted over a possible rover, on a large ma
     }
   }
 }
+
+test "on a small phone on its side, Opal Alcove isn't printed over The Minotaur" {
+  set_time_limit(120s)
+  tab = open_game(address: "/?mission=labyrinth&seed=5")
+  tab.resize(568, 320, pixel_ratio: 2.0)
+  wait(1s)
+
+  // This runs through the name, which is under its landmark and about 76 pixels wide.
+  (x, y) = (player.pixels(tab, 150), player.pixels(tab, 70) + 16.0)
+  row = List.filled_by(76, at => tab.color_at(player.map, x - 38.0 + F64(at), y))
+  expect row.count(color => color.r > 180 and color.b > 200) >= 10
+  expect row.count(color => color.r > 200 and color.b < 120) == 0
+}
