@@ -2,12 +2,34 @@
 import browser
 import math { tau }
 import ../rules/grid { Point }
-import ../rules/mission { Site }
+import ../rules/mission { Mission, Site }
 import ../rules/terrain { Ground, Landmark }
 import ../rules/vector { Vector }
 import ./colors
+import ./names { place_names }
 import ./sheet { Sheet }
 import ./sprites
+
+pub fn paint_places(sheet: Sheet, mission: Mission, is_sampled: fn(Int) -> Bool) {
+  var labels = List<(Text, Text)>()
+  for landmark in mission.terrain.landmarks {
+    paint_landmark(sheet, landmark)
+    labels.push((landmark.name, "#d5ffe8"))
+  }
+
+  for index, site in mission.sites {
+    (mark, color) = if is_sampled(index) { ("✓", "#d8c6b4") } else { ("◆", colors.target) }
+    paint_ring(sheet, site, color, if is_sampled(index) { 1.0 } else { 2.2 })
+    labels.push(("{mark} {site.name}", color))
+  }
+
+  widths = labels.map(((text, _)) => sheet.label_width(text))
+  for index, patch in place_names(mission, widths, sheet.viewport) {
+    Vector { x, y } = patch?.middle() else continue
+    (text, color) = labels[index]
+    sheet.upright_at(sheet.viewport.place_at(x, y), () => sheet.label(text, color))
+  }
+}
 
 pub fn paint_glow(sheet: Sheet, ground: Ground, landmark: Landmark) {
   Vector { x, y } = landmark.position.meters()
@@ -21,9 +43,8 @@ pub fn paint_glow(sheet: Sheet, ground: Ground, landmark: Landmark) {
   sheet.stroke("{colors.corrected}90", 1.0)
 }
 
-pub fn paint_landmark(sheet: Sheet, landmark: Landmark) {
+fn paint_landmark(sheet: Sheet, landmark: Landmark) {
   sheet.upright_at(landmark.position.meters(), () => {
-    sheet.label(landmark.name, 20.0, "#d5ffe8")
     sheet.pen.translate(0, 8)
     sprites.paint_landmark(sheet, landmark.kind)
   })
@@ -43,14 +64,9 @@ fn edge_of_view(ground: Ground, landmark: Landmark) -> List<Vector> {
   })
 }
 
-pub fn paint_site(sheet: Sheet, site: Site, is_sampled: Bool) {
-  center = site.position.meters()
-  color = if is_sampled { "#d8c6b4" } else { colors.target }
-  sheet.trace_circle(center, F64(site.radius))
+fn paint_ring(sheet: Sheet, site: Site, color: Str, width: F64) {
+  sheet.trace_circle(site.position.meters(), F64(site.radius))
   sheet.fill("{color}24")
   sheet.stroke("{colors.ink}80", 4.5)
-  sheet.stroke(color, if is_sampled { 1.0 } else { 2.2 })
-  mark = if is_sampled { "✓" } else { "◆" }
-  below = center + sheet.viewport.down() * F64(site.radius)
-  sheet.upright_at(below, () => sheet.label("{mark} {site.name}", 13.0, color))
+  sheet.stroke(color, width)
 }

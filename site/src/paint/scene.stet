@@ -7,7 +7,7 @@ import ../radio
 import ../rules/plan { Plan }
 import ../rules/vector { Vector }
 import ./ground { paint_ground, shaded_relief }
-import ./places { paint_landmark, paint_site }
+import ./places
 import ./preview
 import ./sheet { Sheet, spare_canvas }
 import ./sprites
@@ -118,8 +118,5 @@ fn paint_waiting_rover(sheet: Sheet) {
 }
 
 fn paint_places(sheet: Sheet) {
-  for landmark in game.trip.plan.terrain.landmarks { paint_landmark(sheet, landmark) }
-  for index, site in game.trip.mission.sites {
-    paint_site(sheet, site, game.trip.has_sampled(index))
-  }
+  places.paint_places(sheet, game.trip.mission, index => game.trip.has_sampled(index))
 }

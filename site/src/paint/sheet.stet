@@ -7,6 +7,8 @@ import ../rules/vector { Vector }
 import ./colors
 import ./viewport { Viewport }
 
+const label_font = "600 12px system-ui, sans-serif"
+
 pub data Sheet { pen: CanvasRenderingContext2D, viewport: Viewport }
 
 // Sizes the canvas for sharp lines, which also wipes it.
@@ -101,24 +103,21 @@ pub fn Sheet.facing(self, place: Vector, angle: F64, paint: fn()) {
   @pen.restore()
 }
 
-pub fn Sheet.label(self, text: Str, y: F64, color: Str) {
-  @pen.font = "600 12px system-ui, sans-serif"
+// Paints words with their middle at the origin.
+pub fn Sheet.label(self, text: Str, color: Str) {
+  @pen.font = label_font
   @pen.text_align = :center
   @pen.text_baseline = :middle
   @pen.set_line_dash(List<F64>())
   @pen.line_width = 3.5
   @pen.stroke_style = "{colors.ink}c0"
-  x = @shift_to_fit(text)
-  @pen.stroke_text(text, x, y)
+  @pen.stroke_text(text, 0, 0)
   @pen.fill_style = color
-  @pen.fill_text(text, x, y)
+  @pen.fill_text(text, 0, 0)
 }
 
-// How far to move an upright label sideways, so that the canvas's edge doesn't cut it off.
-fn Sheet.shift_to_fit(self, text: Str) -> F64 {
-  half_width = @pen.measure_text(text).width / 2.0 + 4.0
-  transform = @pen.get_transform()
-  room_on_left = transform.e / transform.a
-  room_on_right = F64(@pen.canvas.width) / transform.a - room_on_left
-  max(half_width - room_on_left, 0.0) - max(half_width - room_on_right, 0.0)
+// This includes a margin on each side.
+pub fn Sheet.label_width(self, text: Str) -> F64 {
+  @pen.font = label_font
+  @pen.measure_text(text).width + 8.0
 }

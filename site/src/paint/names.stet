@@ -1,0 +1,65 @@
+// Where the places' names go on the map. All of this is in the screen's pixels.
+import ../rules/mission { Mission }
+import ../rules/vector { Vector }
+import ./viewport { Viewport }
+
+// These are for a sprite at its natural size.
+const name_height = 16.0
+const ring_clearance = 5.0
+
+pub data Patch { left: F64, top: F64, right: F64, bottom: F64 }
+
+fn Patch.around(middle: Vector, size: Vector) -> Patch {
+  (corner, far_corner) = (middle - size / 2.0, middle + size / 2.0)
+  Patch { left: corner.x, top: corner.y, right: far_corner.x, bottom: far_corner.y }
+}
+
+pub fn Patch.middle(self) -> Vector { Vector(@left + @right, @top + @bottom) / 2.0 }
+
+spec fn are_apart(a: Patch, b: Patch) -> Bool {
+  a.right <= b.left or b.right <= a.left or a.bottom <= b.top or b.bottom <= a.top
+}
+
+// Places the landmarks' names and then the sites', given how wide each is at its natural size.
+pub fn place_names(mission: Mission, widths: [F64], viewport: Viewport) -> List<Patch?> {
+  claim result.size == widths.size
+  claim every later in 0..result.size {
+    every earlier in 0..later {
+      if result[earlier] is some(a) and result[later] is some(b) { are_apart(a, b) }
+    }
+  }
+
+  marks = marks_of(mission, viewport)
+  var placed = List<Patch?>()
+  for index, width in widths {
+    size = Vector(width, name_height) * viewport.sprite_pixels()
+    placed.push(spots_beside(marks[index], size, viewport).first())
+  }
+
+  placed
+}
+
+// What each landmark's picture and each ring takes up.
+fn marks_of(mission: Mission, viewport: Viewport) -> List<Patch> {
+  unit = viewport.sprite_pixels()
+  pictures = mission.terrain.landmarks.map(landmark => {
+    middle = viewport.pixel_at(landmark.position.meters()) - Vector(0.0, 4.0 * unit)
+    Patch.around(middle, Vector(32.0, 32.0) * unit)
+  })
+
+  pictures + mission.sites.map(site => {
+    reach = F64(site.radius) * viewport.pixels_per_meter() + ring_clearance * unit
+    Patch.around(viewport.pixel_at(site.position.meters()), Vector(reach, reach) * 2.0)
+  })
+}
+
+// Where a name could go, with the best first. Each is moved in from the map's edge if it has to be.
+fn spots_beside(mark: Patch, size: Vector, viewport: Viewport) -> List<Patch> {
+  reach = (Vector(mark.right - mark.left, mark.bottom - mark.top) + size) / 2.0
+  [(0.0, 1.0)].map(((across, down)) => {
+    wanted = mark.middle() + Vector(across * reach.x, down * reach.y)
+    x = max(min(wanted.x, viewport.width - size.x / 2.0), size.x / 2.0)
+    y = max(min(wanted.y, viewport.height - size.y / 2.0), size.y / 2.0)
+    Patch.around(Vector(x, y), size)
+  })
+}
