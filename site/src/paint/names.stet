@@ -16,16 +16,23 @@ fn Patch.around(middle: Vector, size: Vector) -> Patch {
 
 pub fn Patch.middle(self) -> Vector { Vector(@left + @right, @top + @bottom) / 2.0 }
 
-spec fn are_apart(a: Patch, b: Patch) -> Bool {
-  a.right <= b.left or b.right <= a.left or a.bottom <= b.top or b.bottom <= a.top
+spec fn Patch.covers(self, point: Vector) -> Bool {
+  @left < point.x < @right and @top < point.y < @bottom
+}
+
+fn Patch.is_clear_of(self, other: Patch) -> Bool {
+  @right <= other.left or other.right <= @left or @bottom <= other.top or other.bottom <= @top
 }
 
 // Places the landmarks' names and then the sites', given how wide each is at its natural size.
+// Each takes the free spot that covers the fewest places, and is left out if it has none.
 pub fn place_names(mission: Mission, widths: [F64], viewport: Viewport) -> List<Patch?> {
   claim result.size == widths.size
   claim every later in 0..result.size {
     every earlier in 0..later {
-      if result[earlier] is some(a) and result[later] is some(b) { are_apart(a, b) }
+      if result[earlier] is some(a) and result[later] is some(b) {
+        every point: Vector { not (a.covers(point) and b.covers(point)) }
+      }
     }
   }
 
@@ -33,7 +40,11 @@ pub fn place_names(mission: Mission, widths: [F64], viewport: Viewport) -> List<
   var placed = List<Patch?>()
   for index, width in widths {
     size = Vector(width, name_height) * viewport.sprite_pixels()
-    placed.push(spots_beside(marks[index], size, viewport).first())
+    free = spots_beside(marks[index], size, viewport).filter(spot => {
+      placed.all(other => if other is some(name) { name.is_clear_of(spot) } else { true })
+    })
+
+    placed.push(free.min_by(spot => marks.count(mark => not mark.is_clear_of(spot))))
   }
 
   placed
@@ -55,8 +66,10 @@ fn marks_of(mission: Mission, viewport: Viewport) -> List<Patch> {
 
 // Where a name could go, with the best first. Each is moved in from the map's edge if it has to be.
 fn spots_beside(mark: Patch, size: Vector, viewport: Viewport) -> List<Patch> {
-  reach = (Vector(mark.right - mark.left, mark.bottom - mark.top) + size) / 2.0
-  [(0.0, 1.0)].map(((across, down)) => {
+  // The extra hair keeps rounding from making a name overlap its own place.
+  reach =
+    (Vector(mark.right - mark.left, mark.bottom - mark.top) + size) / 2.0 + Vector(0.001, 0.001)
+  [(0.0, 1.0), (0.0, -1.0), (1.0, 0.0), (-1.0, 0.0)].map(((across, down)) => {
     wanted = mark.middle() + Vector(across * reach.x, down * reach.y)
     x = max(min(wanted.x, viewport.width - size.x / 2.0), size.x / 2.0)
     y = max(min(wanted.y, viewport.height - size.y / 2.0), size.y / 2.0)
