@@ -130,3 +130,24 @@ test "in a window of any shape, the map is usable, and nothing is covered or cut
 
   expect bad_sizes == []
 }
+
+// Those of the targets that would have to be scrolled to.
+fn out_of_view(tab: BrowserTab, width: Int, height: Int, targets: [Text]) -> List<Text> {
+  targets.filter(target => {
+    tab.bounding_boxes(target).any(box => {
+      box.x < 0.0
+        or box.y < 0.0
+        or box.x + box.width > F64(width)
+        or box.y + box.height > F64(height)
+    })
+  })
+}
+
+test "on a phone on its side, the map, the figures, the tools and Send to Mars are in view together" {
+  set_time_limit(120s)
+  tab = open_game(address: "/?mission=labyrinth&seed=5")
+  (width, height) = each((844, 390), (568, 320))
+  tab.resize(width, height)
+  wanted: List<Text> = [map, css("dd"), "Undo", "Redo", "Clear", "Rehearse", "Send to Mars"]
+  expect out_of_view(tab, width, height, wanted) == []
+}
