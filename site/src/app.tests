@@ -1,5 +1,8 @@
 import test_tabs { BrowserTab, css, wait }
-import ./player { battery, color_at, draw, map, open_game, pixels, point_at, send_and_skip }
+import ./player {
+  battery, click_on_map, color_at, draw, map, open_game, pixels, point_at, send_and_skip,
+  skip_to_report,
+}
 
 with test_tabs
 
@@ -150,4 +153,36 @@ test "on a phone on its side, the map, the figures, the tools and Send to Mars a
   tab.resize(width, height)
   wanted: List<Text> = [map, css("dd"), "Undo", "Redo", "Clear", "Rehearse", "Send to Mars"]
   expect out_of_view(tab, width, height, wanted) == []
+}
+
+test "in any short, wide window, all that's needed to play is in view, at every stage" {
+  set_time_limit(240s)
+  tab = open_game(address: "/?mission=first_tracks&seed=77")
+  var bad_sizes = List<(Int, Int)>()
+  for stage in 0..4 {
+    match stage {
+      1 => click_on_map(tab, [(600, 220), (842, 330)])
+      2 => tab.click("Send to Mars")
+      3 => skip_to_report(tab)
+      else => {}
+    }
+
+    wanted = [
+      map,
+      css("header button, dt, dd, .tools button, .next-step button, .stage :is(h3, p, button)"),
+    ]
+    for (width, height) in [
+      (545, 256), (545, 480), (568, 320), (667, 375), (844, 390), (932, 430), (1400, 480),
+    ] {
+      tab.resize(width, height)
+      is_spilling = tab.overflows_horizontally(css(".console, .console button, .tools"))
+      if is_spilling or out_of_view(tab, width, height, wanted) != [] {
+        bad_sizes.push((width, height))
+      }
+    }
+
+    tab.resize(1280, 800)
+  }
+
+  expect bad_sizes == [] and tab.is_visible("Next mission")
 }
