@@ -26,6 +26,7 @@ main {
 }
 
 .orders { grid-area: orders }
+.orders .key { display: none }
 .stage { grid-area: stage; position: relative; align-self: start }
 
 .under-map {
@@ -67,8 +68,34 @@ main {
   .console { display: grid; grid-template-columns: 1.2fr 1fr; gap: 0.5rem; padding: 0; border: 0 }
 }
 
-/* A phone on its side or a small window has little room, so the frame gives up what it can. */
+/* A small window has little room, so the frame gives up what it can. */
 @media (orientation: landscape) and ((max-height: 30rem) or (max-width: 56rem)) {
   .page { --panel: 15rem; --gutter: 0.75rem }
   header { min-height: 3.4rem }
+}
+
+/* On a phone on its side, a drag on the map can't scroll, so the page fits the window. Only the
+   briefing or the report scrolls, and the legend goes with it. */
+@media (height <= 30rem) and (width > 34rem) {
+  .page { --gutter: 0.5rem; min-height: 0; padding-bottom: 0 }
+
+  header { gap: 0.3rem; height: 2.5rem; min-height: 0 }
+  h1 { font-size: 0.75rem; letter-spacing: 0.08em }
+
+  main {
+    --map-width: min(100vw - 13.5rem, (100dvh - 5.2rem) * 1.6);
+
+    grid-template:
+      "stage orders" minmax(0, 1fr)
+      "stage console" auto
+      "under console" auto / max(var(--map-width), 19rem) minmax(0, 1fr);
+    gap: 0.3rem var(--gutter);
+    height: calc(100dvh - 2.9rem);
+  }
+
+  .stage { width: var(--map-width); justify-self: center }
+  .orders { overflow-y: auto }
+  .orders .key { display: block; margin-top: 0.5rem }
+  .under-map .key { display: none }
+  .console { gap: 0.4rem; padding-top: 0.3rem }
 }

@@ -19,15 +19,12 @@ view Page() {
       <Help/>
     </header>
     <main>
-      <div class="orders">
-        if game.report is some(drive) {
-          <Report key={game.plan_number} drive={drive}/>
-        } else {
-          <Briefing/>
-        }
+      <div class="orders" key={(game.plan_number, game.report is none)}>
+        if game.report is some(drive) { <Report drive={drive}/> } else { <Briefing/> }
+        <div class="key"><Legend/></div>
       </div>
       <div class="stage"><MapCanvas/><Hint/><Delay/></div>
-      <div class="under-map"><Legend/><Tools/></div>
+      <div class="under-map"><div class="key"><Legend/></div><Tools/></div>
       <div class="console">
         <Forecast/>
         if game.report is none { <Battery/><Goals/> }

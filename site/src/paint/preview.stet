@@ -39,7 +39,8 @@ table Look  | color: Str {
 fn look_of(rover: Rover) -> Look {
   claim (result.color == colors.corrected) == is_being_corrected(rover)
   claim (result.color == colors.stuck) == rover.is_stuck
-  claim (result.color == colors.at_cliff) == (rover.is_touching_cliff and not rover.is_stuck and rover.sighting is none)
+  claim (result.color == colors.at_cliff)
+    == (rover.is_touching_cliff and not rover.is_stuck and rover.sighting is none)
 
   if rover.is_stuck { return :stuck }
   if rover.sighting is not none { return :corrected }

@@ -30,6 +30,8 @@ pub fn Viewport.pixel_at(self, place: Vector) -> Vector {
   if @is_turned() { Vector(pixels.y, @height - pixels.x) } else { pixels }
 }
 
-expect Viewport { width: 300.0, height: 480.0 }.pixel_at(Vector(920.0, 200.0)) == Vector(100.0, 20.0)
+expect Viewport { width: 300.0, height: 480.0 }.pixel_at(Vector(920.0, 200.0))
+  == Vector(100.0, 20.0)
+
 expect Viewport { width: 480.0, height: 300.0 }.place_at(100.0, 20.0) == Vector(200.0, 40.0)
 expect Viewport { width: 300.0, height: 480.0 }.place_at(100.0, 20.0) == Vector(920.0, 200.0)

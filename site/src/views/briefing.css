@@ -25,3 +25,8 @@ li { margin: 0 }
   .legend { flex-direction: column; gap: 0.5rem; font-size: 0.7rem; line-height: 1.15 }
   .legend i { flex: none }
 }
+
+@media (height <= 30rem) and (width > 34rem) {
+  .briefing { gap: 0.15rem; font-size: 0.82rem }
+  h2 { font-size: 1.05rem }
+}

@@ -20,3 +20,11 @@ svg { width: min(100%, 40rem) }
 .clock { color: var(--target); font: 700 clamp(1.4rem, 3vw, 2.2rem) var(--figures) }
 .remark { min-height: 2lh; font-size: 1.2rem }
 .skip { position: absolute; right: 0.75rem; bottom: 0.75rem; background: #241c1c }
+
+@media (height <= 30rem) and (width > 34rem) {
+  .delay { gap: 0.2rem; padding: 0.5rem 0.5rem 2.4rem }
+  h3 { font-size: 0.72rem }
+  svg { flex: 0 1 auto; min-height: 0 }
+  .remark { font-size: 0.85rem }
+  .skip { right: 0.4rem; bottom: 0.4rem }
+}

@@ -27,3 +27,10 @@ dd { margin: 0; font: 700 1.9rem/1.1 var(--figures) }
 }
 
 @media (max-height: 30rem) { .rovers { display: none } }
+
+@media (height <= 30rem) and (width > 34rem) {
+  .forecast { gap: 0.1rem }
+  dt { font-size: 0.75rem }
+  dd { font-size: 1.35rem }
+  .battery { gap: 0.1rem }
+}

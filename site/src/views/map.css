@@ -18,3 +18,8 @@ canvas.drawing { cursor: crosshair; touch-action: none }
   .tools { flex-direction: column }
   .tools button { flex-direction: column; gap: 0.1rem; height: 3.1rem; padding: 0; font-size: 0.75rem }
 }
+
+@media (height <= 30rem) and (width > 34rem) {
+  .tools { flex: 1; flex-wrap: nowrap; gap: 0.3rem }
+  .tools button { flex: auto; gap: 0.25rem; height: 2rem; padding: 0; font-size: 0.78rem }
+}

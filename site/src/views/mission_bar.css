@@ -13,3 +13,5 @@ button[aria-current] { background: #4a2a17; box-shadow: inset 0 0 0 1px var(--pr
 b { font-family: var(--figures) }
 i { color: #ffffff30; font-size: 0.7rem; font-style: normal }
 i.earned { color: var(--target) }
+
+@media (height <= 30rem) and (width > 34rem) { button { width: 2.5rem; height: 2.1rem; gap: 0 } }

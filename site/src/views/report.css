@@ -32,5 +32,13 @@ canvas.askew { rotate: -3deg }
   .next-step button { flex: none; height: 2.6rem }
 }
 
+@media (height <= 30rem) and (width > 34rem) {
+  .report { gap: 0.15rem; font-size: 0.82rem }
+  h2 { font-size: 1.05rem }
+  canvas { max-width: 14rem }
+  .next-step { gap: 0.3rem }
+  .next-step button { height: 2.4rem; padding: 0; font-size: 0.85rem }
+}
+
 /* The instructions list the stars too, so this can go where there's no room for it. */
 @media (max-width: 72rem), (max-height: 43rem) { .goals { display: none } }
