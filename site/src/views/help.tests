@@ -1,5 +1,5 @@
-import test_tabs { role }
-import ../player { battery, draw, open_game, text_of }
+import test_tabs { BoundingBox, css, role }
+import ../player { battery, draw, map, open_game, pixels, text_of }
 
 with test_tabs
 
@@ -33,4 +33,14 @@ test "the instructions say what green and violet mean" {
   tab.click("How to play")
   expect tab.has_text(role(:dialog), "are green just while a landmark is correcting it")
   expect tab.has_text(role(:dialog), "against one is violet")
+}
+
+test "on a phone on its side, the hint is clear of the Labyrinth's rover" {
+  tab = open_game(address: "/?mission=labyrinth&seed=5")
+  (width, height) = each((568, 320), (844, 390))
+  tab.resize(width, height)
+  corner = tab.bounding_box(map)
+  (x, y) = (corner.x + pixels(tab, 70), corner.y + pixels(tab, 520))
+  rover = BoundingBox { x: x - 13.0, y: y - 13.0, width: 26.0, height: 26.0 }
+  expect not tab.bounding_box(css(".hint")).overlaps(rover)
 }
