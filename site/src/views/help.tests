@@ -44,3 +44,31 @@ test "on a phone on its side, the hint is clear of the Labyrinth's rover" {
   rover = BoundingBox { x: x - 13.0, y: y - 13.0, width: 26.0, height: 26.0 }
   expect not tab.bounding_box(css(".hint")).overlaps(rover)
 }
+
+// After the first sol the rover may be anywhere, so no part of the map will do.
+test "in any window, a hint covers none of the map or its controls, and the map doesn't move for it" {
+  set_time_limit(240s)
+  tab = open_game()
+  (width, height) =
+    each((1280, 800), (640, 481), (844, 390), (568, 320), (545, 256), (390, 800), (320, 568))
+  tab.resize(width, height)
+  at_first = tab.bounding_box(map)
+  for has_hint in [true, false, true] {
+    expect tab.bounding_box(map) == at_first and tab.is_visible(css(".hint")) == has_hint
+    if has_hint {
+      hint = tab.bounding_box(css(".hint"))
+      expect hint.y + hint.height <= F64(height) and hint.x + hint.width <= F64(width)
+      expect not tab.bounding_boxes(css("canvas, button, dd")).any(box => box.overlaps(hint))
+    }
+
+    // The first turn draws a little, and the second runs the battery flat.
+    for turn in 0..if has_hint { 1 } else { 8 } {
+      tab.point_at(
+        map,
+        at_first.width * 0.5,
+        at_first.height * if turn % 2 == 0 { 0.6 } else { 0.2 },
+      )
+      tab.click(map)
+    }
+  }
+}
