@@ -3,7 +3,7 @@
   --gutter: 1.5rem;
 
   /* The map is as large as it can be while the whole page fits the window's height. */
-  max-width: max(58rem, (100dvh - 8.5rem) * 1.6 + var(--panel) + 3 * var(--gutter));
+  max-width: max(58rem, (100dvh - 9.8rem) * 1.6 + var(--panel) + 3 * var(--gutter));
   min-height: 100dvh;
   margin: auto;
   padding: 0 var(--gutter) 1rem;
@@ -21,6 +21,7 @@ main {
   grid-template:
     "stage orders" auto
     "stage console" 1fr
+    "advice console" auto
     "under console" auto / minmax(0, 1fr) var(--panel);
   gap: 0.75rem var(--gutter);
 }
@@ -28,6 +29,7 @@ main {
 .orders { grid-area: orders }
 .orders .key { display: none }
 .stage { grid-area: stage; position: relative; align-self: start }
+.advice { grid-area: advice; margin-block: -0.3rem }
 
 .under-map {
   grid-area: under;
@@ -55,10 +57,11 @@ main {
   h1 { width: 100%; font-size: 1rem }
 
   main {
-    --map-width: max(16rem, (100svh - 20.5rem) / 1.6);
+    --map-width: max(16rem, (100svh - 21.5rem) / 1.6);
 
     grid-template:
       "orders orders"
+      "advice advice"
       "stage under"
       "console console" / minmax(0, var(--map-width)) minmax(5rem, 1fr);
     gap: 0.6rem;
@@ -83,17 +86,19 @@ main {
   h1 { font-size: 0.75rem; letter-spacing: 0.08em }
 
   main {
-    --map-width: min(100vw - 13.5rem, (100dvh - 5.2rem) * 1.6);
+    --map-width: min(100vw - 13.5rem, (100dvh - 6.4rem) * 1.6);
 
     grid-template:
       "stage orders" minmax(0, 1fr)
       "stage console" auto
+      "advice console" auto
       "under console" auto / max(var(--map-width), 19rem) minmax(0, 1fr);
     gap: 0.3rem var(--gutter);
     height: calc(100dvh - 2.9rem);
   }
 
   .stage { width: var(--map-width); justify-self: center }
+  .advice { margin-block: -0.1rem }
   .orders { overflow-y: auto }
   .orders .key { display: block; margin-top: 0.5rem }
   .under-map .key { display: none }

@@ -23,7 +23,8 @@ view Page() {
         if game.report is some(drive) { <Report drive={drive}/> } else { <Briefing/> }
         <div class="key"><Legend/></div>
       </div>
-      <div class="stage"><MapCanvas/><Hint/><Delay/></div>
+      <div class="stage"><MapCanvas/><Delay/></div>
+      <div class="advice"><Hint/></div>
       <div class="under-map"><div class="key"><Legend/></div><Tools/></div>
       <div class="console">
         <Forecast/>

@@ -1,15 +1,6 @@
-.hint {
-  position: absolute;
-  inset: auto 0 0.9rem;
-  width: fit-content;
-  max-width: 94%;
-  margin: auto;
-  padding: 0.45rem 1rem;
-  border-radius: 1.2rem;
-  background: #140c0cd9;
-  text-align: center;
-  pointer-events: none;
-}
+.hints { display: grid; color: #ffb454; font-weight: 600; line-height: 1.2; text-align: center }
+.hints p { grid-area: 1 / 1; visibility: hidden }
+.hints .hint { visibility: visible }
 
 .help { display: grid; gap: 0.75rem }
 .help h2 { outline: none }
@@ -21,5 +12,4 @@ ul { margin: 0; padding: 0; list-style: none }
 .lines-up { color: var(--at-cliff) }
 .ring { color: var(--target) }
 
-/* A turned map has the rover at the bottom, where the hint would cover it. */
-@media (orientation: portrait) and (max-width: 56rem), (max-width: 34rem) { .hint { bottom: 45%; font-size: 0.8rem } }
+@media (max-width: 56rem), (max-height: 30rem) { .hints { font-size: 0.78rem } }

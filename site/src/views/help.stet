@@ -7,13 +7,16 @@ import ../keys
 import ../rules/expedition { careful_risk }
 import ../rules/plan { rover_count }
 
-// A few words on the map, for when it isn't plain what to do next.
+// A few words beside the map, for when it isn't plain what to do next. Both always take up their
+// room, so that the map doesn't move in the middle of a stroke.
 pub view Hint() {
-  if game.is_drawing and not drawing.has_line {
-    <p class="hint">"Drag or click on the map to draw today's drive"</p>
-  } else if game.is_drawing and game.trip.plan.meters_left() == 0 {
-    <p class="hint">"The battery is empty. Undo, or send this much."</p>
-  }
+  live is_blank = game.is_drawing and not drawing.has_line
+  live is_flat = game.is_drawing and game.trip.plan.meters_left() == 0
+
+  <div class="hints">
+    <p class.hint={@is_blank}>"Drag or click on the map to draw today's drive"</p>
+    <p class.hint={@is_flat}>"The battery is empty. Undo, or send this much."</p>
+  </div>
 }
 
 pub view Help() {

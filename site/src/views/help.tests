@@ -1,4 +1,4 @@
-import test_tabs { BoundingBox, css, role }
+import test_tabs { BoundingBox, BrowserTab, css, role }
 import ../player { battery, draw, map, open_game, pixels, text_of }
 
 with test_tabs
@@ -45,6 +45,12 @@ test "on a phone on its side, the hint is clear of the Labyrinth's rover" {
   expect not tab.bounding_box(css(".hint")).overlaps(rover)
 }
 
+// A small upright phone scrolls to show the map, which doesn't count as moving it.
+fn map_on_page(tab: BrowserTab) -> BoundingBox {
+  box = tab.bounding_box(map)
+  BoundingBox { ..box, y: box.y - tab.bounding_box(css("html")).y }
+}
+
 // After the first sol the rover may be anywhere, so no part of the map will do.
 test "in any window, a hint covers none of the map or its controls, and the map doesn't move for it" {
   set_time_limit(240s)
@@ -52,9 +58,9 @@ test "in any window, a hint covers none of the map or its controls, and the map 
   (width, height) =
     each((1280, 800), (640, 481), (844, 390), (568, 320), (545, 256), (390, 800), (320, 568))
   tab.resize(width, height)
-  at_first = tab.bounding_box(map)
+  at_first = map_on_page(tab)
   for has_hint in [true, false, true] {
-    expect tab.bounding_box(map) == at_first and tab.is_visible(css(".hint")) == has_hint
+    expect map_on_page(tab) == at_first and tab.is_visible(css(".hint")) == has_hint
     if has_hint {
       hint = tab.bounding_box(css(".hint"))
       expect hint.y + hint.height <= F64(height) and hint.x + hint.width <= F64(width)
@@ -68,7 +74,8 @@ test "in any window, a hint covers none of the map or its controls, and the map 
         at_first.width * 0.5,
         at_first.height * if turn % 2 == 0 { 0.6 } else { 0.2 },
       )
-      tab.click(map)
+      tab.pointer_down()
+      tab.pointer_up()
     }
   }
 }
