@@ -4,7 +4,7 @@ import random
 import ./grid { Point }
 import ./logbook { Logbook }
 import ./mission { Fate, Mission }
-import ./plan { Plan, RoverIndex, rover_count }
+import ./plan { Plan, RoverIndex, rover_count, the_line_decides }
 import ./route { Route }
 import ./rover { Rover }
 import ./vector { Vector }
@@ -27,6 +27,31 @@ spec fn is_as_previewed(drive: Drive, plan: Plan) -> Bool {
   drive.risk == plan.risk()
     and drive.track.size == plan.frames.size
     and every step, frame in plan.frames { identical(drive.track[step], frame.cloud[drive.rover]) }
+}
+
+spec fn are_alike(a: Drive, b: Drive) -> Bool {
+  a.rover == b.rover and a.risk == b.risk and identical(a.track, b.track)
+}
+
+// The plan has the map and the rovers of the sol that follows these drives.
+spec fn is_planned(plan: Plan, mission: Mission, seed: u32, earlier: [Drive]) -> Bool {
+  start = earlier.last()?.track.last()?.position else mission.start
+  identical(plan.terrain, mission.terrain)
+    and identical(plan.frames[0], blank_plan(mission, start, seed, earlier.size + 1).frames[0])
+}
+
+spec fn was_driven(
+  drive: Drive,
+  line: [Vector],
+  mission: Mission,
+  seed: u32,
+  earlier: [Drive],
+) -> Bool {
+  drive.rover == chosen_rover(seed, earlier.size + 1) and any plan: Plan {
+    is_planned(plan, mission, seed, earlier)
+      and identical(plan.route().waypoints, line)
+      and is_as_previewed(drive, plan)
+  }
 }
 
 spec fn keeps_drives(earlier: [Drive], later: [Drive]) -> Bool {
@@ -73,6 +98,11 @@ pub type Expedition {
   } else {
     @drives[@sol - 2].track.last() is some(end) and @plan.starts_at(end.position)
   }
+  // The seed deals each sol's rovers, and the logbook has the line that each earlier sol drove.
+  claim is_planned(@plan, @mission, @seed, @drives[..@sol - 1])
+  claim every index, line in @earlier_lines {
+    was_driven(@drives[index], line, @mission, @seed, @drives[..index])
+  }
   // What's recorded for a sol is its real rover's previewed drive, and that's never rewritten.
   claim if @stage == :received {
     @drives[@sol - 1].rover == @real_rover and is_as_previewed(@drives[@sol - 1], @plan)
@@ -104,6 +134,18 @@ pub type Expedition {
   claim every index in 0..@sol - 1 { @drives[index].fate != :stuck }
   // No site gives two samples.
   claim are_samples_distinct(@drives, @mission.sites.size)
+
+// A try's mission, seed and logbook decide its rovers, its real rover, its risks and its tracks. So
+// it makes no difference that one was drawn stroke by stroke, and the other played from a logbook.
+pub proof fn the_logbook_decides(a: Expedition, b: Expedition) {
+  require identical(a.mission, b.mission), a.seed == b.seed, identical(a.logbook(), b.logbook())
+  claim identical(a.plan, b.plan) and a.real_rover == b.real_rover
+  claim a.drives.size == b.drives.size
+    and every index, drive in a.drives { are_alike(drive, b.drives[index]) }
+
+  earlier_drives_are_alike(a, b, a.sol - 1)
+  the_line_decides(a.plan, b.plan, a.plan.frames.size - 1)
+}
 
 fn chosen_rover(seed: u32, sol: Int) -> Int {
   var rng = random.stream(seed, 2 * sol)

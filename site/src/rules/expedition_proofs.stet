@@ -1,4 +1,5 @@
-// Why counting the samples is enough to tell that every site has given one.
+// Why counting the samples is enough to tell that every site has given one, and why the same lines
+// give the same drives.
 part of expedition
 
 proof fn counting_finds_every_sample(drives: [Drive], site_count: Size) {
@@ -37,5 +38,56 @@ proof fn samples_are_listed_once(drives: [Drive], site_count: Size) {
 
   if drives.size > 0 {
     samples_are_listed_once(drives[..drives.size - 1], site_count)
+  }
+}
+
+proof fn earlier_drives_are_alike(a: Expedition, b: Expedition, count: Int) {
+  require identical(a.mission, b.mission),
+    a.seed == b.seed,
+    identical(a.earlier_lines, b.earlier_lines)
+  require 0 <= count < a.sol
+  claim every index in 0..count { are_alike(a.drives[index], b.drives[index]) }
+
+  if count > 0 {
+    earlier_drives_are_alike(a, b, count - 1)
+    spec last = count - 1
+    one_line_has_one_drive(
+      a.drives[last],
+      b.drives[last],
+      a.earlier_lines[last],
+      a.mission,
+      a.seed,
+      a.drives[..last],
+      b.drives[..last],
+    )
+  }
+}
+
+proof fn one_line_has_one_drive(
+  a: Drive,
+  b: Drive,
+  line: [Vector],
+  mission: Mission,
+  seed: u32,
+  before_a: [Drive],
+  before_b: [Drive],
+) {
+  require was_driven(a, line, mission, seed, before_a), was_driven(b, line, mission, seed, before_b)
+  require before_a.size == before_b.size,
+    every index, drive in before_a { are_alike(drive, before_b[index]) }
+  claim are_alike(a, b)
+
+  prove every one: Plan, other: Plan {
+    if is_planned(one, mission, seed, before_a)
+        and is_planned(other, mission, seed, before_b)
+        and identical(one.route().waypoints, other.route().waypoints) {
+      identical(one.frames, other.frames)
+    }
+  } by {
+    if is_planned(one, mission, seed, before_a)
+        and is_planned(other, mission, seed, before_b)
+        and identical(one.route().waypoints, other.route().waypoints) {
+      the_line_decides(one, other, one.frames.size - 1)
+    }
   }
 }

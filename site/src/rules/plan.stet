@@ -117,6 +117,17 @@ fn Plan.add_step(edit self, waypoint: Vector) {
   @frames.push(Frame { waypoint, cloud })
 }
 
+// Two plans that start alike and have the same line show the same rovers at every step, however
+// each was drawn, undone and redrawn.
+pub proof fn the_line_decides(a: Plan, b: Plan, steps: Int) {
+  require identical(a.terrain, b.terrain), identical(a.frames[0], b.frames[0])
+  require 0 <= steps < min(a.frames.size, b.frames.size)
+  require every step in 0..=steps { identical(a.frames[step].waypoint, b.frames[step].waypoint) }
+  claim every step in 0..=steps { identical(a.frames[step], b.frames[step]) }
+
+  if steps > 0 { the_line_decides(a, b, steps - 1) }
+}
+
 // What one of the possible rovers does, from the start to the end of the line.
 pub fn Plan.track(self, index: RoverIndex) -> List<Rover> {
   @frames.map(frame => frame.cloud[index])
