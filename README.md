@@ -15,7 +15,8 @@ It's written in Stet, whose pages are experimental. It has been tried only in Ch
 
 - **Drag or click** on the map to extend the line, as far as the battery lasts. Or aim with the arrow
   keys and draw with Enter. The **?** button lists the other keys. A touch that the browser
-  interrupts is undone, and Redo brings it back. A double click that closes a dialog does nothing more.
+  interrupts is undone, and Redo brings it back. The second half of a double click that closes a
+  dialog does nothing.
 - **End the sol in a gold ring** to take its sample. A mission has a sol for each ring, and one to
   spare. A stuck rover ends it.
 - **Pass through a landmark's green glow** to gather the cloud, or **draw into a cliff** to line it
@@ -23,6 +24,10 @@ It's written in Stet, whose pages are experimental. It has been tried only in Ch
   it's against a cliff. Each night an orbiter finds the rover, so every sol starts with no doubt.
 - Each of the six missions has three stars: one for every sample, one for keeping the spare sol, and
   one for sending no plan with more than 3 rovers stuck. The browser keeps your best.
+
+Hints have a line of their own, off the map. A name goes under its place, or on another side if
+something is in the way, and the possible rovers are painted over it. On a phone on its side, only the
+briefing or the report scrolls.
 
 ## Carrying on
 
@@ -40,10 +45,15 @@ The address holds the mission and its seed, so a link gives a friend the same ro
 - **The missions' buttons, "Try again" and "Play again" take a new seed.** They ask before leaving a
   try that's under way, and "Abandon" forgets it. A second try on the same seed still earns stars.
 - **The browser asks before leaving** only if the try is under way and isn't safely kept, as when
-  saving has failed. The game then plays on, and each move tries to save it again.
+  saving has failed. The game then plays on, and each move tries to save it again. Until one can, a
+  reload goes back to what was last kept.
 - **A tab whose try has been forgotten elsewhere,** by "Abandon" or for ten newer ones, still shows it,
   and asks before leaving. A move in that tab keeps it again, unless a second try has taken its seed.
 - **A kept try that can't be read starts over,** and costs no stars and no other try.
+
+Tries are in the browser's local storage, as the stars are. That has no lock, so if two tabs send
+within a few milliseconds of each other, both end up with the later plan. A browser that's killed
+outright may lose its last minute of saves.
 
 ## The rules, and what's proved
 
@@ -72,23 +82,35 @@ line.
   a rover that slips or catches up may drive further. (route.stet, plan.stet)
 - **Within a try, a plan that has been sent can't be changed or taken back.** Each sol is drawn, sent
   and received, once and in that order, and its track is withheld until it's sent. (expedition.stet)
-- **A try counts as under way** just when it has a line or a drive, and hasn't ended. That the page
-  then asks before leaving it is only tested. (expedition.stet)
+- **A try's mission, seed and lines decide its rovers, real rover, risks and tracks,** on every sol,
+  however the lines were drawn. So a try that's played again from its logbook has the same ones.
+  (expedition.stet)
+- **One logbook follows from another only if it has all of that one's sent plans,** unchanged. That's
+  the test that a tab makes before it saves over a kept try. (logbook.stet)
+- **A try counts as under way** just when it has a line or a drive, and hasn't ended. What the page
+  does about that is only tested. (expedition.stet)
 - **Samples, endings and stars go as "How to play" says.** No site gives two samples, and nothing is
   driven after a stuck rover or the spare sol. (mission.stet, expedition.stet)
 - No rover drives through a cliff's edge, and every outline is closed. The test for whether two lines
   touch, which pits, cliffs and views all use, is true just when they share a place. (rover.stet,
   outline.stet, grid.stet)
 
+Two things about the picture are proved too, in site/src/paint. The color that's picked for a dot, or
+a step of a trail, is green just when a landmark corrects that rover at that step (preview.stet). And
+the patches that the names are given never overlap (names.stet).
+
 ### Where the proofs stop
 
-- They're about one try at a mission. A reload starts a new one with the same seed, so a player who
-  has seen the real rover can use that, and the stars still count.
+- They're about one try at a mission. A second try on the same seed has the same real rovers, so a
+  player who has seen them can use that, and the stars still count.
 - They stop at the page. Turning a pointer or a key into a line, passing it to the rules, undo, the
-  wait, the saved stars and all that's shown are only tested.
+  wait, the saved stars and the painting are only tested. So is all of "Carrying on": writing and
+  reading a logbook, which tries are kept, and that no reload or second tab takes back a sent plan.
+- That a replayed try has the very logbook that it was given is checked on every call, and one that
+  hasn't starts over. That every real logbook passes is only tested, on generated games.
 - That a line starts at the rover is checked on every call, and one that didn't would panic. Apart
-  from that, starting and playing an expedition, and extending or clearing its line, are proved not
-  to panic. Building the six maps is only tested.
+  from that, starting, playing and replaying an expedition, and extending or clearing its line, are
+  proved not to panic. Building the six maps is only tested.
 - They cover calls that return, and take it that the seed's random numbers do.
 
 ### What's only tested
@@ -106,14 +128,22 @@ line.
   run `stet test site/src/rules/missions.tests --only patient --for 5m`.
 - All that the page shows and does. Page tests read back the figures, and sample the canvas for the
   ground, a ring, the line, all 300 rovers, the real track and an old one. Of the rover's photograph,
-  only the camera's geometry is tested. The layout is tried in 24 windows, from 320 by 256 up.
+  only the camera's geometry is tested. The layout is tried in 24 windows, from 320 by 256 up, and
+  in seven short, wide ones at each stage of a sol.
+- That every name finds a spot, on all six maps from 240 pixels long. One that didn't would be left
+  out.
 
 ## The code
 
-In site/src, game.stet holds the expedition, drawing.stet the strokes, radio.stet the wait and
-progress.stet the stars. paint/ draws on the canvases, and views/ has the markup.
+In site/src, game.stet holds the expedition and shares it between tabs, shelf.stet the kept tries,
+drawing.stet the strokes, radio.stet the wait and progress.stet the stars. paint/ draws on the
+canvases, and views/ has the markup.
+
+A kept try is only its lines, and is driven again when it's opened. So a change to a map or to how
+rovers move would change the kept tries too, or start them over.
 
 It uses Stet's look, icons, dialog, tooltips, shortcuts, extra/undo and extra/perlin. It leaves out
 extra/zoomable, since a drag on the map has to draw and not pan. It leaves out widgets/tabs for the
 missions, since an arrow key there would throw a plan away, and widgets/toasts for the hints, since
-they have to stay for as long as they're true.
+they have to stay for as long as they're true. The tries don't use storage.records, which saves a
+moment later, or one storage.slot, where damage to one try would cost them all.
