@@ -1,4 +1,4 @@
-import test_tabs { BrowserTab, css, wait }
+import test_tabs { BoundingBox, BrowserTab, css, wait }
 import ./player { battery, draw, map, open_game, point_at }
 
 with test_tabs
@@ -24,6 +24,13 @@ fn middle_of(tab: BrowserTab, target: Str) -> (F64, F64) {
   (box.x + box.width / 2.0, box.y + box.height / 2.0)
 }
 
+// In this window, every dialog's buttons lie over the map.
+fn open_large_game() -> BrowserTab {
+  tab = open_game()
+  tab.resize(1600, 1000)
+  tab
+}
+
 // Each dialog's buttons, and what's behind the instructions, where a click outside closes them.
 table WayOut | opener: Str                             | target: Str    | battery: Str {
   got_it     | "How to play"                           | "Got it"       | "850 m left"
@@ -35,11 +42,13 @@ table WayOut | opener: Str                             | target: Str    | batter
 test "however a dialog is closed, a second press straight after it does nothing" {
   set_time_limit(240s)
   (way_out, device) = (each(WayOut.all), each(Device.all))
-  tab = open_game()
+  tab = open_large_game()
   draw(tab, [(202, 400)])
+  ground = tab.bounding_box(map)
   tab.click(way_out.opener)
   wait(1s)
   (x, y) = middle_of(tab, way_out.target)
+  expect way_out == :over_send or ground.overlaps(BoundingBox { x, y, width: 1.0, height: 1.0 })
   press_at(tab, device, x, y)
   wait(250ms)
   press_at(tab, device, x + 3.0, y - 2.0)
@@ -49,7 +58,7 @@ test "however a dialog is closed, a second press straight after it does nothing"
 
 test "after a dialog, a press elsewhere draws at once, and one in the same place a moment later" {
   set_time_limit(120s)
-  tab = open_game()
+  tab = open_large_game()
   tab.click("How to play")
   (x, y) = middle_of(tab, "Got it")
   tab.click("Got it")

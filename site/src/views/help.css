@@ -1,5 +1,5 @@
 .hints { display: grid; color: #ffb454; font-weight: 600; line-height: 1.2; text-align: center }
-.hints p { grid-area: 1 / 1; visibility: hidden }
+.hints p { grid-area: 1 / 1; visibility: hidden; user-select: none }
 .hints .hint { visibility: visible }
 
 .help { display: grid; gap: 0.75rem }

@@ -23,6 +23,10 @@ test "keys don't change the plan behind the instructions" {
 
 test "a double click on Got it only closes the instructions" {
   tab = open_game(address: "/?mission=first_tracks&seed=77")
+
+  // In the larger window, the button lies over the map.
+  (width, height) = each((1280, 800), (1600, 1000))
+  tab.resize(width, height)
   tab.click("How to play")
   tab.double_click("Got it")
   expect tab.count(role(:dialog)) == 0 and battery(tab) == "950 m left" and tab.is_disabled("Undo")
