@@ -2,7 +2,6 @@
 import page
 import router
 import storage
-import tab
 import widgets/dialog
 import ./progress
 import ./rules/expedition { Expedition }
@@ -152,9 +151,10 @@ live other_tabs = storage.watch(shelf.key_prefix, on.outside_change: hear_other_
 
 // A tab that's frozen in the background hears nothing.
 task catch_up_when_shown {
-  run while tab.visible
-
-  hear_other_tabs()
+  loop {
+    await Window.wait_for(["visibilitychange", "pageshow"])
+    hear_other_tabs()
+  }
 }
 
 fn hear_other_tabs() {
