@@ -153,7 +153,7 @@ live other_tabs = storage.watch(shelf.key_prefix, on.outside_change: hear_other_
 task catch_up_when_shown {
   loop {
     await Window.wait_for(["visibilitychange", "pageshow"])
-    hear_other_tabs()
+    if Window.is_visible() { hear_other_tabs() }
   }
 }
 
