@@ -29,6 +29,38 @@ Hints have a line of their own, off the map. A name goes under its place, or on 
 something is in the way, and the possible rovers are painted over it. On a phone on its side, only the
 briefing or the report scrolls.
 
+## Bends, and adjusting them
+
+A line is made of legs, each from one bend, or the rover, to the next bend.
+
+- **A click, or Enter, leaves a bend** at the place aimed at. A drag leaves one where it was pressed,
+  one every 80 m after that, and one where it ends. Whatever adds no step leaves no bend.
+- **"Adjust", or A, switches between drawing and adjusting** an unsent line, and gives the map the
+  focus. It starts with the last bend chosen, and goes off when no bend is left or the plan is sent.
+- **A press within 20 pixels of a bend** chooses the nearest, or the later of a tie, and a drag moves
+  it. Otherwise a drag from within 20 pixels of the line adds a bend to the nearest leg. A press that
+  travels under 4 pixels moves and adds nothing. Bends stay 8 m inside the map.
+- **"Remove", Delete or Backspace** takes out the chosen bend, and chooses the one before it, or else
+  the first. Comma and period choose the previous and the next. With the focus on the map, the arrows
+  move the bend 20 m, or 5 with Shift, and Enter adds one halfway along the leg that leads to it.
+- **The legs that meet a moved, added or removed bend become straight.** Later straight legs, clicked
+  or dragged, still aim at their own bends. Later curves stay within 10 m of how they were drawn.
+- **A bend stays even if adjusting leaves its leg too short for a step,** so it can be pulled out again.
+- **Each drag, key move, addition or removal is one step of Undo.** A key that's pressed in the middle
+  of a drag ends the drag.
+- **Bends beyond the battery's reach are kept.** That part of the line is faint and dashed, isn't
+  driven or sent, and counts in no figure. The hint says how long it is. With an empty battery drawing
+  adds nothing, so a drag ends where the pointer was when the battery ran out.
+- **Until the plan is sent, a leg shows in red how many rovers its steps trap,** if any. While
+  adjusting, the hint gives the chosen bend's count, even if it's 0.
+
+These must always hold:
+
+- The legs' counts add up to the displayed risk.
+- Adjusting a bend changes neither the line nor any rover up to the bend before it.
+- However it was adjusted, a line of straight legs is exactly the one that clicking its bends in order
+  would draw.
+
 ## Carrying on
 
 The address holds the mission and its seed, so a link gives a friend the same rovers.
@@ -36,6 +68,8 @@ The address holds the mission and its seed, so a link gives a friend the same ro
 - **The browser keeps a try,** by its mission and seed, from its first finished stroke. It keeps the
   ten most recently played. Opening a try doesn't count as playing it.
 - **A reload, or a kept try's address, shows it as it was left,** but with nothing to undo or redo.
+- **Bends are kept with the try.** A line that was kept before there were bends gets one every 80 m,
+  and one at its end.
 - **A plan is kept as sent from the moment of sending.** A reload during the wait begins the wait
   again, and leads to that plan's report and its stars.
 - **An address with neither mission nor seed** carries on with the most recently played try that's
