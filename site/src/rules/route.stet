@@ -94,6 +94,14 @@ pub fn extended(take route: Route, toward: Vector) -> Route {
   route
 }
 
+// Continues the route along another, which starts where it ends.
+pub fn joined(take route: Route, rest: Route) -> Route {
+  require rest.start() == route.end()
+
+  route.waypoints.extend(rest.waypoints[1..])
+  route
+}
+
 // This is none if the goal isn't a number, as when the map has no size on the screen.
 fn whole_steps(from: Vector, goal: Vector) -> Int? {
   proved require is_on_the_grid(from), not (goal.x.abs() > 1000.0 or goal.y.abs() > 1000.0)
