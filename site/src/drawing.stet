@@ -1,7 +1,7 @@
 // Drawing the line: strokes, undo, and how far along it the cloud has been shown.
 import extra/undo
 import ./game
-import ./rules/route { Route, extended }
+import ./rules/sketch { Sketch }
 import ./rules/terrain { on_the_map }
 import ./rules/vector { Vector }
 
@@ -10,9 +10,9 @@ const preview_steps_per_second = 70.0
 // The keyboard draws as a pointer does, under an id that no real pointer has.
 const keyboard_pointer = -1
 
-data Stroke { pointer: Int, route_before: Route }
+data Stroke { pointer: Int, before: Sketch, legs_when_pressed: Int }
 
-var history = undo.History<Route>.new()
+var history = undo.History<Sketch>.new()
 var stroke: Stroke? = none
 
 // Where the line would go next.
@@ -22,6 +22,7 @@ pub var cursor: Vector? = none
 pub var shown_step = 0.0
 
 pub live has_line = game.is_drawing and game.trip.plan.step_count() > 0
+live has_battery = game.trip.plan.meters_left() > 0
 pub live can_undo = game.is_drawing and @history.can_undo()
 pub live can_redo = game.is_drawing and @history.can_redo()
 
@@ -50,14 +51,18 @@ pub fn rehearse() { @shown_step = 0.0 }
 
 pub fn press(pointer: Int, place: Vector) {
   if not game.is_drawing or @stroke is not none { return }
-  @stroke = Stroke { pointer, route_before: game.trip.plan.route() }
-  move(pointer, place)
+  before = game.trip.sketch
+  if @has_battery { show(before.clicked(place)) }
+  @stroke = Stroke { pointer, before, legs_when_pressed: game.trip.sketch.legs.size }
+  @cursor = on_the_map(place)
 }
 
 pub fn move(pointer: Int, place: Vector) {
   if @stroke is some(stroke) {
     if stroke.pointer != pointer { return }
-    show(extended(game.trip.plan.route(), place))
+    if @has_battery {
+      show(game.trip.sketch.dragged(stroke.legs_when_pressed, place))
+    }
   }
 
   @cursor = on_the_map(place)
@@ -73,7 +78,7 @@ pub fn release(pointer: Int) {
 // brings it back.
 pub fn cancel(pointer: Int) {
   if @stroke is some(stroke) and stroke.pointer == pointer {
-    if stroke.route_before == game.trip.plan.route() { finish_stroke() } else { undo_stroke() }
+    if stroke.before == game.trip.sketch { finish_stroke() } else { undo_stroke() }
   }
 }
 
@@ -91,19 +96,19 @@ pub fn draw_to_cursor() {
 
 pub fn finish_stroke() {
   finished = @stroke.take() else return
-  if finished.route_before != game.trip.plan.route() { @history.record(finished.route_before) }
+  if finished.before != game.trip.sketch { @history.record(finished.before) }
 }
 
 pub fn undo_stroke() {
   finish_stroke()
-  var line: Route = game.trip.plan.route()
+  var line = copy game.trip.sketch
   if @history.undo(edit line) { show(line) }
   game.keep()
 }
 
 pub fn redo_stroke() {
   finish_stroke()
-  var line: Route = game.trip.plan.route()
+  var line = copy game.trip.sketch
   if @history.redo(edit line) { show(line) }
   game.keep()
 }
@@ -111,12 +116,12 @@ pub fn redo_stroke() {
 pub fn clear() {
   finish_stroke()
   if not @has_line { return }
-  @history.record(game.trip.plan.route())
-  show(game.trip.plan.route().cleared())
+  @history.record(game.trip.sketch)
+  show(game.trip.sketch.cleared())
   game.keep()
 }
 
-fn show(line: Route) {
-  game.set_route(line)
+fn show(line: Sketch) {
+  game.set_sketch(line)
   @shown_step = min(@shown_step, F64(game.trip.plan.step_count()))
 }

@@ -7,7 +7,7 @@ import ./progress
 import ./rules/expedition { Expedition }
 import ./rules/logbook { replayed }
 import ./rules/missions { MissionId }
-import ./rules/route { Route }
+import ./rules/sketch { Sketch }
 import ./shelf { KeptTry, TryName }
 
 const abandon_question = "Abandon this mission?"
@@ -109,7 +109,7 @@ fn fresh_seed(mission_id: MissionId) -> u32 {
 }
 
 // The line isn't kept until `keep` is called, since a stroke changes it many times.
-pub fn set_route(route: Route) { @attempt.trip.draw(route) }
+pub fn set_sketch(sketch: Sketch) { @attempt.trip.draw(sketch) }
 
 pub fn send() {
   @attempt.trip.send()

@@ -2,7 +2,6 @@ import test_tabs { css, wait }
 import ./player { battery, color_at, draw, open_game, send_and_skip, text_of }
 import ./rules/expedition { Expedition }
 import ./rules/missions { MissionId }
-import ./rules/route { extended }
 import ./rules/vector { Vector }
 
 with test_tabs
@@ -36,7 +35,7 @@ test "a plan can't be changed once it's sent" {
 
 test "the track that's shown is the previewed track of the rover that the report names" {
   var trip = Expedition(MissionId.first_tracks.mission(), 1)
-  trip.draw(extended(trip.plan.route(), Vector(552.0, 400.0)))
+  trip.draw(trip.sketch.clicked(Vector(552.0, 400.0)))
   trip.send()
   real = trip.downlink()?.rover else panic("nothing was sent")
 
@@ -93,7 +92,7 @@ test "a sampled site is ticked off, and its ring counts for nothing on the next 
 test "a stuck rover is ringed in red, where it sank" {
   var trip = Expedition(MissionId.first_tracks.mission(), 1)
   for place in [Vector(100.0, 442.0), Vector(802.0, 440.0)] {
-    trip.draw(extended(trip.plan.route(), place))
+    trip.draw(trip.sketch.clicked(place))
   }
 
   trip.send()

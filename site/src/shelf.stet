@@ -31,7 +31,8 @@ fn TryName.from_key(key: Str) -> TryName? {
 
 // This is none if there's no such try, or it can't be read.
 pub fn find(name: TryName) -> KeptTry? {
-  json.try_decode<KeptTry>(try Storage.get(:local, name.key()))
+  kept = try json.try_decode<KeptTry>(try Storage.get(:local, name.key()))
+  KeptTry { ..kept, logbook: kept.logbook.with_bends() }
 }
 
 // The most recently played comes first, and those that can't be read come last.

@@ -1,6 +1,6 @@
 import test_tabs { BrowserTab }
 import ./player { battery, draw, figures, game_at, open_game, report, send_and_skip, text_of }
-import ./rules/route { extended }
+import ./rules/route { Route, extended }
 import ./rules/vector { Vector }
 
 with test_tabs
@@ -87,7 +87,7 @@ fn longest_try() -> Text {
   var trip = Expedition(MissionId.labyrinth.mission(), 5)
   for sol in 1..=4 {
     for turn in 0..20 {
-      trip.draw(extended(trip.plan.route(), Vector(40.0 + 61.0 * F64(turn % 2), 480.0 + F64(turn))))
+      trip.draw(trip.sketch.clicked(Vector(40.0 + 61.0 * F64(turn % 2), 480.0 + F64(turn))))
     }
 
     if sol == 4 { break }
@@ -114,4 +114,31 @@ test "the longest try carries on, from among ten of its size" {
   expect tab.is_visible("No going back now")
   player.skip_to_report(tab)
   expect tab.is_visible("Out of time")
+}
+
+// What the page saved before there were bends, for two clicks on seed 77.
+fn try_without_bends(stage: Str) -> Text {
+  to_the_thumb = extended(Route([Vector(100.0, 400.0)]), Vector(600.0, 220.0))
+  line = json.encode(extended(to_the_thumb, Vector(842.0, 330.0)).waypoints)
+  `{"id":"old","turn":1,"is_under_way":true,"logbook":{"earlier_lines":[],"line":LINE,"stage":"STAGE"}}`
+    .replace("LINE", line)
+    .replace("STAGE", stage)
+}
+
+test "a try that was kept before there were bends opens as it was, and opening it saves nothing" {
+  set_time_limit(120s)
+  stage = each("drawing", "sent", "received")
+  tab = open_game()
+  tab.store(:local, "try/first_tracks/77", try_without_bends(stage))
+  tab.visit(address(77))
+  tab.reload()
+  expect figures(tab) == "281 | 18 | 1" and player.times_asked(tab) == 0
+  expect tab.stored(:local, "try/first_tracks/77") == try_without_bends(stage)
+  if stage == "drawing" {
+    expect battery(tab) == "155 m left"
+    tab.click("Send to Mars")
+  }
+
+  if stage != "received" { player.skip_to_report(tab) }
+  expect report(tab) == "Sol 1 · Yours was rover 272 | Mission complete"
 }

@@ -3,7 +3,6 @@ import ../player { click_on_map, color_at, draw, figures, open_game, send_and_sk
 import ../rules/expedition { Expedition }
 import ../rules/grid { Point }
 import ../rules/missions { MissionId }
-import ../rules/route { extended }
 import ../rules/rover { Rover }
 
 with test_tabs
@@ -11,7 +10,7 @@ with test_tabs
 // A line due east, across the first mission's sand, as the rules work it out.
 fn sent_east() -> Expedition {
   var trip = Expedition(MissionId.first_tracks.mission(), 1)
-  trip.draw(extended(trip.plan.route(), Vector(552.0, 400.0)))
+  trip.draw(trip.sketch.clicked(Vector(552.0, 400.0)))
   trip.send()
   trip
 }
@@ -65,9 +64,7 @@ const to_the_alcove: List<(Int, Int)> = [(270, 420), (250, 290), (240, 130), (32
 
 fn open_at_the_alcove() -> (BrowserTab, Expedition) {
   var trip = Expedition(MissionId.labyrinth.mission(), 5)
-  for (x, y) in to_the_alcove {
-    trip.draw(extended(trip.plan.route(), Vector(F64(x), F64(y))))
-  }
+  for (x, y) in to_the_alcove { trip.draw(trip.sketch.clicked(Vector(F64(x), F64(y)))) }
 
   tab = open_game(address: "/?mission=labyrinth&seed=5")
   click_on_map(tab, to_the_alcove)
@@ -114,7 +111,7 @@ test "nothing that marks a place is painted over a possible rover, on a large ma
   (x, y) = each((660, 172), (660, 200), (814, 330), (840, 369))
   var trip = Expedition(MissionId.first_tracks.mission(), 1)
   for place in [Vector(600.0, 220.0), Vector(F64(x), F64(y))] {
-    trip.draw(extended(trip.plan.route(), place))
+    trip.draw(trip.sketch.clicked(place))
   }
 
   tab = open_game()

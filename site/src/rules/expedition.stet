@@ -5,8 +5,8 @@ import ./grid { Point }
 import ./logbook { Logbook }
 import ./mission { Fate, Mission }
 import ./plan { Plan, RoverIndex, rover_count, the_line_decides }
-import ./route { Route }
 import ./rover { Rover }
+import ./sketch { Sketch }
 import ./vector { Vector }
 
 part expedition_proofs
@@ -80,6 +80,7 @@ pub type Expedition {
   pub readonly seed: u32,
   pub readonly sol: Int,
   pub readonly stage: Stage,
+  pub readonly sketch: Sketch,
   pub readonly plan: Plan,
   pub readonly drives: List<Drive>,
   earlier_lines: List<List<Vector>>,
@@ -98,6 +99,8 @@ pub type Expedition {
   } else {
     @drives[@sol - 2].track.last() is some(end) and @plan.starts_at(end.position)
   }
+  // The plan is the line that the bends make, as far as the battery lasts.
+  claim @sketch.start == @plan.frames[0].waypoint and @plan.is_drawn_along(@sketch.route())
   // The seed deals each sol's rovers, and the logbook has the line that each earlier sol drove.
   claim is_planned(@plan, @mission, @seed, @drives[..@sol - 1])
   claim every index, line in @earlier_lines {
@@ -126,7 +129,9 @@ pub type Expedition {
     0 <= stages_passed(@sol, @stage) - stages_passed(old @sol, old @stage) <= 1
   }
   claim every method {
-    if @stage != :drawing { identical(@plan, old @plan) }
+    if @stage != :drawing {
+      identical(@plan, old @plan) and identical(@sketch, old @sketch)
+    }
   }
   claim if @stage != :drawing { @plan.step_count() > 0 }
   // Nothing is driven once the rover is stuck, or the spare sol is over.
@@ -169,6 +174,7 @@ pub fn Expedition.new(take mission: Mission, seed: u32) -> Expedition {
     seed,
     sol: 1,
     stage: :drawing,
+    sketch: Sketch(mission.start.meters()),
     plan,
     drives: [],
     earlier_lines: [],
@@ -176,16 +182,18 @@ pub fn Expedition.new(take mission: Mission, seed: u32) -> Expedition {
   }
 }
 
-pub fn Expedition.draw(edit self, route: Route) {
-  require route.start() == @plan.frames[0].waypoint
+pub fn Expedition.draw(edit self, sketch: Sketch) {
+  require sketch.start == @plan.frames[0].waypoint
   claim never panics
-  claim if old @stage == :drawing { @plan.is_drawn_along(route) }
+  claim if old @stage == :drawing { identical(@sketch, sketch) }
 
   // A plan can't be changed once it has left Earth.
   claim if old @stage != :drawing { identical(self, old self) }
-  claim identical(self, Expedition { ..old self, plan: @plan })
+  claim identical(self, Expedition { ..old self, sketch: @sketch, plan: @plan })
 
-  if @stage == :drawing { @plan.follow(route) }
+  if @stage != :drawing { return }
+  @plan.follow(sketch.route())
+  @sketch = sketch
 }
 
 pub fn Expedition.send(edit self) {
@@ -244,12 +252,14 @@ pub fn Expedition.begin_next_sol(edit self) {
   @earlier_lines.push(@plan.route().waypoints)
   @sol += 1
   @real_rover = chosen_rover(@seed, @sol)
+  @sketch = Sketch(start.meters())
   @plan = blank_plan(@mission, start, @seed, @sol)
   @stage = :drawing
 }
 
 pub fn Expedition.logbook(self) -> Logbook {
-  Logbook { earlier_lines: @earlier_lines, line: @plan.route().waypoints, stage: @stage }
+  line = @plan.route().waypoints
+  Logbook { earlier_lines: @earlier_lines, line, legs: @sketch.legs, stage: @stage }
 }
 
 // The sites that were sampled before this sol.

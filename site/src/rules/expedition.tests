@@ -1,6 +1,5 @@
 import ./helpers { at, box }
 import ./mission { Site }
-import ./route { extended }
 import ./terrain { Ground, Terrain }
 import ./vector { Vector }
 
@@ -13,7 +12,7 @@ fn new_expedition(seed: u32 = 1, pit_top: F64 = 350.0) -> Expedition {
   Expedition(Mission { briefing: "", terrain, start, sites, steps_per_sol: 30 }, seed)
 }
 
-fn Expedition.draw_to(edit self, x: F64, y: F64) { @draw(extended(@plan.route(), Vector(x, y))) }
+fn Expedition.draw_to(edit self, x: F64, y: F64) { @draw(@sketch.clicked(Vector(x, y))) }
 
 fn Expedition.drive_to(edit self, x: F64, y: F64) {
   @draw_to(x, y)

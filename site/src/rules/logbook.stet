@@ -2,12 +2,29 @@
 import json { Json }
 import ./expedition { Expedition, Stage }
 import ./mission { Mission }
-import ./route { Route }
+import ./sketch { Leg, Sketch, legs_along }
 import ./vector { Vector }
 
 // The waypoints of each earlier sol's line and of the present one's, and how far that sol has got.
-pub data Logbook { earlier_lines: List<List<Vector>>, line: List<Vector>, stage: Stage }
+// The legs are the present line's, with any that are beyond the battery's reach.
+pub data Logbook {
+  earlier_lines: List<List<Vector>>,
+  line: List<Vector>,
+  legs: List<Leg> = [],
+  stage: Stage,
+}
+
 pub Logbook is Json
+
+// A line that was kept before there were bends gets those of a single drag.
+pub fn Logbook.with_bends(take self) -> Logbook {
+  claim identical(result, Logbook { ..old self, legs: result.legs })
+
+  if @legs.is_empty() { @legs = legs_of(@line) }
+  self
+}
+
+fn legs_of(line: [Vector]) -> List<Leg> { legs_along(line, line.last() else return []) }
 
 pub spec fn Logbook.has_sent(self, sol: Int, line: [Vector]) -> Bool {
   if 1 <= sol <= @earlier_lines.size { return @earlier_lines[sol - 1] == line }
@@ -37,18 +54,16 @@ pub fn replayed(take mission: Mission, seed: u32, logbook: Logbook) -> Expeditio
 
   var trip = Expedition(mission, seed)
   for line in logbook.earlier_lines {
-    play_sol(edit trip, line, :received)
+    play_sol(edit trip, legs_of(line), :received)
     trip.begin_next_sol()
   }
 
-  play_sol(edit trip, logbook.line, logbook.stage)
+  play_sol(edit trip, logbook.legs, logbook.stage)
   if trip.logbook() == logbook { trip } else { none }
 }
 
-fn play_sol(edit trip: Expedition, line: [Vector], until: Stage) {
-  route = Route.of(line) else return
-  if route.start() != trip.plan.frames[0].waypoint { return }
-  trip.draw(route)
+fn play_sol(edit trip: Expedition, legs: [Leg], until: Stage) {
+  trip.draw(Sketch(trip.sketch.start, legs: legs))
   if until != :drawing { trip.send() }
   if until == :received { trip.receive() }
 }

@@ -24,13 +24,19 @@ fn mission() -> Mission {
   Mission { briefing: "", terrain, start: at(100.0, 100.0), sites, steps_per_sol: 12 }
 }
 
-type Move = stroke(x: u8, y: u8) | clear | advance | finish_sol(x: u8, y: u8)
+type Move = stroke(x: u8, y: u8) | drag(x: u8, y: u8) | clear | advance | finish_sol(x: u8, y: u8)
 type Moves = List<Move> where it.size <= 10
 
 fn make(edit trip: Expedition, move: Move) {
   match move {
-    :stroke(x, y) => trip.draw(extended(trip.plan.route(), Vector(F64(x), F64(y))))
-    :clear => trip.draw(trip.plan.route().cleared())
+    :stroke(x, y) => trip.draw(trip.sketch.clicked(Vector(F64(x), F64(y))))
+    :drag(x, y) => {
+      fixed = trip.sketch.legs.size
+      for place in [Vector(F64(x), F64(y)), Vector(F64(y), F64(x))] {
+        trip.draw(trip.sketch.dragged(fixed, place))
+      }
+    }
+    :clear => trip.draw(trip.sketch.cleared())
     :advance => match trip.stage {
       :drawing => trip.send()
       :sent => trip.receive()
@@ -100,13 +106,22 @@ test "two logbooks that have sent different plans don't follow from each other" 
   expect not east.follows(north)
 }
 
-type Damage = no_line | jump | wrong_start | too_long | empty_plan_sent | sol_missing | past_the_end
+type Damage =
+  | no_line
+  | wrong_bend
+  | jump
+  | wrong_start
+  | too_long
+  | empty_plan_sent
+  | sol_missing
+  | past_the_end
 
 test "a logbook that no try could have written isn't played" {
   trip = after([:finish_sol(110, 80), :stroke(110, 130)])
   var logbook = trip.logbook()
   match each(Damage.all) {
     :no_line => logbook.line.clear()
+    :wrong_bend => logbook.legs[0].bend.x += 1.0
     :jump => logbook.line[3].x += 1.0
     :wrong_start => _ = logbook.line.remove(0)
     :too_long => logbook.line = extended(trip.plan.route(), Vector(900.0, 9.0)).waypoints
@@ -116,4 +131,12 @@ test "a logbook that no try could have written isn't played" {
   }
 
   expect replayed(mission(), 1, logbook) is none
+}
+
+test "a logbook that has no bends gives the same rovers and tracks" (seed: u32, moves: Moves) {
+  set_time_limit(120s)
+  trip = after(moves, seed: seed)
+  logbook = Logbook { ..trip.logbook(), legs: [] }.with_bends()
+  opened = replayed(mission(), seed, logbook) else panic("the logbook couldn't be read")
+  expect opened.plan == trip.plan and opened.drives == trip.drives
 }

@@ -1,6 +1,5 @@
 import random { Rng }
 import ./expedition { Expedition, careful_risk }
-import ./route { extended }
 
 const tried_seeds: List<Int> = [1, 2, 3] + List.filled_by(20, index => 100 + index)
 
@@ -34,7 +33,7 @@ pub table solution(id: MissionId) -> List<Line> {
 }
 
 fn click(edit trip: Expedition, places: [(Int, Int)]) {
-  for (x, y) in places { trip.draw(extended(trip.plan.route(), place(x, y).meters())) }
+  for (x, y) in places { trip.draw(trip.sketch.clicked(place(x, y).meters())) }
 }
 
 fn count_in_ring(trip: Expedition) -> Int { trip.forecast().count(fate => fate is :sampled(_)) }

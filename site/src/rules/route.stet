@@ -62,12 +62,6 @@ pub fn Route.of(waypoints: [Vector]) -> Route? {
 pub fn Route.start(self) -> Vector { @waypoints[0] }
 pub fn Route.end(self) -> Vector { @waypoints[@waypoints.size - 1] }
 
-pub fn Route.cleared(self) -> Route {
-  claim never panics
-
-  Route { waypoints: [@start()] }
-}
-
 // Continues the route straight toward a place, until that's less than a step away.
 pub fn extended(take route: Route, toward: Vector) -> Route {
   spec earlier = old route.waypoints

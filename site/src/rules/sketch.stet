@@ -21,7 +21,11 @@ pub fn Sketch.new(start: Vector, take legs: List<Leg> = []) -> Sketch {
   Sketch { start, legs }
 }
 
-pub fn Sketch.cleared(self) -> Sketch { Sketch { start: @start, legs: [] } }
+pub fn Sketch.cleared(self) -> Sketch {
+  claim never panics
+
+  Sketch { start: @start, legs: [] }
+}
 
 pub fn Sketch.route(self) -> Route {
   var route = Route([@start])

@@ -2,7 +2,6 @@ import test_tabs { css, wait }
 import ../player { battery, color_at, draw, open_game, send_and_skip, text_of }
 import ../rules/expedition { Expedition }
 import ../rules/missions { MissionId }
-import ../rules/route { extended }
 import ../rules/vector { Vector }
 
 with test_tabs
@@ -14,7 +13,7 @@ test "before anything is drawn, no rover is stuck or in a ring" {
 test "the figures and the dots count the rovers that end in the pit, and in the ring" {
   var trip = Expedition(MissionId.first_tracks.mission(), 1)
   for place in [Vector(100.0, 338.0), Vector(842.0, 340.0)] {
-    trip.draw(extended(trip.plan.route(), place))
+    trip.draw(trip.sketch.clicked(place))
   }
 
   ends = trip.plan.last_frame().cloud.map(rover => rover.position)
