@@ -65,6 +65,12 @@ pub fn paint_line(sheet: Sheet, route: [Vector]) {
   sheet.stroke(colors.line, 2.0 * sheet.viewport.sprite_scale())
 }
 
+pub fn paint_out_of_reach(sheet: Sheet, route: [Vector]) {
+  scale = sheet.viewport.sprite_scale()
+  sheet.trace(route)
+  sheet.stroke("{colors.line}80", 2.0 * scale, dashes: [7.0 * scale, 7.0 * scale])
+}
+
 pub fn paint_cursor(sheet: Sheet, line_end: Vector, cursor: Vector, meters_left: F64) {
   sheet.trace([line_end, line_end + (cursor - line_end).limited_to(meters_left)])
   sheet.stroke("{colors.line}a0", 1.5, dashes: [2.0, 7.0])

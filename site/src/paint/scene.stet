@@ -18,7 +18,7 @@ import ./viewport { Viewport }
 live appearance = (
   game.plan_number,
   game.trip.stage,
-  game.trip.plan.route(),
+  game.trip.sketch,
   drawing.shown_step,
   drawing.cursor,
   radio.steps_received,
@@ -93,6 +93,11 @@ fn paint_foreground(sheet: Sheet, trails: Trails) {
 fn paint_plan(sheet: Sheet, trails: Trails) {
   cloud = game.trip.plan.frames[shown_step()].cloud
   sheet.overlay(trails.sheet)
+  if game.is_drawing {
+    beyond = game.trip.sketch.route().waypoints[game.trip.plan.step_count()..]
+    if beyond.size > 1 { preview.paint_out_of_reach(sheet, beyond) }
+  }
+
   preview.paint_line(sheet, game.trip.plan.route().waypoints)
   if drawing.cursor is some(cursor) and game.is_drawing {
     line_end = game.trip.plan.last_frame().waypoint

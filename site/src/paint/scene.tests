@@ -138,3 +138,25 @@ test "on a small phone on its side, Opal Alcove isn't printed over The Minotaur"
   expect row.count(color => color.r > 180 and color.b > 200) >= 10
   expect row.count(color => color.r > 200 and color.b < 120) == 0
 }
+
+// How blue the map is at each meter of a stretch of the line below, which runs west along the top.
+fn blues_from(tab: BrowserTab, x: Int) -> List<Int> {
+  List.filled_by(30, meters => color_at(tab, x + meters, 40).b)
+}
+
+test "the part of the line that's out of reach is faint and dashed, and goes when it's sent" {
+  set_time_limit(120s)
+  tab = open_game()
+  wait(1s)
+  bare = blues_from(tab, 220)
+  click_on_map(tab, [(100, 238), (662, 240), (660, 38), (200, 40)])
+  tab.hover(css("h1"))
+  wait(4s)
+  lift = blues_from(tab, 220)
+  dashes = List.filled_by(30, index => lift[index] - bare[index])
+  expect dashes.count(it => it > 40) >= 10 and dashes.count(it => it == 0) >= 5
+  expect lift.all(blue => blue < 180) and color_at(tab, 200, 240).b > 200
+  tab.click("Send to Mars")
+  wait(500ms)
+  expect blues_from(tab, 220) == bare
+}

@@ -5,6 +5,7 @@ import ./grid { Point }
 import ./logbook { Logbook }
 import ./mission { Fate, Mission }
 import ./plan { Plan, RoverIndex, rover_count, the_line_decides }
+import ./route { meters_per_step }
 import ./rover { Rover }
 import ./sketch { Sketch }
 import ./vector { Vector }
@@ -260,6 +261,13 @@ pub fn Expedition.begin_next_sol(edit self) {
 pub fn Expedition.logbook(self) -> Logbook {
   line = @plan.route().waypoints
   Logbook { earlier_lines: @earlier_lines, line, legs: @sketch.legs, stage: @stage }
+}
+
+// How much of the line the battery doesn't last for.
+pub fn Expedition.meters_out_of_reach(self) -> Int {
+  claim result >= 0 and (result == 0 or @plan.meters_left() == 0)
+
+  (@sketch.route().waypoints.size - @plan.frames.size) * meters_per_step
 }
 
 // The sites that were sampled before this sol.

@@ -1,6 +1,6 @@
 .hints { display: grid; color: #ffb454; font-weight: 600; line-height: 1.2; text-align: center }
-.hints p { grid-area: 1 / 1; visibility: hidden; user-select: none }
-.hints .hint { visibility: visible }
+.hints p { grid-area: 1 / 1; user-select: none }
+.hints .room { visibility: hidden }
 
 .help { display: grid; gap: 0.75rem }
 .help h2 { outline: none }

@@ -7,15 +7,27 @@ import ../keys
 import ../rules/expedition { careful_risk }
 import ../rules/plan { rover_count }
 
-// A few words beside the map, for when it isn't plain what to do next. Both always take up their
-// room, so that the map doesn't move in the middle of a stroke.
+const blank_hint = "Drag or click on the map to draw today's drive"
+const flat_hint = "The battery is empty. Undo, or send this much."
+
+fn beyond_hint(meters: Int) -> Text { "The battery is empty. {meters} m is out of reach." }
+
+fn hint() -> Text {
+  if not game.is_drawing { return "" }
+  meters_beyond = game.trip.meters_out_of_reach()
+  if not drawing.has_line { return blank_hint }
+  if meters_beyond > 0 { return beyond_hint(meters_beyond) }
+  if game.trip.plan.meters_left() == 0 { flat_hint } else { "" }
+}
+
+// A few words beside the map, for when it isn't plain what to do next. The longest always take up
+// their room, unseen, so that the map doesn't move in the middle of a stroke.
 pub view Hint() {
-  live is_blank = game.is_drawing and not drawing.has_line
-  live is_flat = game.is_drawing and game.trip.plan.meters_left() == 0
+  live words = hint()
 
   <div class="hints">
-    <p class.hint={@is_blank}>"Drag or click on the map to draw today's drive"</p>
-    <p class.hint={@is_flat}>"The battery is empty. Undo, or send this much."</p>
+    for longest in [blank_hint, flat_hint, beyond_hint(1000)] { <p class="room">{longest}</p> }
+    <p role="status" class.hint={@words != ""}>{@words}</p>
   </div>
 }
 

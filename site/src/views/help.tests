@@ -83,3 +83,22 @@ test "in any window, a hint covers none of the map or its controls, and the map 
     }
   }
 }
+
+test "the hint says how much of the line is out of reach, until it's sent" {
+  tab = open_game(address: "/?mission=first_tracks&seed=77")
+  draw(tab, [(600, 20)])
+  draw(tab, [(842, 330)])
+  expect text_of(tab, ".hint") == "The battery is empty. 65 m is out of reach."
+  tab.click("Send to Mars")
+  expect text_of(tab, ".hint") == ""
+}
+
+test "with an empty battery, neither the rest of a drag nor another stroke adds anything" {
+  tab = open_game()
+  draw(tab, [(902, 400), (900, 248), (500, 100)])
+  expect text_of(tab, ".hint") == "The battery is empty. Undo, or send this much."
+  draw(tab, [(100, 100), (200, 100)])
+  expect text_of(tab, ".hint") == "The battery is empty. Undo, or send this much."
+  tab.click("Undo")
+  expect battery(tab) == "950 m left"
+}
