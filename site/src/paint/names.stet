@@ -9,18 +9,25 @@ const ring_clearance = 5.0
 
 pub data Patch { left: F64, top: F64, right: F64, bottom: F64 }
 
-fn Patch.around(middle: Vector, size: Vector) -> Patch {
+pub fn Patch.around(middle: Vector, size: Vector) -> Patch {
   (corner, far_corner) = (middle - size / 2.0, middle + size / 2.0)
   Patch { left: corner.x, top: corner.y, right: far_corner.x, bottom: far_corner.y }
 }
 
+// This is moved in from the map's edge if it has to be.
+pub fn Patch.in_view(middle: Vector, size: Vector, viewport: Viewport) -> Patch {
+  x = max(min(middle.x, viewport.width - size.x / 2.0), size.x / 2.0)
+  y = max(min(middle.y, viewport.height - size.y / 2.0), size.y / 2.0)
+  Patch.around(Vector(x, y), size)
+}
+
 pub fn Patch.middle(self) -> Vector { Vector(@left + @right, @top + @bottom) / 2.0 }
 
-spec fn Patch.covers(self, point: Vector) -> Bool {
+pub spec fn Patch.covers(self, point: Vector) -> Bool {
   @left < point.x < @right and @top < point.y < @bottom
 }
 
-fn Patch.is_clear_of(self, other: Patch) -> Bool {
+pub fn Patch.is_clear_of(self, other: Patch) -> Bool {
   @right <= other.left or other.right <= @left or @bottom <= other.top or other.bottom <= @top
 }
 
@@ -51,7 +58,7 @@ pub fn place_names(mission: Mission, widths: [F64], viewport: Viewport) -> List<
 }
 
 // What each landmark's picture and each ring takes up.
-fn marks_of(mission: Mission, viewport: Viewport) -> List<Patch> {
+pub fn marks_of(mission: Mission, viewport: Viewport) -> List<Patch> {
   unit = viewport.sprite_pixels()
   pictures = mission.terrain.landmarks.map(landmark => {
     middle = viewport.pixel_at(landmark.position.meters()) - Vector(0.0, 4.0 * unit)
@@ -64,15 +71,12 @@ fn marks_of(mission: Mission, viewport: Viewport) -> List<Patch> {
   })
 }
 
-// Where a name could go, with the best first. Each is moved in from the map's edge if it has to be.
+// Where a name could go, with the best first.
 fn spots_beside(mark: Patch, size: Vector, viewport: Viewport) -> List<Patch> {
   // The extra hair keeps rounding from making a name overlap its own place.
   reach =
     (Vector(mark.right - mark.left, mark.bottom - mark.top) + size) / 2.0 + Vector(0.001, 0.001)
   [(0.0, 1.0), (0.0, -1.0), (1.0, 0.0), (-1.0, 0.0)].map(((across, down)) => {
-    wanted = mark.middle() + Vector(across * reach.x, down * reach.y)
-    x = max(min(wanted.x, viewport.width - size.x / 2.0), size.x / 2.0)
-    y = max(min(wanted.y, viewport.height - size.y / 2.0), size.y / 2.0)
-    Patch.around(Vector(x, y), size)
+    Patch.in_view(mark.middle() + Vector(across * reach.x, down * reach.y), size, viewport)
   })
 }

@@ -1,7 +1,7 @@
 import ../rules/missions { MissionId }
 
 // Fonts differ, so this tries narrow letters and wide ones.
-fn widths_of(mission: Mission, letter_width: F64) -> List<F64> {
+pub fn widths_of(mission: Mission, letter_width: F64) -> List<F64> {
   names = mission.terrain.landmarks.map(landmark => landmark.name)
     + mission.sites.map(site => "◆ {site.name}")
   names.map(name => F64(name.char_count()) * letter_width + 8.0)
@@ -32,6 +32,6 @@ test "at any size, every name is shown whole, beside its place, and clear of the
 }
 
 // This is negative if they overlap.
-fn gap(a: Patch, b: Patch) -> F64 {
+pub fn gap(a: Patch, b: Patch) -> F64 {
   max(max(a.left - b.right, b.left - a.right), max(a.top - b.bottom, b.top - a.bottom))
 }

@@ -6,11 +6,12 @@ import ../rules/mission { Mission, Site }
 import ../rules/terrain { Ground, Landmark }
 import ../rules/vector { Vector }
 import ./colors
-import ./names { place_names }
+import ./names { Patch, place_names }
 import ./sheet { Sheet }
 import ./sprites
 
-pub fn paint_places(sheet: Sheet, mission: Mission, is_sampled: fn(Int) -> Bool) {
+// Returns where the names went.
+pub fn paint_places(sheet: Sheet, mission: Mission, is_sampled: fn(Int) -> Bool) -> List<Patch> {
   var labels = List<(Text, Text)>()
   for landmark in mission.terrain.landmarks {
     paint_landmark(sheet, landmark)
@@ -24,11 +25,14 @@ pub fn paint_places(sheet: Sheet, mission: Mission, is_sampled: fn(Int) -> Bool)
   }
 
   widths = labels.map(((text, _)) => sheet.label_width(text))
-  for index, patch in place_names(mission, widths, sheet.viewport) {
+  patches = place_names(mission, widths, sheet.viewport)
+  for index, patch in patches {
     Vector { x, y } = patch?.middle() else continue
     (text, color) = labels[index]
     sheet.upright_at(sheet.viewport.place_at(x, y), () => sheet.label(text, color))
   }
+
+  patches.filter_map(patch => patch)
 }
 
 pub fn paint_glow(sheet: Sheet, ground: Ground, landmark: Landmark) {

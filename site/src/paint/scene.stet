@@ -6,7 +6,9 @@ import ../game
 import ../radio
 import ../rules/plan { Plan }
 import ../rules/vector { Vector }
+import ./counts { paint_counts }
 import ./ground { paint_ground, shaded_relief }
+import ./names { Patch }
 import ./places
 import ./preview
 import ./sheet { Sheet, spare_canvas }
@@ -79,12 +81,13 @@ fn paint_foreground(sheet: Sheet, trails: Trails) {
   if game.drive is some(drive) and radio.steps_received is some(steps) {
     // The rovers that might have been fade behind the one that was.
     sheet.faded(0.4, () => paint_plan(sheet, trails))
-    paint_places(sheet)
+    _ = paint_places(sheet)
     sheet.faded(0.4, () => paint_cloud(sheet))
     track.paint_drive(sheet, drive.track, steps)
   } else {
     paint_plan(sheet, trails)
-    paint_places(sheet)
+    names = paint_places(sheet)
+    if game.is_drawing { paint_counts(sheet, game.trip, names) }
     paint_cloud(sheet)
     paint_waiting_rover(sheet)
   }
@@ -109,7 +112,7 @@ fn paint_plan(sheet: Sheet, trails: Trails) {
   }
 }
 
-// This goes over the places, so that no name, ring or landmark hides a possible rover.
+// This goes over the places, so that no name, ring, landmark or count hides a possible rover.
 fn paint_cloud(sheet: Sheet) {
   if shown_step() > 0 {
     preview.paint_cloud(sheet, game.trip.plan.frames[shown_step()].cloud)
@@ -122,6 +125,6 @@ fn paint_waiting_rover(sheet: Sheet) {
   sheet.facing(route[0], heading, () => sprites.paint_rover(sheet))
 }
 
-fn paint_places(sheet: Sheet) {
+fn paint_places(sheet: Sheet) -> List<Patch> {
   places.paint_places(sheet, game.trip.mission, index => game.trip.has_sampled(index))
 }

@@ -4,6 +4,7 @@ import ../rules/expedition { Expedition }
 import ../rules/grid { Point }
 import ../rules/missions { MissionId }
 import ../rules/rover { Rover }
+import ./tags { place_tags }
 
 with test_tabs
 
@@ -159,4 +160,35 @@ test "the part of the line that's out of reach is faint and dashed, and goes whe
   tab.click("Send to Mars")
   wait(500ms)
   expect blues_from(tab, 220) == bare
+}
+
+fn is_red(color: TestColor) -> Bool { color.r > 220 and color.g < 120 and color.b > 70 }
+fn is_ink(color: TestColor) -> Bool { color.r < 30 and color.b < 14 }
+
+// Whether there are red digits on a dark patch.
+fn shows_a_count(tab: BrowserTab, patch: Patch) -> Bool {
+  colors = List.filled_by(48, at => {
+    tab.color_at(player.map, patch.left + 2.0 + F64(at % 12), patch.top + 4.0 + 3.0 * F64(at / 12))
+  })
+
+  colors.count(is_red) >= 3 and colors.count(is_ink) >= 10
+}
+
+test "each leg that traps rovers shows its count in red, until the plan is sent" {
+  set_time_limit(240s)
+  clicks: List<(Int, Int)> = [(420, 220), (560, 310), (760, 306)]
+  var trip = Expedition(MissionId.needle.mission(), 5)
+  for (x, y) in clicks { trip.draw(trip.sketch.clicked(Vector(F64(x), F64(y)))) }
+  tab = open_game(address: "/?mission=needle&seed=5")
+  click_on_map(tab, clicks)
+  tab.hover(css("h1"))
+  wait(3s)
+
+  // No name is near these two, so their spots don't depend on the browser's font.
+  box = tab.bounding_box(player.map)
+  tags = place_tags(trip, [], Viewport { width: box.width, height: box.height })
+  expect tags.map(tag => shows_a_count(tab, tag.patch)) == [true, true]
+  tab.click("Send to Mars")
+  wait(500ms)
+  expect tags.map(tag => shows_a_count(tab, tag.patch)) == [false, false]
 }

@@ -9,7 +9,7 @@ import ./viewport { Viewport }
 
 const label_font = "600 12px system-ui, sans-serif"
 
-pub data Sheet { pen: CanvasRenderingContext2D, viewport: Viewport }
+pub data Sheet { pen: CanvasRenderingContext2D, viewport: Viewport, density: F64 }
 
 // Sizes the canvas for sharp lines, which also wipes it.
 pub fn Sheet.new(canvas: HTMLCanvasElement, viewport: Viewport) -> Sheet {
@@ -26,7 +26,7 @@ pub fn Sheet.new(canvas: HTMLCanvasElement, viewport: Viewport) -> Sheet {
 
   pen.line_cap = :round
   pen.line_join = :round
-  Sheet { pen, viewport }
+  Sheet { pen, viewport, density }
 }
 
 pub fn spare_canvas() -> HTMLCanvasElement { document.create_element("canvas") }
@@ -85,6 +85,14 @@ pub fn Sheet.inside(self, outline: Outline, paint: fn()) {
   @pen.save()
   @trace_outline(outline)
   @pen.clip()
+  paint()
+  @pen.restore()
+}
+
+// Paints in the screen's pixels, and not the map's meters.
+pub fn Sheet.in_pixels(self, paint: fn()) {
+  @pen.save()
+  @pen.set_transform(@density, 0, 0, @density, 0, 0)
   paint()
   @pen.restore()
 }

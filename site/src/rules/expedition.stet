@@ -270,6 +270,14 @@ pub fn Expedition.meters_out_of_reach(self) -> Int {
   (@sketch.route().waypoints.size - @plan.frames.size) * meters_per_step
 }
 
+// How many rovers get stuck on each leg of the line.
+pub fn Expedition.leg_risks(self) -> List<Int> {
+  claim result.size == @sketch.legs.size and result.sum() == @plan.risk()
+
+  joints = @sketch.joints()
+  List.filled_by(@sketch.legs.size, leg => @plan.risk_between(joints[leg], joints[leg + 1]))
+}
+
 // The sites that were sampled before this sol.
 pub fn Expedition.sampled_sites(self) -> List<Int> {
   claim every site: Int {

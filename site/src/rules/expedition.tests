@@ -123,3 +123,19 @@ test "the mission ends when the rover is stuck, or the sols run out" {
   expect sunk.ending() == :stuck and sunk.drives.size == 1
   expect late.ending() == :out_of_sols and late.drives.size == 3
 }
+
+// These are around the pit's rim, and some are further than the battery lasts.
+type East = Int where 60 <= it <= 200
+type South = Int where 290 <= it <= 370
+type Clicks = List<(East, South)> where it.size <= 6
+
+test "a rover counts on the leg whose step traps it, and on no other" (clicks: Clicks) {
+  var trip = new_expedition(pit_top: 330.0), expected = List<Int>()
+  for (x, y) in clicks {
+    (legs, risk) = (trip.sketch.legs.size, trip.plan.risk())
+    trip.draw_to(F64(x), F64(y))
+    if trip.sketch.legs.size > legs { expected.push(trip.plan.risk() - risk) }
+  }
+
+  expect trip.leg_risks() == expected
+}

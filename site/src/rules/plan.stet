@@ -152,3 +152,17 @@ pub fn Plan.risk(self) -> Int {
 
   stuck
 }
+
+// The number of rovers that are trapped by the steps between two waypoints. A step that's beyond
+// the battery's reach traps none.
+pub fn Plan.risk_between(self, from: Int, to: Int) -> Int {
+  require 0 <= from <= to
+
+  (before, after) = (@frames[min(from, @step_count())], @frames[min(to, @step_count())])
+  var trapped = 0
+  for index in 0..rover_count {
+    if after.cloud[index].is_stuck and not before.cloud[index].is_stuck { trapped += 1 }
+  }
+
+  trapped
+}

@@ -33,6 +33,18 @@ pub fn Sketch.route(self) -> Route {
   route
 }
 
+// The step at which the line reaches the rover's start, and then each bend. So leg `i` runs from
+// step `i` of these to step `i + 1`.
+pub fn Sketch.joints(self) -> List<Int> {
+  var route = Route([@start]), joints: List<Int> = [0]
+  for leg in @legs {
+    route = with_leg(route, leg)
+    joints.push(route.waypoints.size - 1)
+  }
+
+  joints
+}
+
 // A curve is just as it was drawn if it starts where it did. If an earlier leg has shifted its
 // start by part of a step, it aims at each of its corners in turn.
 fn with_leg(take route: Route, leg: Leg) -> Route {
