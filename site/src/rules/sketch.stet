@@ -95,3 +95,63 @@ pub fn legs_along(trail: [Vector], aim: Vector) -> List<Leg> {
 
   legs
 }
+
+pub fn Sketch.with_bend_moved(take self, bend: Int, place: Vector) -> Sketch {
+  require 0 <= bend < @legs.size
+
+  @legs[bend] = Leg { bend: on_the_map(place) }
+  straighten(edit @legs, bend + 1)
+  self
+}
+
+// The new bend divides the given leg, and so takes its number.
+pub fn Sketch.with_bend_added(take self, leg: Int, place: Vector) -> Sketch {
+  require 0 <= leg < @legs.size
+
+  @legs.insert(leg, Leg { bend: on_the_map(place) })
+  straighten(edit @legs, leg + 1)
+  self
+}
+
+pub fn Sketch.with_bend_removed(take self, bend: Int) -> Sketch {
+  require 0 <= bend < @legs.size
+
+  _ = @legs.remove(bend)
+  straighten(edit @legs, bend)
+  self
+}
+
+// The last bend has no leg after it.
+fn straighten(edit legs: List<Leg>, leg: Int) {
+  if leg < legs.size { legs[leg].curve.clear() }
+}
+
+pub fn Sketch.halfway_along(self, leg: Int) -> Vector {
+  (waypoints, joints) = (@route().waypoints, @joints())
+  doubled = joints[leg] + joints[leg + 1]
+  waypoints[doubled / 2].toward(waypoints[doubled.ceil_div(2)], 0.5)
+}
+
+pub fn Sketch.bend_near(self, place: Vector, reach: F64) -> Int? {
+  nearest(@legs.map(leg => leg.bend.distance_to(place)), reach)
+}
+
+pub fn Sketch.leg_near(self, place: Vector, reach: F64) -> Int? {
+  waypoints = @route().waypoints
+  distances = List.filled_by(waypoints.size - 1, step => {
+    place.distance_to_stretch(waypoints[step], waypoints[step + 1])
+  })
+
+  step = try nearest(distances, reach)
+  @joints().find_last_where(joint => joint <= step)
+}
+
+// The later of a tie wins.
+fn nearest(distances: [F64], reach: F64) -> Int? {
+  var found: Int? = none, least = reach
+  for index, distance in distances {
+    if distance <= least { (found, least) = (index, distance) }
+  }
+
+  found
+}

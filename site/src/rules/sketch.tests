@@ -57,3 +57,113 @@ test "a part of a drag that adds no step leaves no bend" {
   expect drawn([[(102, 400), (192, 400)]]).rounded_bends() == [(180, 400), (192, 400)]
   expect drawn([[(102, 400), (181, 400), (183, 400)]]).rounded_bends() == [(183, 400)]
 }
+
+type Change = move(Meters, Meters) | add(Meters, Meters) | remove
+type Changes = List<(u8, Change)> where it.size <= 6
+
+fn Sketch.changed(self, bend: Int, change: Change) -> Sketch {
+  match change {
+    :move(x, y) => @with_bend_moved(bend, place(x, y))
+    :add(x, y) => @with_bend_added(bend, place(x, y))
+    :remove => @with_bend_removed(bend)
+  }
+}
+
+// How far the worst of some places is from a line.
+fn straying(places: [Vector], line: [Vector]) -> F64 {
+  var worst = 0.0
+  for place in places {
+    var least = place.distance_to(line[0])
+    for step in 1..line.size {
+      least = min(least, place.distance_to_stretch(line[step - 1], line[step]))
+    }
+
+    worst = max(worst, least)
+  }
+
+  worst
+}
+
+test "an adjustment leaves the earlier legs alone, and the later curves within 10 m" (
+  strokes: Strokes,
+  changes: Changes,
+) {
+  set_time_limit(120s)
+  var sketch = drawn(strokes)
+  for (pick, change) in changes {
+    if sketch.legs.is_empty() { break }
+    bend = Int(pick) % sketch.legs.size
+    earlier = sketch.route().waypoints[..sketch.joints()[bend] + 1]
+    sketch = sketch.changed(bend, change)
+    expect sketch.route().waypoints.starts_with(earlier)
+  }
+
+  (waypoints, joints) = (sketch.route().waypoints, sketch.joints())
+  for index, leg in sketch.legs {
+    laid = waypoints[joints[index]..joints[index + 1] + 1]
+    expect laid[laid.size - 1].distance_to(leg.bend) <= 5.001
+    if leg.curve.is_empty() { continue }
+    expect straying(laid, leg.curve) <= 10.0 and straying(leg.curve, laid) <= 10.0
+  }
+}
+
+test "however it was adjusted, a line of clicks is the one that clicking its bends would draw" (
+  strokes: Strokes,
+  changes: Changes,
+) {
+  var sketch = drawn(strokes.map(stroke => stroke[..1]))
+  for (pick, change) in changes {
+    if not sketch.legs.is_empty() {
+      sketch = sketch.changed(Int(pick) % sketch.legs.size, change)
+    }
+  }
+
+  var clicked = Sketch(start)
+  for leg in sketch.legs { clicked = clicked.clicked(leg.bend) }
+  expect sketch.route() == clicked.route()
+}
+
+test "just the legs that meet a moved, added or removed bend become straight" {
+  sketch = drawn([[(102, 400), (502, 400)]])
+  (change, straight) = each(
+    (Change.move(260, 300), "-SS--"),
+    (Change.add(260, 300), "-SS---"),
+    (Change.remove, "-S--"),
+  )
+
+  legs = sketch.changed(1, change).legs
+  expect legs.map(leg => if leg.curve.is_empty() { "S" } else { "-" }).join("") == straight
+}
+
+test "a stretch that was dragged straight aims at its bend, once its start has shifted" {
+  sketch = drawn([[(202, 400), (500, 250)]]).with_bend_moved(0, place(200, 340))
+  var route = Route([start])
+  for leg in sketch.legs { route = extended(route, leg.bend) }
+  expect sketch.route() == route
+}
+
+test "a bend that's moved or added stays 8 m inside the map" {
+  sketch =
+    drawn([[(202, 400)]]).with_bend_moved(0, place(-9, 700)).with_bend_added(0, place(999, 0))
+  expect sketch.rounded_bends() == [(952, 8), (8, 592)]
+}
+
+test "halfway along a curve is measured round its corners" {
+  sketch = drawn([[(207, 400), (227, 400), (225, 338)]])
+  expect sketch.halfway_along(0) == Vector(152.5, 400.0)
+  expect sketch.halfway_along(1) == Vector(225.0, 380.0)
+}
+
+test "a press finds the nearest bend or leg that's in reach, and the later of a tie" {
+  sketch = drawn([[(200, 400)], [(200, 370)], [(100, 370)]])
+  bends = [(200, 386), (200, 385), (220, 400), (221, 400), (100, 400)]
+  expect bends.map(((x, y)) => sketch.bend_near(place(x, y), 20.0)) == [0, 1, 0, none, none]
+  legs = [(150, 386), (150, 385), (152, 420), (152, 421), (210, 383)]
+  expect legs.map(((x, y)) => sketch.leg_near(place(x, y), 20.0)) == [0, 2, 0, none, 1]
+}
+
+test "a leg that's too short for a step keeps its bend, and a press finds the legs beside it" {
+  sketch = drawn([[(200, 400)], [(200, 300)], [(300, 400)]]).with_bend_moved(1, place(202, 400))
+  expect sketch.joints() == [0, 20, 20, 40] and sketch.halfway_along(1) == place(200, 400)
+  expect sketch.leg_near(place(202, 405), 20.0) == 2
+}

@@ -26,6 +26,12 @@ pub fn Vector.distance_to(self, other: Vector) -> F64 {
 // The place that's the given share of the way from here to `other`.
 pub fn Vector.toward(self, other: Vector, share: F64) -> Vector { self + (other - self) * share }
 
+// The distance to the nearest place on the straight line between two different places.
+pub fn Vector.distance_to_stretch(self, from: Vector, to: Vector) -> F64 {
+  share = (self - from).dot(to - from) / (to - from).dot(to - from)
+  @distance_to(from.toward(to, share.clamp(0.0, 1.0)))
+}
+
 // A vector of zero has no direction, and stays zero.
 pub fn Vector.with_length(self, length: F64) -> Vector {
   present = @length()
@@ -36,6 +42,8 @@ pub fn Vector.limited_to(self, length: F64) -> Vector {
   if @length() <= length { self } else { @with_length(length) }
 }
 
+expect Vector(2.0, 3.0).distance_to_stretch(Vector {}, Vector(8.0, 0.0)) == 3.0
+expect Vector(12.0, 3.0).distance_to_stretch(Vector {}, Vector(8.0, 0.0)) == 5.0
 expect Vector(3.0, 4.0).with_length(10.0) == Vector(6.0, 8.0)
 expect Vector {}.with_length(10.0) == Vector {}
 expect Vector(3.0, 4.0).limited_to(10.0) == Vector(3.0, 4.0)
