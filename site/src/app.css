@@ -33,6 +33,7 @@ main {
 
 .under-map {
   grid-area: under;
+  container-type: inline-size;
   display: flex;
   flex-wrap: wrap;
   align-items: center;
@@ -53,7 +54,7 @@ main {
 @media (orientation: portrait) and (max-width: 56rem), (max-width: 34rem) {
   .page { --gutter: 0.75rem; padding-bottom: 0.75rem }
 
-  header { flex-wrap: wrap; justify-content: space-between; gap: 0.3rem 0; padding: 0.5rem 0 }
+  header { flex-wrap: wrap; justify-content: space-between; gap: 0.3rem 0; padding: 0.3rem 0 }
   h1 { width: 100%; font-size: 1rem }
 
   main {
@@ -67,6 +68,8 @@ main {
     gap: 0.6rem;
   }
 
+  /* The longest hint takes two lines here. */
+  .advice { display: grid; min-height: 1.7rem; margin-block: -0.5rem }
   .under-map { flex-flow: column-reverse; align-items: stretch }
   .console { display: grid; grid-template-columns: 1.2fr 1fr; gap: 0.5rem; padding: 0; border: 0 }
 }
@@ -89,9 +92,9 @@ main {
     --map-width: min(100vw - 13.5rem, (100dvh - 6.4rem) * 1.6);
 
     grid-template:
+      "advice advice" auto
       "stage orders" minmax(0, 1fr)
       "stage console" auto
-      "advice console" auto
       "under console" auto / max(var(--map-width), 19rem) minmax(0, 1fr);
     gap: 0.3rem var(--gutter);
     height: calc(100dvh - 2.9rem);

@@ -186,3 +186,23 @@ test "in any short, wide window, all that's needed to play is in view, at every 
 
   expect bad_sizes == [] and tab.is_visible("Next mission")
 }
+
+test "on a phone, the map, the hint, the figures and the tools for adjusting are in view together" {
+  set_time_limit(120s)
+  tab = player.open_at_the_needle()
+  tab.click("Adjust")
+  for (width, height) in [(844, 390), (568, 320), (390, 800)] {
+    tab.resize(width, height)
+    wanted: List<Text> = [map, css(".hint"), css("dd"), "Adjust", "Remove", "Undo", "Send to Mars"]
+    expect out_of_view(tab, width, height, wanted) == [] and is_laid_out_well(tab)
+    expect not tab.overflows_horizontally(css(".tools, .tools button"))
+  }
+}
+
+test "in an upright window that only just holds the game, every control is in view" {
+  tab = open_game(address: "/?mission=needle&seed=5")
+  for (width, height) in [(320, 696), (360, 690), (390, 690)] {
+    tab.resize(width, height)
+    expect out_of_view(tab, width, height, [map, css("button, dd")]) == []
+  }
+}

@@ -10,10 +10,11 @@ const preview_steps_per_second = 70.0
 // The keyboard draws as a pointer does, under an id that no real pointer has.
 const keyboard_pointer = -1
 
-data Stroke { pointer: Int, before: Sketch, legs_when_pressed: Int }
+data Stroke { pointer: Int, before: Sketch }
 
 var history = undo.History<Sketch>.new()
 var stroke: Stroke? = none
+var legs_when_pressed = 0
 
 // Where the line would go next.
 pub var cursor: Vector? = none
@@ -22,6 +23,9 @@ pub var cursor: Vector? = none
 pub var shown_step = 0.0
 
 pub live has_line = game.is_drawing and game.trip.plan.step_count() > 0
+
+// Adjusting can leave a line that has bends, but is too short for a step.
+pub live has_bends = game.is_drawing and not game.trip.sketch.legs.is_empty()
 live has_battery = game.trip.plan.meters_left() > 0
 pub live can_undo = game.is_drawing and @history.can_undo()
 pub live can_redo = game.is_drawing and @history.can_redo()
@@ -49,27 +53,41 @@ task run_cloud {
 
 pub fn rehearse() { @shown_step = 0.0 }
 
+// Returns false if the plan has been sent, or another pointer is already down.
+pub fn begin_stroke(pointer: Int) -> Bool {
+  if not game.is_drawing or @stroke is not none { return false }
+  @stroke = Stroke { pointer, before: game.trip.sketch }
+  true
+}
+
+// This is none unless that pointer is making a stroke.
+pub fn sketch_before_stroke(pointer: Int) -> Sketch? {
+  if @stroke?.pointer == pointer { @stroke?.before } else { none }
+}
+
 pub fn press(pointer: Int, place: Vector) {
-  if not game.is_drawing or @stroke is not none { return }
-  before = game.trip.sketch
-  if @has_battery { show(before.clicked(place)) }
-  @stroke = Stroke { pointer, before, legs_when_pressed: game.trip.sketch.legs.size }
+  if not begin_stroke(pointer) { return }
+  if @has_battery { show(game.trip.sketch.clicked(place)) }
+  @legs_when_pressed = game.trip.sketch.legs.size
   @cursor = on_the_map(place)
 }
 
 pub fn move(pointer: Int, place: Vector) {
   if @stroke is some(stroke) {
     if stroke.pointer != pointer { return }
-    if @has_battery {
-      show(game.trip.sketch.dragged(stroke.legs_when_pressed, place))
-    }
+    if @has_battery { show(game.trip.sketch.dragged(@legs_when_pressed, place)) }
   }
 
   @cursor = on_the_map(place)
 }
 
 pub fn release(pointer: Int) {
-  if @stroke?.pointer != pointer { return }
+  if @stroke?.pointer == pointer { end_stroke() }
+}
+
+// Ends any stroke as if its pointer had been lifted.
+pub fn end_stroke() {
+  if @stroke is none { return }
   finish_stroke()
   game.keep()
 }
@@ -114,11 +132,21 @@ pub fn redo_stroke() {
 }
 
 pub fn clear() {
+  if @has_bends { change(game.trip.sketch.cleared()) } else { end_stroke() }
+}
+
+// Makes a change that's one step of Undo.
+pub fn change(line: Sketch) {
   finish_stroke()
-  if not @has_line { return }
   @history.record(game.trip.sketch)
-  show(game.trip.sketch.cleared())
+  reshape(line)
   game.keep()
+}
+
+// The cloud goes straight to the end, since that's where an adjustment's effect shows.
+pub fn reshape(line: Sketch) {
+  game.set_sketch(line)
+  @shown_step = F64(game.trip.plan.step_count())
 }
 
 fn show(line: Sketch) {

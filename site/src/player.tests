@@ -52,6 +52,28 @@ pub fn battery(tab: BrowserTab) -> Text { text_of(tab, "#battery") }
 
 pub fn figures(tab: BrowserTab) -> Text { text_of(tab, ".forecast dd") }
 
+pub fn hint(tab: BrowserTab) -> Text { text_of(tab, ".hint") }
+
+pub fn is_adjusting(tab: BrowserTab) -> Bool { tab.attribute("Adjust", "aria-pressed") == "true" }
+
+// Whether a handle's ring, of either size, is painted round this place.
+pub fn has_handle(tab: BrowserTab, x: Int, y: Int) -> Bool {
+  (across, down) = (pixels(tab, x), pixels(tab, y))
+  [4.2, 6.4].any(reach => {
+    [(reach, reach), (reach, -reach), (-reach, reach), (-reach, -reach)].all(((east, south)) => {
+      color = tab.color_at(map, across + east, down + south)
+      color.r > 200 and color.g > 140
+    })
+  })
+}
+
+// Four clicks that lose 96 rovers, most of them on the bridge.
+pub fn open_at_the_needle() -> BrowserTab {
+  tab = open_game(address: "/?mission=needle&seed=5")
+  click_on_map(tab, [(420, 220), (560, 310), (760, 306), (862, 208)])
+  tab
+}
+
 pub fn report(tab: BrowserTab) -> Text { text_of(tab, "#report h3, #report h2") }
 
 pub fn times_asked(tab: BrowserTab) -> Int {

@@ -135,7 +135,9 @@ test "a try that was kept before there were bends opens as it was, and opening i
   expect figures(tab) == "281 | 18 | 1" and player.times_asked(tab) == 0
   expect tab.stored(:local, "try/first_tracks/77") == try_without_bends(stage)
   if stage == "drawing" {
-    expect battery(tab) == "155 m left"
+    tab.click("Adjust")
+    expect player.hint(tab).starts_with("Bend 10 of 10")
+    expect figures(tab) == "281 | 18 | 1" and battery(tab) == "155 m left"
     tab.click("Send to Mars")
   }
 

@@ -6,4 +6,5 @@ pub const stuck = "#ff5f5f"
 pub const target = "#ffd75e"
 pub const real = "#ff9a3c"
 pub const line = "#fff6e8"
+pub const chosen = "#ffb454"
 pub const ink = "#1a0d0a"

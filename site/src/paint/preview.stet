@@ -78,6 +78,20 @@ pub fn paint_cursor(sheet: Sheet, line_end: Vector, cursor: Vector, meters_left:
   sheet.stroke(colors.line, 1.5)
 }
 
+// A handle is hollow, so that the rovers show through it, and is the same size on any map.
+pub fn paint_handle(sheet: Sheet, bend: Vector, is_chosen: Bool) {
+  pixel = 1.0 / sheet.viewport.pixels_per_meter()
+  (radius, width, color) = if is_chosen {
+    (9.0, 3.0, colors.chosen)
+  } else {
+    (6.0, 2.0, colors.line)
+  }
+
+  sheet.trace_circle(bend, radius * pixel)
+  sheet.stroke(colors.ink, (width + 2.0) * pixel)
+  sheet.stroke(color, width * pixel)
+}
+
 // Joins a landmark to each rover that it's correcting.
 pub fn paint_sightings(sheet: Sheet, cloud: Cloud, landmark: Int, place: Vector) {
   for rover in cloud {

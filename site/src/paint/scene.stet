@@ -1,6 +1,7 @@
 // Keeps the map's canvas up to date. The ground and the trails are slow to paint, so each is kept
 // on a canvas of its own, and copied from there.
 import browser
+import ../adjusting
 import ../drawing
 import ../game
 import ../radio
@@ -23,6 +24,7 @@ live appearance = (
   game.trip.sketch,
   drawing.shown_step,
   drawing.cursor,
+  adjusting.chosen,
   radio.steps_received,
 )
 
@@ -90,6 +92,7 @@ fn paint_foreground(sheet: Sheet, trails: Trails) {
     if game.is_drawing { paint_counts(sheet, game.trip, names) }
     paint_cloud(sheet)
     paint_waiting_rover(sheet)
+    paint_handles(sheet)
   }
 }
 
@@ -123,6 +126,16 @@ fn paint_waiting_rover(sheet: Sheet) {
   route = game.trip.plan.route().waypoints
   heading = (route[min(3, route.size - 1)] - route[0]).angle()
   sheet.facing(route[0], heading, () => sprites.paint_rover(sheet))
+}
+
+fn paint_handles(sheet: Sheet) {
+  chosen = adjusting.chosen else return
+  legs = game.trip.sketch.legs
+  for index, leg in legs {
+    if index != chosen { preview.paint_handle(sheet, leg.bend, false) }
+  }
+
+  preview.paint_handle(sheet, legs[chosen].bend, true)
 }
 
 fn paint_places(sheet: Sheet) -> List<Patch> {

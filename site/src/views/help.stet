@@ -1,32 +1,45 @@
 import icons { Icon }
 import widgets/dialog
 import widgets/shortcuts
+import ../adjusting
 import ../drawing
 import ../game
 import ../keys
 import ../rules/expedition { careful_risk }
 import ../rules/plan { rover_count }
 
-const blank_hint = "Drag or click on the map to draw today's drive"
-const flat_hint = "The battery is empty. Undo, or send this much."
-
-fn beyond_hint(meters: Int) -> Text { "The battery is empty. {meters} m is out of reach." }
+fn bend_hint(bend: Int, bends: Int, stuck: Int, meters_beyond: Int) -> Text {
+  beyond = if meters_beyond > 0 { ". {meters_beyond} m is out of reach." } else { "" }
+  "Bend {bend} of {bends}: {stuck} stuck on the way here{beyond}"
+}
 
 fn hint() -> Text {
   if not game.is_drawing { return "" }
   meters_beyond = game.trip.meters_out_of_reach()
-  if not drawing.has_line { return blank_hint }
-  if meters_beyond > 0 { return beyond_hint(meters_beyond) }
-  if game.trip.plan.meters_left() == 0 { flat_hint } else { "" }
+  if adjusting.chosen is some(bend) {
+    risks = game.trip.leg_risks()
+    return bend_hint(bend + 1, risks.size, risks[bend], meters_beyond)
+  }
+
+  if not drawing.has_line { return "Drag or click on the map to draw today's drive" }
+  if meters_beyond > 0 {
+    return "The battery is empty. {meters_beyond} m is out of reach."
+  }
+
+  if game.trip.plan.meters_left() == 0 {
+    "The battery is empty. Undo, or send this much."
+  } else {
+    ""
+  }
 }
 
-// A few words beside the map, for when it isn't plain what to do next. The longest always take up
-// their room, unseen, so that the map doesn't move in the middle of a stroke.
+// A few words beside the map, for when it isn't plain what to do next. The longest always takes up
+// its room, unseen, so that the map doesn't move in the middle of a stroke.
 pub view Hint() {
   live words = hint()
 
   <div class="hints">
-    for longest in [blank_hint, flat_hint, beyond_hint(1000)] { <p class="room">{longest}</p> }
+    <p class="room">{bend_hint(100, 100, rover_count, 10_000)}</p>
     <p role="status" class.hint={@words != ""}>{@words}</p>
   </div>
 }

@@ -82,6 +82,12 @@ test "in any window, a hint covers none of the map or its controls, and the map 
       tab.pointer_up()
     }
   }
+
+  // This is the longest kind of hint.
+  tab.click("Adjust")
+  expect text_of(tab, ".hint").ends_with("out of reach.") and map_on_page(tab) == at_first
+  hint = tab.bounding_box(css(".hint"))
+  expect not tab.bounding_boxes(css("canvas, button, dd")).any(box => box.overlaps(hint))
 }
 
 test "the hint says how much of the line is out of reach, until it's sent" {

@@ -10,16 +10,31 @@ canvas {
 }
 
 canvas.drawing { cursor: crosshair; touch-action: none }
+canvas.adjusting { cursor: move }
 
-.tools { display: flex; flex-wrap: wrap; gap: 0.4rem }
+.tools { display: flex; flex-wrap: wrap; gap: 0.25rem }
+.tools button { gap: 0.25rem; padding: 0 0.45rem }
+.tools [aria-pressed="true"] { background: #ffb454; color: #1a0d0a }
+
+/* Where the tools would crowd out the legend, or each other, they do without their icons. */
+@container (width < 56.25rem) { .tools { --icon: none } }
+.tools button > :global(svg) { display: var(--icon, block) }
 
 @media (orientation: portrait) and (max-width: 56rem), (max-width: 34rem) {
   canvas { aspect-ratio: 5 / 8 }
-  .tools { flex-direction: column }
-  .tools button { flex-direction: column; gap: 0.1rem; height: 3.1rem; padding: 0; font-size: 0.75rem }
+  .tools { --icon: block; flex-direction: column }
+  .tools button { flex-direction: column; gap: 0; height: 2.5rem; padding: 0; font-size: 0.75rem }
+}
+
+/* The map is too short here for six tall buttons. */
+@media (max-width: 22rem) {
+  .tools { --icon: none }
+  .tools button { height: 2rem }
 }
 
 @media (height <= 30rem) and (width > 34rem) {
   .tools { flex: 1; flex-wrap: nowrap; gap: 0.3rem }
   .tools button { flex: auto; gap: 0.25rem; height: 2rem; padding: 0; font-size: 0.78rem }
+
+  @container (width >= 26rem) { .tools { --icon: block } }
 }

@@ -1,5 +1,6 @@
 import browser
 import icons { Icon }
+import ../adjusting
 import ../drawing
 import ../game
 import ../keys
@@ -7,8 +8,26 @@ import ../paint/scene
 import ../paint/viewport { Viewport }
 import ../rules/vector { Vector }
 
-fn place_of(event: PointerEvent) -> Vector {
-  Viewport { width: event.width, height: event.height }.place_at(event.x, event.y)
+fn viewport_of(event: PointerEvent) -> Viewport {
+  Viewport { width: event.width, height: event.height }
+}
+
+fn place_of(event: PointerEvent) -> Vector { viewport_of(event).place_at(event.x, event.y) }
+
+fn press(event: PointerEvent) {
+  if adjusting.is_on {
+    adjusting.press(event.id, place_of(event), viewport_of(event).pixels_per_meter())
+  } else {
+    drawing.press(event.id, place_of(event))
+  }
+}
+
+fn move(event: PointerEvent) {
+  if adjusting.is_on {
+    adjusting.move(event.id, place_of(event), viewport_of(event).pixels_per_meter())
+  } else {
+    drawing.move(event.id, place_of(event))
+  }
 }
 
 fn steer(event: KeyEvent) {
@@ -20,13 +39,14 @@ pub view MapCanvas() {
   <canvas
     id="map"
     class.drawing={game.is_drawing}
+    class.adjusting={adjusting.is_on}
     role="application"
     aria-label="Map. Aim with the arrow keys, and press Enter to draw the line to there."
     tabindex="0"
     on.keydown={steer(event)}
     on.mount={await scene.keep_painted(element)}
-    on.pointerdown={if event.button == 0 { drawing.press(event.id, place_of(event)) }}
-    on.pointermove={drawing.move(event.id, place_of(event))}
+    on.pointerdown={if event.button == 0 { press(event) }}
+    on.pointermove={move(event)}
     on.pointerup={drawing.release(event.id)}
     on.pointercancel={drawing.cancel(event.id)}
     on.pointerleave={drawing.hide_cursor()}
@@ -35,13 +55,28 @@ pub view MapCanvas() {
 
 pub view Tools() {
   <div class="tools" role="group" aria-label="Drawing tools">
+    <button
+      aria-pressed={adjusting.is_on}
+      disabled={not drawing.has_bends}
+      data-tip="Move, add and remove the line's bends"
+      on.click={adjusting.toggle()}
+    >
+      <Icon name={icons.spline_pointer}/>"Adjust"
+    </button>
+    <button
+      disabled={not adjusting.is_on}
+      data-tip="Take out the chosen bend"
+      on.click={adjusting.remove()}
+    >
+      <Icon name={icons.circle_minus}/>"Remove"
+    </button>
     <button disabled={not drawing.can_undo} on.click={drawing.undo_stroke()}>
       <Icon name={icons.undo_2}/>"Undo"
     </button>
     <button disabled={not drawing.can_redo} on.click={drawing.redo_stroke()}>
       <Icon name={icons.redo_2}/>"Redo"
     </button>
-    <button disabled={not drawing.has_line} on.click={drawing.clear()}>
+    <button disabled={not drawing.has_bends} on.click={drawing.clear()}>
       <Icon name={icons.eraser}/>"Clear"
     </button>
     <button
