@@ -25,4 +25,4 @@ h3 {
   text-transform: uppercase;
 }
 
-dialog:has(.help) { width: min(36rem, 100vw - 1.5rem); max-width: none }
+dialog:has(.help) { width: min(44rem, 100vw - 1.5rem); max-width: none }

@@ -2,6 +2,7 @@
 // steps of Undo are drawing's.
 import ./drawing
 import ./game
+import ./rules/terrain { on_the_map }
 import ./rules/vector { Vector }
 
 const reach_pixels = 20.0
@@ -61,6 +62,28 @@ pub fn move(pointer: Int, place: Vector, pixels_per_meter: F64) {
       before.with_bend_moved(held.bend, place)
     }
   )
+}
+
+// Chooses a later bend, or an earlier one if the count is negative, and stops at the ends.
+pub fn choose_along(count: Int) {
+  bend = @chosen else return
+  @picked = (bend + count).clamp(0, game.trip.sketch.legs.size - 1)
+  drawing.end_stroke()
+}
+
+pub fn nudge(step: Vector) {
+  bend = @chosen else return
+  from = game.trip.sketch.legs[bend].bend
+
+  // A bend that's against the map's edge hasn't moved, so its legs keep their curves.
+  if on_the_map(from + step) == from { return }
+  drawing.change(game.trip.sketch.with_bend_moved(bend, from + step))
+}
+
+pub fn add_halfway() {
+  leg = @chosen else return
+  drawing.change(game.trip.sketch.with_bend_added(leg, game.trip.sketch.halfway_along(leg)))
+  @picked = leg
 }
 
 pub fn remove() {

@@ -1,10 +1,20 @@
 // The keyboard, with which the whole game can be played.
 import widgets/shortcuts { Command }
+import ./adjusting
 import ./drawing
 import ./radio
 import ./rules/vector { Vector }
 
-pub type Action = undo | redo | clear | rehearse | send
+pub type Action =
+  | undo
+  | redo
+  | clear
+  | rehearse
+  | send
+  | adjust
+  | previous_bend
+  | next_bend
+  | remove_bend
 
 pub const commands: List<Command<Action>> = [
   Command { id: Action.undo, label: "Undo", keys: "mod+z" },
@@ -12,18 +22,30 @@ pub const commands: List<Command<Action>> = [
   Command { id: Action.clear, label: "Clear the line", keys: "c" },
   Command { id: Action.rehearse, label: "Rehearse", keys: "r" },
   Command { id: Action.send, label: "Send to Mars", keys: "mod+enter" },
+  Command { id: Action.adjust, label: "Adjust, or draw again", keys: "a" },
+  Command { id: Action.previous_bend, label: "Choose the previous bend", keys: "," },
+  Command { id: Action.next_bend, label: "Choose the next bend", keys: "." },
+  Command { id: Action.remove_bend, label: "Remove the chosen bend", keys: "delete" },
 ]
+
+// The instructions' list has one key for each command.
+const with_second_keys =
+  commands + [Command { id: Action.remove_bend, label: "", keys: "backspace" }]
 
 var listener = shortcuts.Listener()
 
 pub fn run_shortcut(event: KeyEvent) {
-  chosen = @listener.press(event, commands) else return
+  chosen = @listener.press(event, with_second_keys) else return
   match chosen {
     :undo => drawing.undo_stroke()
     :redo => drawing.redo_stroke()
     :clear => drawing.clear()
     :rehearse => drawing.rehearse()
     :send => radio.send()
+    :adjust => if not event.repeat { adjusting.toggle() }
+    :previous_bend => adjusting.choose_along(-1)
+    :next_bend => adjusting.choose_along(1)
+    :remove_bend => adjusting.remove()
   }
 }
 
@@ -33,13 +55,21 @@ pub fn steer(event: KeyEvent, down: Vector) {
   if event.ctrl or event.meta or event.alt { return }
   step = down * if event.shift { 5.0 } else { 20.0 }
   match event.key {
-    "ArrowDown" => drawing.nudge_cursor(step)
-    "ArrowUp" => drawing.nudge_cursor(-step)
-    "ArrowLeft" => drawing.nudge_cursor(step.turned_right())
-    "ArrowRight" => drawing.nudge_cursor(-step.turned_right())
-    "Enter" | " " => drawing.draw_to_cursor()
+    "ArrowDown" => nudge(step)
+    "ArrowUp" => nudge(-step)
+    "ArrowLeft" => nudge(step.turned_right())
+    "ArrowRight" => nudge(-step.turned_right())
+    "Enter" | " " => if adjusting.is_on {
+      adjusting.add_halfway()
+    } else {
+      drawing.draw_to_cursor()
+    }
     else => return
   }
 
   event.prevent_default()
+}
+
+fn nudge(step: Vector) {
+  if adjusting.is_on { adjusting.nudge(step) } else { drawing.nudge_cursor(step) }
 }

@@ -60,7 +60,7 @@ pub view Help() {
       <div class="help">
         <h2 tabindex="-1" autofocus>"How to drive on Mars"</h2>
         <Instructions/>
-        <shortcuts.Sheet commands={keys.commands}/>
+        <div class="keys"><shortcuts.Sheet commands={keys.commands}/></div>
         <button class="primary" on.click={@is_open = false}>"Got it"</button>
       </div>
     </dialog.Dialog>
@@ -92,5 +92,16 @@ view Instructions() {
     "Each night an orbiter finds the rover again. You get a star for taking every sample, another if "
     "you didn't need the spare sol, and another if no plan had more than {careful_risk} rovers stuck."
   </p>
-  <p>"With the focus on the map, the arrow keys aim, Shift aims finely, and Enter draws."</p>
+  <p>
+    "A "<b class="pit">"red number"</b>" says how many rovers get stuck on that leg of the line. "
+    "To pull it aside, choose "<b>"Adjust"</b>", and drag a bend, or drag the line to add one. "
+    <b>"Remove"</b>
+    " takes out the chosen bend. A faint, dashed part is out of the battery's reach, "
+    "and isn't driven unless you shorten the line before it."
+  </p>
+  <p>
+    "With the focus on the map, the arrow keys aim, Shift aims finely, and Enter draws. While you "
+    "adjust, they move the chosen bend, Enter adds one halfway along the leg that leads to it, and "
+    "Backspace removes it, as Delete does."
+  </p>
 }

@@ -39,6 +39,14 @@ test "the instructions say what green and violet mean" {
   expect tab.has_text(role(:dialog), "against one is violet")
 }
 
+test "the instructions explain adjusting, by the pointer and by the keys" {
+  tab = open_game()
+  tab.click("How to play")
+  for words in ["red number", "choose Adjust", "Remove takes out", "dashed", "the previous bend"] {
+    expect tab.has_text(role(:dialog), words)
+  }
+}
+
 test "on a phone on its side, the hint is clear of the Labyrinth's rover" {
   tab = open_game(address: "/?mission=labyrinth&seed=5")
   (width, height) = each((568, 320), (844, 390))

@@ -8,6 +8,10 @@ import ../paint/scene
 import ../paint/viewport { Viewport }
 import ../rules/vector { Vector }
 
+const drawing_label = "Map. Aim with the arrow keys, and press Enter to draw the line to there."
+const adjusting_label =
+  "Map. Choose a bend with comma and period, move it with the arrow keys, and press Enter to add one."
+
 fn viewport_of(event: PointerEvent) -> Viewport {
   Viewport { width: event.width, height: event.height }
 }
@@ -41,7 +45,7 @@ pub view MapCanvas() {
     class.drawing={game.is_drawing}
     class.adjusting={adjusting.is_on}
     role="application"
-    aria-label="Map. Aim with the arrow keys, and press Enter to draw the line to there."
+    aria-label={if adjusting.is_on { adjusting_label } else { drawing_label }}
     tabindex="0"
     on.keydown={steer(event)}
     on.mount={await scene.keep_painted(element)}
