@@ -60,6 +60,16 @@ pub fn Segment.bounds(self) -> Bounds {
   }
 }
 
+// Dragging a bend asks this millions of times, so it doesn't build the segment's bounds.
+pub fn Segment.is_outside(self, bounds: Bounds) -> Bool {
+  claim result == not @bounds().overlaps(bounds)
+
+  (@from.x < bounds.left and @to.x < bounds.left)
+    or (@from.x > bounds.right and @to.x > bounds.right)
+    or (@from.y < bounds.top and @to.y < bounds.top)
+    or (@from.y > bounds.bottom and @to.y > bounds.bottom)
+}
+
 // This is positive for a point to the right of the segment's line, and zero for a point on it.
 pub fn Segment.side(self, point: Point) -> SafeInt {
   (@to.x - @from.x) * (point.y - @from.y) - (@to.y - @from.y) * (point.x - @from.x)
