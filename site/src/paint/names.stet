@@ -23,7 +23,7 @@ pub fn Patch.in_view(middle: Vector, size: Vector, viewport: Viewport) -> Patch 
 
 pub fn Patch.middle(self) -> Vector { Vector(@left + @right, @top + @bottom) / 2.0 }
 
-pub spec fn Patch.covers(self, point: Vector) -> Bool {
+spec fn Patch.covers(self, point: Vector) -> Bool {
   @left < point.x < @right and @top < point.y < @bottom
 }
 

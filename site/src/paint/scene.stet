@@ -100,7 +100,7 @@ fn paint_plan(sheet: Sheet, trails: Trails) {
   cloud = game.trip.plan.frames[shown_step()].cloud
   sheet.overlay(trails.sheet)
   if game.is_drawing {
-    beyond = game.trip.sketch.route().waypoints[game.trip.plan.step_count()..]
+    beyond = game.trip.sketch.route.waypoints[game.trip.plan.step_count()..]
     if beyond.size > 1 { preview.paint_out_of_reach(sheet, beyond) }
   }
 

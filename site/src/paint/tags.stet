@@ -19,11 +19,16 @@ pub data Tag { count: Int, anchor: Vector, patch: Patch }
 
 // Each tag takes the nearest spot that covers nothing, or else the one that covers least.
 pub fn place_tags(trip: Expedition, names: [Patch], viewport: Viewport) -> List<Tag> {
+  claim every later in 0..result.size {
+    every name in names { name.is_clear_of(result[later].patch) }
+      and every earlier in 0..later { result[earlier].patch.is_clear_of(result[later].patch) }
+  }
+
   var tags = List<Tag>()
   if trip.plan.risk() == 0 { return tags }
 
   clutter = clutter_of(trip, viewport)
-  joints = trip.sketch.joints()
+  joints = trip.sketch.joints
   for leg, count in trip.leg_risks() {
     if count == 0 { continue }
     middle = (joints[leg] + min(joints[leg + 1], trip.plan.step_count())) / 2

@@ -101,7 +101,7 @@ pub type Expedition {
     @drives[@sol - 2].track.last() is some(end) and @plan.starts_at(end.position)
   }
   // The plan is the line that the bends make, as far as the battery lasts.
-  claim @sketch.start == @plan.frames[0].waypoint and @plan.is_drawn_along(@sketch.route())
+  claim @sketch.start == @plan.frames[0].waypoint and @plan.is_drawn_along(@sketch.route)
   // The seed deals each sol's rovers, and the logbook has the line that each earlier sol drove.
   claim is_planned(@plan, @mission, @seed, @drives[..@sol - 1])
   claim every index, line in @earlier_lines {
@@ -188,12 +188,21 @@ pub fn Expedition.draw(edit self, sketch: Sketch) {
   claim never panics
   claim if old @stage == :drawing { identical(@sketch, sketch) }
 
+  // No rover changes along the legs that the new line shares with the old one.
+  claim every count in 0..=sketch.legs.size {
+    if sketch.shares_legs(old @sketch, count) {
+      every step in 0..min(sketch.joints[count] + 1, old @plan.frames.size) {
+        identical(@plan.frames[step], old @plan.frames[step])
+      }
+    }
+  }
+
   // A plan can't be changed once it has left Earth.
   claim if old @stage != :drawing { identical(self, old self) }
   claim identical(self, Expedition { ..old self, sketch: @sketch, plan: @plan })
 
   if @stage != :drawing { return }
-  @plan.follow(sketch.route())
+  @plan.follow(sketch.route)
   @sketch = sketch
 }
 
@@ -267,15 +276,24 @@ pub fn Expedition.logbook(self) -> Logbook {
 pub fn Expedition.meters_out_of_reach(self) -> Int {
   claim result >= 0 and (result == 0 or @plan.meters_left() == 0)
 
-  (@sketch.route().waypoints.size - @plan.frames.size) * meters_per_step
+  (@sketch.route.waypoints.size - @plan.frames.size) * meters_per_step
 }
 
 // How many rovers get stuck on each leg of the line.
 pub fn Expedition.leg_risks(self) -> List<Int> {
   claim result.size == @sketch.legs.size and result.sum() == @plan.risk()
+  claim every leg, risk in result {
+    risk == @plan.stuck_by(@sketch.joints[leg + 1]) - @plan.stuck_by(@sketch.joints[leg])
+  }
 
-  joints = @sketch.joints()
-  List.filled_by(@sketch.legs.size, leg => @plan.risk_between(joints[leg], joints[leg + 1]))
+  var risks = List<Int>()
+  for leg in 0..@sketch.legs.size {
+    invariant risks.size == leg and risks.sum() == @plan.stuck_by(@sketch.joints[leg])
+
+    risks.push(@plan.risk_between(@sketch.joints[leg], @sketch.joints[leg + 1]))
+  }
+
+  risks
 }
 
 // The sites that were sampled before this sol.

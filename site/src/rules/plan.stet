@@ -97,6 +97,11 @@ pub fn Plan.follow(edit self, route: Route) {
   require route.start() == @frames[0].waypoint
   claim @is_drawn_along(route)
   claim identical(@frames[0], old @frames[0])
+  claim every last in 0..min(old @frames.size, route.waypoints.size) {
+    if every step in 0..=last { old @frames[step].waypoint == route.waypoints[step] } {
+      identical(@frames[..last + 1], old @frames[..last + 1])
+    }
+  }
 
   line = route.waypoints
   var kept = 1
@@ -153,16 +158,17 @@ pub fn Plan.risk(self) -> Int {
   stuck
 }
 
+// The number of rovers that are stuck once they've driven to a waypoint, or as far as they can.
+pub spec fn Plan.stuck_by(self, step: Int) -> Int {
+  @frames[step.clamp(0, @frames.size - 1)].cloud.count(rover => rover.is_stuck)
+}
+
 // The number of rovers that are trapped by the steps between two waypoints. A step that's beyond
 // the battery's reach traps none.
 pub fn Plan.risk_between(self, from: Int, to: Int) -> Int {
   require 0 <= from <= to
+  claim result == @stuck_by(to) - @stuck_by(from)
 
   (before, after) = (@frames[min(from, @step_count())], @frames[min(to, @step_count())])
-  var trapped = 0
-  for index in 0..rover_count {
-    if after.cloud[index].is_stuck and not before.cloud[index].is_stuck { trapped += 1 }
-  }
-
-  trapped
+  after.cloud.count(rover => rover.is_stuck) - before.cloud.count(rover => rover.is_stuck)
 }

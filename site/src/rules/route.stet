@@ -62,6 +62,11 @@ pub fn Route.of(waypoints: [Vector]) -> Route? {
 pub fn Route.start(self) -> Vector { @waypoints[0] }
 pub fn Route.end(self) -> Vector { @waypoints[@waypoints.size - 1] }
 
+pub spec fn Route.continues(self, earlier: Route) -> Bool {
+  @waypoints.size >= earlier.waypoints.size
+    and every step, waypoint in earlier.waypoints { identical(@waypoints[step], waypoint) }
+}
+
 // Continues the route straight toward a place, until that's less than a step away.
 pub fn extended(take route: Route, toward: Vector) -> Route {
   spec earlier = old route.waypoints
@@ -91,6 +96,11 @@ pub fn extended(take route: Route, toward: Vector) -> Route {
 // Continues the route along another, which starts where it ends.
 pub fn joined(take route: Route, rest: Route) -> Route {
   require rest.start() == route.end()
+  claim result.continues(old route)
+
+  proof if rest.waypoints.size > 1 {
+    equal_places_step_alike(rest.start(), route.end(), rest.waypoints[1])
+  }
 
   route.waypoints.extend(rest.waypoints[1..])
   route

@@ -12,42 +12,90 @@ const steps_between_bends = 16
 pub data Leg { bend: Vector, curve: List<Vector> = [] }
 pub Leg is Json
 
-pub type Sketch { pub readonly start: Vector, pub readonly legs: List<Leg> }
+// The line that some legs make, one after another.
+spec fn laid(start: Vector, legs: [Leg]) -> Route {
+  require is_on_the_grid(start)
+
+  last = legs.last() else return Route([start])
+  with_leg(laid(start, legs[..legs.size - 1]), last)
+}
+
+// The line that's drawn by clicking on their bends, in order.
+spec fn clicked_in_order(start: Vector, legs: [Leg]) -> Route {
+  require is_on_the_grid(start)
+
+  last = legs.last() else return Route([start])
+  extended(clicked_in_order(start, legs[..legs.size - 1]), last.bend)
+}
+
+spec fn reaches(route: Route, joint: Int, earlier: Route) -> Bool {
+  joint == earlier.waypoints.size - 1 and route.continues(earlier)
+}
+
+pub type Sketch {
+  pub readonly start: Vector,
+  pub readonly legs: List<Leg>,
+  pub readonly route: Route,
+  // Leg `i` runs from step `joints[i]` of the route to step `joints[i + 1]`.
+  pub readonly joints: List<Int>,
+}
   claim is_on_the_grid(@start)
+    and identical(@route.start(), @start)
+    and identical(@route, laid(@start, @legs))
+  claim @joints.size == @legs.size + 1
+  claim @joints[0] == 0 and @joints[@legs.size] == @route.waypoints.size - 1
+  claim every leg in 0..@legs.size { @joints[leg] <= @joints[leg + 1] }
+  claim every count, joint in @joints { reaches(@route, joint, laid(@start, @legs[..count])) }
+  // However it was adjusted, a line of straight legs is the one that clicking its bends would draw.
+  claim if every leg in @legs { leg.curve.is_empty() } {
+    identical(@route, clicked_in_order(@start, @legs))
+  }
+
+// The two have the same first few legs, and the same steps along them.
+pub spec fn Sketch.shares_legs(self, other: Sketch, count: Int) -> Bool {
+  0 <= count <= min(@legs.size, other.legs.size)
+    and identical(@legs[..count], other.legs[..count])
+    and @joints[count] == other.joints[count]
+    and every step in 0..=@joints[count] {
+      identical(@route.waypoints[step], other.route.waypoints[step])
+    }
+}
 
 pub fn Sketch.new(start: Vector, take legs: List<Leg> = []) -> Sketch {
   require start.x.abs() <= 2000.0 and start.y.abs() <= 2000.0
+  claim never panics
+  claim identical(result.start, start) and identical(result.legs, old legs)
 
-  Sketch { start, legs }
+  var route = Route([start]), joints: List<Int> = [0]
+  for index, leg in legs {
+    invariant identical(route.start(), start) and identical(route, laid(start, legs[..index]))
+    invariant joints.size == index + 1
+      and joints[0] == 0
+      and joints[index] == route.waypoints.size - 1
+    invariant every count, joint in joints { reaches(route, joint, laid(start, legs[..count])) }
+    invariant if every earlier in legs[..index] { earlier.curve.is_empty() } {
+      identical(route, clicked_in_order(start, legs[..index]))
+    }
+
+    route = with_leg(route, leg)
+    joints.push(route.waypoints.size - 1)
+  }
+
+  Sketch { start, legs, route, joints }
 }
 
 pub fn Sketch.cleared(self) -> Sketch {
   claim never panics
 
-  Sketch { start: @start, legs: [] }
-}
-
-pub fn Sketch.route(self) -> Route {
-  var route = Route([@start])
-  for leg in @legs { route = with_leg(route, leg) }
-  route
-}
-
-// The step at which the line reaches the rover's start, and then each bend. So leg `i` runs from
-// step `i` of these to step `i + 1`.
-pub fn Sketch.joints(self) -> List<Int> {
-  var route = Route([@start]), joints: List<Int> = [0]
-  for leg in @legs {
-    route = with_leg(route, leg)
-    joints.push(route.waypoints.size - 1)
-  }
-
-  joints
+  Sketch(@start)
 }
 
 // A curve is just as it was drawn if it starts where it did. If an earlier leg has shifted its
 // start by part of a step, it aims at each of its corners in turn.
 fn with_leg(take route: Route, leg: Leg) -> Route {
+  claim result.continues(old route)
+  claim if leg.curve.is_empty() { identical(result, extended(old route, leg.bend)) }
+
   if Route.of(leg.curve) is some(drawn) and drawn.start() == route.end() {
     return joined(route, drawn)
   }
@@ -67,21 +115,32 @@ fn corners_of(curve: [Vector]) -> List<Vector> {
   corners
 }
 
-pub fn Sketch.clicked(take self, place: Vector) -> Sketch {
-  route = @route()
-  if extended(route, place).waypoints.size > route.waypoints.size {
-    @legs.push(Leg { bend: on_the_map(place) })
+pub fn Sketch.clicked(self, place: Vector) -> Sketch {
+  claim never panics
+  claim identical(result.route, extended(@route, on_the_map(place)))
+  claim if result.route.waypoints.size == @route.waypoints.size {
+    identical(result.legs, @legs)
+  } else {
+    identical(result.legs, @legs + [Leg { bend: on_the_map(place) }])
   }
 
-  self
+  longer = Sketch(@start, legs: @legs + [Leg { bend: on_the_map(place) }])
+  prove identical(longer.route, extended(@route, on_the_map(place)))
+  prove if longer.route.waypoints.size == @route.waypoints.size {
+    identical(longer.route.waypoints, @route.waypoints)
+  }
+
+  if longer.route.waypoints.size > @route.waypoints.size { longer } else { self }
 }
 
 // Carries on a drag to a place. The first `fixed` legs were there once it had been pressed, and the
 // rest are its own.
 pub fn Sketch.dragged(self, fixed: Int, place: Vector) -> Sketch {
-  pressed = Sketch { start: @start, legs: @legs[..fixed] }
-  trail = extended(@route(), place).waypoints[pressed.route().waypoints.size - 1..]
-  Sketch { start: @start, legs: pressed.legs + legs_along(trail, place) }
+  require 0 <= fixed <= @legs.size
+  claim never panics
+
+  trail = extended(@route, place).waypoints[@joints[fixed]..]
+  Sketch(@start, legs: @legs[..fixed] + legs_along(trail, place))
 }
 
 // Cuts a drag's waypoints into legs. The last bend is where the drag was aimed when it ended.
@@ -96,40 +155,44 @@ pub fn legs_along(trail: [Vector], aim: Vector) -> List<Leg> {
   legs
 }
 
-pub fn Sketch.with_bend_moved(take self, bend: Int, place: Vector) -> Sketch {
+pub fn Sketch.with_bend_moved(self, bend: Int, place: Vector) -> Sketch {
   require 0 <= bend < @legs.size
+  claim never panics
+  claim result.shares_legs(self, bend)
 
-  @legs[bend] = Leg { bend: on_the_map(place) }
-  straighten(edit @legs, bend + 1)
-  self
+  @spliced(bend, [Leg { bend: on_the_map(place) }], bend + 1)
 }
 
 // The new bend divides the given leg, and so takes its number.
-pub fn Sketch.with_bend_added(take self, leg: Int, place: Vector) -> Sketch {
+pub fn Sketch.with_bend_added(self, leg: Int, place: Vector) -> Sketch {
   require 0 <= leg < @legs.size
+  claim never panics
+  claim result.shares_legs(self, leg)
 
-  @legs.insert(leg, Leg { bend: on_the_map(place) })
-  straighten(edit @legs, leg + 1)
-  self
+  @spliced(leg, [Leg { bend: on_the_map(place) }], leg)
 }
 
-pub fn Sketch.with_bend_removed(take self, bend: Int) -> Sketch {
+pub fn Sketch.with_bend_removed(self, bend: Int) -> Sketch {
   require 0 <= bend < @legs.size
+  claim never panics
+  claim result.shares_legs(self, bend)
 
-  _ = @legs.remove(bend)
-  straighten(edit @legs, bend)
-  self
+  @spliced(bend, [], bend + 1)
 }
 
-// The last bend has no leg after it.
-fn straighten(edit legs: List<Leg>, leg: Int) {
-  if leg < legs.size { legs[leg].curve.clear() }
+// Puts some legs in place of those from `from` up to `to`, and straightens the one that comes next.
+fn Sketch.spliced(self, from: Int, middle: [Leg], to: Int) -> Sketch {
+  require 0 <= from <= to <= @legs.size
+  claim result.shares_legs(self, from)
+
+  var later: List<Leg> = @legs[to..]
+  if not later.is_empty() { later[0].curve.clear() }
+  Sketch(@start, legs: @legs[..from] + middle + later)
 }
 
 pub fn Sketch.halfway_along(self, leg: Int) -> Vector {
-  (waypoints, joints) = (@route().waypoints, @joints())
-  doubled = joints[leg] + joints[leg + 1]
-  waypoints[doubled / 2].toward(waypoints[doubled.ceil_div(2)], 0.5)
+  doubled = @joints[leg] + @joints[leg + 1]
+  @route.waypoints[doubled / 2].toward(@route.waypoints[doubled.ceil_div(2)], 0.5)
 }
 
 pub fn Sketch.bend_near(self, place: Vector, reach: F64) -> Int? {
@@ -137,13 +200,13 @@ pub fn Sketch.bend_near(self, place: Vector, reach: F64) -> Int? {
 }
 
 pub fn Sketch.leg_near(self, place: Vector, reach: F64) -> Int? {
-  waypoints = @route().waypoints
+  waypoints = @route.waypoints
   distances = List.filled_by(waypoints.size - 1, step => {
     place.distance_to_stretch(waypoints[step], waypoints[step + 1])
   })
 
   step = try nearest(distances, reach)
-  @joints().find_last_where(joint => joint <= step)
+  @joints.find_last_where(joint => joint <= step)
 }
 
 // The later of a tie wins.

@@ -38,7 +38,7 @@ test "clicks and drags draw just the line that heads for each of their places in
     for (x, y) in stroke { route = extended(route, place(x, y)) }
   }
 
-  expect drawn(strokes).route() == route
+  expect drawn(strokes).route == route
 }
 
 test "a click leaves a bend where it aimed, inside the map, unless it adds no step" {
@@ -93,12 +93,12 @@ test "an adjustment leaves the earlier legs alone, and the later curves within 1
   for (pick, change) in changes {
     if sketch.legs.is_empty() { break }
     bend = Int(pick) % sketch.legs.size
-    earlier = sketch.route().waypoints[..sketch.joints()[bend] + 1]
+    earlier = copy sketch.route.waypoints[..sketch.joints[bend] + 1]
     sketch = sketch.changed(bend, change)
-    expect sketch.route().waypoints.starts_with(earlier)
+    expect sketch.route.waypoints.starts_with(earlier)
   }
 
-  (waypoints, joints) = (sketch.route().waypoints, sketch.joints())
+  (waypoints, joints) = (sketch.route.waypoints, sketch.joints)
   for index, leg in sketch.legs {
     laid = waypoints[joints[index]..joints[index + 1] + 1]
     expect laid[laid.size - 1].distance_to(leg.bend) <= 5.001
@@ -120,7 +120,7 @@ test "however it was adjusted, a line of clicks is the one that clicking its ben
 
   var clicked = Sketch(start)
   for leg in sketch.legs { clicked = clicked.clicked(leg.bend) }
-  expect sketch.route() == clicked.route()
+  expect sketch.route == clicked.route
 }
 
 test "just the legs that meet a moved, added or removed bend become straight" {
@@ -139,7 +139,7 @@ test "a stretch that was dragged straight aims at its bend, once its start has s
   sketch = drawn([[(202, 400), (500, 250)]]).with_bend_moved(0, place(200, 340))
   var route = Route([start])
   for leg in sketch.legs { route = extended(route, leg.bend) }
-  expect sketch.route() == route
+  expect sketch.route == route
 }
 
 test "a bend that's moved or added stays 8 m inside the map" {
@@ -164,6 +164,6 @@ test "a press finds the nearest bend or leg that's in reach, and the later of a 
 
 test "a leg that's too short for a step keeps its bend, and a press finds the legs beside it" {
   sketch = drawn([[(200, 400)], [(200, 300)], [(300, 400)]]).with_bend_moved(1, place(202, 400))
-  expect sketch.joints() == [0, 20, 20, 40] and sketch.halfway_along(1) == place(200, 400)
+  expect sketch.joints == [0, 20, 20, 40] and sketch.halfway_along(1) == place(200, 400)
   expect sketch.leg_near(place(202, 405), 20.0) == 2
 }

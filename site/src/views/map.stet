@@ -9,8 +9,7 @@ import ../paint/viewport { Viewport }
 import ../rules/vector { Vector }
 
 const drawing_label = "Map. Aim with the arrow keys, and press Enter to draw the line to there."
-const adjusting_label =
-  "Map. Choose a bend with comma and period, move it with the arrow keys, and press Enter to add one."
+const adjusting_label = "Map. Choose a bend with comma and period, move it with the arrow keys, and press Enter to add one."
 
 fn viewport_of(event: PointerEvent) -> Viewport {
   Viewport { width: event.width, height: event.height }
