@@ -25,9 +25,10 @@ It's written in Stet, whose pages are experimental. It has been tried only in Ch
 - Each of the six missions has three stars: one for every sample, one for keeping the spare sol, and
   one for sending no plan with more than 3 rovers stuck. The browser keeps your best.
 
-Hints have a line of their own, off the map. A name goes under its place, or on another side if
-something is in the way, and the possible rovers are painted over it. On a phone on its side, only the
-briefing or the report scrolls.
+Hints have a line of their own, off the map. The tools do without their icons where there's no room
+for them. A name goes under its place, or on another side if something is in the way. The possible
+rovers are painted over the names and the legs' counts. On a phone on its side, only the briefing or
+the report scrolls.
 
 ## Bends, and adjusting them
 
@@ -46,13 +47,14 @@ A line is made of legs, each from one bend, or the rover, to the next bend.
 - **The legs that meet a moved, added or removed bend become straight.** Later straight legs, clicked
   or dragged, still aim at their own bends. Later curves stay within 10 m of how they were drawn.
 - **A bend stays even if adjusting leaves its leg too short for a step,** so it can be pulled out again.
-- **Each drag, key move, addition or removal is one step of Undo.** A key that's pressed in the middle
-  of a drag ends the drag.
+- **Each drag, key move, addition or removal is one step of Undo.** Making another change by a key,
+  or choosing a bend, ends any drag. An interrupted touch is undone, as in drawing.
 - **Bends beyond the battery's reach are kept.** That part of the line is faint and dashed, isn't
   driven or sent, and counts in no figure. The hint says how long it is. With an empty battery drawing
-  adds nothing, so a drag ends where the pointer was when the battery ran out.
-- **Until the plan is sent, a leg shows in red how many rovers its steps trap,** if any. While
-  adjusting, the hint gives the chosen bend's count, even if it's 0.
+  adds nothing, so a drag's last bend is where the pointer was when the battery ran out.
+- **Until the plan is sent, a leg shows in red how many rovers its steps trap,** if any. A thread joins
+  the count to the middle of the leg's driven part. While adjusting, the hint gives the chosen bend's
+  count, even if it's 0.
 
 These must always hold:
 
@@ -108,9 +110,17 @@ line.
   (rover.stet, terrain.stet)
 - **Every sol is planned on its mission's map, with its mission's battery.** All the rovers start at
   the landing site, or where the last track ended. (expedition.stet)
-- **The plan is the line that it was given,** as far as the battery lasts. Extending a line keeps what
-  was there, and brings its end to within a step of the place that's aimed at, if that's at least
-  8 m inside the map. (expedition.stet, route.stet)
+- **The plan is the line that its bends make,** as far as the battery lasts. A click keeps what was
+  there, and brings the line's end to within a step of the place that's aimed at, if that's at least
+  8 m inside the map. It leaves a bend just when it adds a step. (expedition.stet, sketch.stet,
+  route.stet)
+- **The legs' counts add up to the risk.** Each is the number of rovers that are stuck at the leg's
+  end, or where the battery runs out, less those that were stuck at its start. (expedition.stet)
+- **Moving, adding or removing a bend changes neither the line nor any rover up to the bend before
+  it.** (sketch.stet, expedition.stet)
+- **A line of straight legs is exactly the one that clicking its bends in order would draw,** however
+  it was adjusted. This is about legs that were clicked, or straightened by adjusting. One that was
+  dragged keeps its own steps until its start shifts, even if it looks straight. (sketch.stet)
 - **No line is longer than the battery allows.** Each step is 5 m, to a micrometer. The line's measured
   length and the meters that are left add up to a full battery, to 10 cm. This is about the line, and
   a rover that slips or catches up may drive further. (route.stet, plan.stet)
@@ -129,28 +139,34 @@ line.
   touch, which pits, cliffs and views all use, is true just when they share a place. (rover.stet,
   outline.stet, grid.stet)
 
-Two things about the picture are proved too, in site/src/paint. The color that's picked for a dot, or
-a step of a trail, is green just when a landmark corrects that rover at that step (preview.stet). And
-the patches that the names are given never overlap (names.stet).
+Three things about the picture are proved too, in site/src/paint. The color that's picked for a dot, or
+a step of a trail, is green just when a landmark corrects that rover at that step (preview.stet). The
+patches that the names are given never overlap (names.stet). And a count's patch overlaps no name's
+and no other count's (tags.stet).
 
 ### Where the proofs stop
 
 - They're about one try at a mission. A second try on the same seed has the same real rovers, so a
   player who has seen them can use that, and the stars still count.
-- They stop at the page. Turning a pointer or a key into a line, passing it to the rules, undo, the
-  wait, the saved stars and the painting are only tested. So is all of "Carrying on": writing and
-  reading a logbook, which tries are kept, and that no reload or second tab takes back a sent plan.
+- They stop at the page. Turning a pointer or a key into a line or an adjustment, passing it to the
+  rules, undo, the wait, the saved stars and the painting are only tested. So is all of "Carrying on":
+  writing and reading a logbook, giving bends to an old one, which tries are kept, and that no reload
+  or second tab takes back a sent plan.
 - That a replayed try has the very logbook that it was given is checked on every call, and one that
   hasn't starts over. That every real logbook passes is only tested, on generated games.
-- That a line starts at the rover is checked on every call, and one that didn't would panic. Apart
-  from that, starting, playing and replaying an expedition, and extending or clearing its line, are
-  proved not to panic. Building the six maps is only tested.
+- That a line starts at the rover, and that a bend which is adjusted exists, are checked on every
+  call, and would panic if they weren't so. Apart from that, starting, playing and replaying an
+  expedition, and extending, adjusting or clearing its line, are proved not to panic. Building the six
+  maps is only tested.
 - They cover calls that return, and take it that the seed's random numbers do.
 
 ### What's only tested
 
 - That the rovers follow the line, that sand scatters them, that a correction or a cliff really
   gathers them, and that a line heads straight for the click.
+- That a drag's line follows the pointer and has its bends every 80 m, which bend or leg a press
+  finds, where an adjustment puts a bend and which legs it straightens, that later curves stay within
+  10 m, and how many meters are out of reach.
 - That every rover is about as likely to be the real one, and that luck changes with the seed and sol.
 - That each mission has a careful plan that nine rovers in ten finish, on seeds 1 to 3 and 100 to 119,
   and that a straight line won't do on seed 1. No fixed plan suits every seed. The weakest is the Sand
@@ -161,20 +177,23 @@ the patches that the names are given never overlap (names.stet).
   9,999, though a few Sand Sea seeds took hundreds of tries, and one took 2,000. To try more seeds,
   run `stet test site/src/rules/missions.tests --only patient --for 5m`.
 - All that the page shows and does. Page tests read back the figures, and sample the canvas for the
-  ground, a ring, the line, all 300 rovers, the real track and an old one. Of the rover's photograph,
-  only the camera's geometry is tested. The layout is tried in 24 windows, from 320 by 256 up, and
-  in seven short, wide ones at each stage of a sol.
+  ground, a ring, the line, its handles and its dashed part, all 300 rovers, the real track and an old
+  one. They see that a count is red on dark, and read its number from the hint. Of the rover's
+  photograph, only the camera's geometry is tested. The layout is tried in 24 windows, from 320 by 256
+  up, and in seven short, wide ones at each stage of a sol.
 - That every name finds a spot, on all six maps from 240 pixels long. One that didn't would be left
-  out.
+  out. The same goes for the counts, which are tried on one map with at least 15 crowded together.
 
 ## The code
 
 In site/src, game.stet holds the expedition and shares it between tabs, shelf.stet the kept tries,
-drawing.stet the strokes, radio.stet the wait and progress.stet the stars. paint/ draws on the
-canvases, and views/ has the markup.
+drawing.stet the strokes and Undo, adjusting.stet the chosen bend, radio.stet the wait and
+progress.stet the stars. paint/ draws on the canvases, and views/ has the markup.
 
-A kept try is only its lines, and is driven again when it's opened. So a change to a map or to how
-rovers move would change the kept tries too, or start them over.
+A kept try is only its lines and the present one's legs, and is driven again when it's opened. So a
+change to a map, to how rovers move or to how legs are laid would change the kept tries too, or start
+them over. Each move of a bend drives all 300 rovers again from the bend before it, so an early bend
+of a long line follows the pointer less smoothly than a late one.
 
 It uses Stet's look, icons, dialog, tooltips, shortcuts, extra/undo and extra/perlin. It leaves out
 extra/zoomable, since a drag on the map has to draw and not pan. It leaves out widgets/tabs for the
