@@ -91,6 +91,27 @@ Tries are in the browser's local storage, as the stars are. That has no lock, so
 within a few milliseconds of each other, both end up with the later plan. A browser that's killed
 outright may lose its last minute of saves.
 
+## Links that carry a line
+
+- **"Copy link", or L, copies a link** with the mission, the seed and the first sol's line, sent or
+  not. With no line, or on a later sol, it has only the mission and the seed, and the hint says so.
+  Bends that are too close for a step don't count as a line.
+- **If the browser won't copy,** a dialog shows the link, selected.
+- **A link's line arrives as one stroke would,** unsent, with its curves, its bends and any part that's
+  out of reach. It replaces the line that was being drawn on that try, it's kept, and one Undo takes it
+  back. If it's the line that's already there, there's nothing to undo. The address then becomes the
+  short one, so a reload doesn't bring the line again.
+- **A line that can't be used changes nothing,** and the hint says why: it's cut short or damaged, the
+  address names another mission or seed than it was drawn for, or this browser's try on that seed has
+  already sent its first plan.
+- **What the hint says about a link stays** until the line is changed or sent, a bend is chosen, or
+  another sol or try begins.
+
+These must always hold:
+
+- A line that arrives by a link has exactly the steps, bends and figures that it had when it was copied.
+- Copying a link changes nothing in the game.
+
 ## The rules, and what's proved
 
 The rules are in site/src/rules, which has no vars or views. These are proved for every map, seed and
