@@ -152,7 +152,7 @@ test "on a phone on its side, the map, the figures, the tools and Send to Mars a
   (width, height) = each((844, 390), (568, 320))
   tab.resize(width, height)
   wanted: List<Text> = [map, css("dd"), "Undo", "Redo", "Clear", "Rehearse", "Send to Mars"]
-  expect out_of_view(tab, width, height, wanted) == []
+  expect out_of_view(tab, width, height, wanted + ["Copy link"]) == []
 }
 
 test "in any short, wide window, all that's needed to play is in view, at every stage" {
@@ -204,5 +204,19 @@ test "in an upright window that only just holds the game, every control is in vi
   for (width, height) in [(320, 696), (360, 690), (390, 690)] {
     tab.resize(width, height)
     expect out_of_view(tab, width, height, [map, css("button, dd")]) == []
+  }
+}
+
+// The widths are those from before there was a link to copy.
+test "Copy link is in view with the other tools, and costs the map nothing" {
+  set_time_limit(120s)
+  tab = open_game(address: "/?mission=needle&seed=5")
+  for (width, height, map_width) in [
+    (1280, 800, 904), (1366, 650, 789), (1024, 600, 648), (640, 540, 364), (844, 390, 460),
+    (568, 320, 348), (545, 256, 245), (390, 800, 276), (320, 696, 206),
+  ] {
+    tab.resize(width, height)
+    expect tab.bounding_box(map).width >= F64(map_width) and is_laid_out_well(tab)
+    expect out_of_view(tab, width, height, [map, css(".tools button"), "Copy link"]) == []
   }
 }

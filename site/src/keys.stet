@@ -4,6 +4,7 @@ import ./adjusting
 import ./drawing
 import ./radio
 import ./rules/vector { Vector }
+import ./sharing
 
 pub type Action =
   | undo
@@ -15,6 +16,7 @@ pub type Action =
   | previous_bend
   | next_bend
   | remove_bend
+  | copy_link
 
 pub const commands: List<Command<Action>> = [
   Command { id: Action.undo, label: "Undo", keys: "mod+z" },
@@ -26,6 +28,7 @@ pub const commands: List<Command<Action>> = [
   Command { id: Action.previous_bend, label: "Choose the previous bend", keys: "," },
   Command { id: Action.next_bend, label: "Choose the next bend", keys: "." },
   Command { id: Action.remove_bend, label: "Remove the chosen bend", keys: "delete" },
+  Command { id: Action.copy_link, label: "Copy link", keys: "l" },
 ]
 
 // The instructions' list has one key for each command.
@@ -46,6 +49,7 @@ pub fn run_shortcut(event: KeyEvent) {
     :previous_bend => adjusting.choose_along(-1)
     :next_bend => adjusting.choose_along(1)
     :remove_bend => adjusting.remove()
+    :copy_link => if not event.repeat { sharing.copy_link() }
   }
 }
 

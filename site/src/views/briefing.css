@@ -30,3 +30,8 @@ li { margin: 0 }
   .briefing { gap: 0.15rem; font-size: 0.82rem }
   h2 { font-size: 1.05rem }
 }
+
+/* The legend folds in two where that keeps it beside the tools. */
+@container (43rem <= width < 62.5rem) {
+  .legend { display: grid; grid-template-columns: auto auto; row-gap: 0; line-height: 1rem }
+}

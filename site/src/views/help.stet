@@ -7,13 +7,20 @@ import ../game
 import ../keys
 import ../rules/expedition { careful_risk }
 import ../rules/plan { rover_count }
+import ../sharing { News }
 
 fn bend_hint(bend: Int, bends: Int, stuck: Int, meters_beyond: Int) -> Text {
   beyond = if meters_beyond > 0 { ". {meters_beyond} m is out of reach." } else { "" }
   "Bend {bend} of {bends}: {stuck} stuck on the way here{beyond}"
 }
 
+table link_hint(news: News) -> Text {
+  :copied              => "Link copied"
+  :copied_without_line => "Link copied. It has no line, only the mission and the seed."
+}
+
 fn hint() -> Text {
+  if sharing.news is some(news) { return link_hint(news) }
   if not game.is_drawing { return "" }
   meters_beyond = game.trip.meters_out_of_reach()
   if adjusting.chosen is some(bend) {
@@ -40,7 +47,10 @@ pub view Hint() {
 
   <div class="hints">
     <p class="room">{bend_hint(100, 100, rover_count, 10_000)}</p>
-    <p role="status" class.hint={@words != ""}>{@words}</p>
+    <p role="status" class.hint={@words != ""}>
+      // A new element has a screen reader say "Link copied" again for a second copy.
+      <span key={sharing.news_number}>{@words}</span>
+    </p>
   </div>
 }
 
@@ -98,6 +108,11 @@ view Instructions() {
     <b>"Remove"</b>
     " takes out the chosen bend. A faint, dashed part is out of the battery's reach, "
     "and isn't driven unless you shorten the line before it."
+  </p>
+  <p>
+    <b>"Copy link"</b>
+    " gives a friend this mission, the same rovers and your first sol's line, ready to "
+    "adjust or send."
   </p>
   <p>
     "With the focus on the map, the arrow keys aim, Shift aims finely, and Enter draws. While you "

@@ -47,6 +47,13 @@ test "the instructions explain adjusting, by the pointer and by the keys" {
   }
 }
 
+test "the instructions mention Copy link, and list its key" {
+  tab = open_game()
+  tab.click("How to play")
+  expect tab.has_text(role(:dialog), "Copy link gives a friend")
+  expect text_of(tab, ".keys").contains("Copy link L")
+}
+
 test "on a phone on its side, the hint is clear of the Labyrinth's rover" {
   tab = open_game(address: "/?mission=labyrinth&seed=5")
   (width, height) = each((568, 320), (844, 390))

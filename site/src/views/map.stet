@@ -7,6 +7,7 @@ import ../keys
 import ../paint/scene
 import ../paint/viewport { Viewport }
 import ../rules/vector { Vector }
+import ../sharing
 
 const drawing_label = "Map. Aim with the arrow keys, and press Enter to draw the line to there."
 const adjusting_label = "Map. Choose a bend with comma and period, move it with the arrow keys, and press Enter to add one."
@@ -88,6 +89,12 @@ pub view Tools() {
       on.click={drawing.rehearse()}
     >
       <Icon name={icons.play}/>"Rehearse"
+    </button>
+    <button
+      data-tip="Give a friend these rovers and your first sol's line"
+      on.click={sharing.copy_link()}
+    >
+      <Icon name={icons.link}/>"Copy link"
     </button>
   </div>
 }
