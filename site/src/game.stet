@@ -64,13 +64,6 @@ fn linked_mission() -> MissionId {
 
 fn linked_seed() -> u32? { u32.of(try router.query("seed")?.to_int()) }
 
-// The address names the mission and the seed, so a friend who opens it gets the same rovers.
-task update_address {
-  restart on @mission_id, @trip.seed
-
-  router.replace("?mission={@mission_id.name}&seed={@trip.seed}")
-}
-
 // This covers a try that's opened at its ending too, in case its stars couldn't be saved then.
 task record_stars {
   restart on @mission_id, @trip.star_count()
@@ -157,7 +150,7 @@ task catch_up_when_shown {
   }
 }
 
-fn hear_other_tabs() {
+pub fn hear_other_tabs() {
   found = shelf.find(@try_name)
   if found == @attempt.kept { return }
   @attempt.kept = found

@@ -1,14 +1,16 @@
-// Links that carry a line: copying one, and what the hint says about that.
+// Links that carry a line: copying one, opening one, and what the hint says about that.
 import browser
+import router
 import ./adjusting
+import ./drawing
 import ./game
-import ./rules/link
+import ./rules/link { Refusal }
 import ./rules/sketch { Sketch }
 
 // The line is in the fragment, which isn't sent to the host, so no host's limit applies to it.
 const line_prefix = "line="
 
-pub type News = copied | copied_without_line
+pub type News = copied | copied_without_line | arrived | refused(Refusal)
 
 // News lasts until any of this changes. The end of the wait isn't the player's doing, so it's left
 // out.
@@ -37,6 +39,31 @@ task forget_news {
   run while @news is not none and @situation_at_news != @situation
 
   @news = none
+}
+
+// The address names the mission and the seed, so a friend who opens it gets the same rovers. A link
+// to the try that's showing changes only the fragment, and doesn't load the page again.
+task update_address {
+  restart on game.mission_id, game.trip.seed, router.url
+
+  if router.fragment().strip_prefix(line_prefix) is some(code) { take_line(code) }
+  router.replace("?mission={game.mission_id.name}&seed={game.trip.seed}")
+}
+
+action take_line(code: Text) {
+  queue if running
+
+  game.hear_other_tabs()
+
+  // A try that has just been opened empties Undo, and the line has to come after that.
+  await next_draw()
+  line = link.line_in(code, game.mission_id, game.trip) catch refusal {
+    announce(:refused(refusal))
+    return
+  }
+
+  if line == game.trip.sketch { drawing.end_stroke() } else { drawing.change(line) }
+  announce(:arrived)
 }
 
 pub action copy_link() {

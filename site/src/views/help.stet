@@ -9,20 +9,27 @@ import ../rules/expedition { careful_risk }
 import ../rules/plan { rover_count }
 import ../sharing { News }
 
-fn bend_hint(bend: Int, bends: Int, stuck: Int, meters_beyond: Int) -> Text {
-  beyond = if meters_beyond > 0 { ". {meters_beyond} m is out of reach." } else { "" }
-  "Bend {bend} of {bends}: {stuck} stuck on the way here{beyond}"
+fn with_reach(words: Str, meters_beyond: Int) -> Text {
+  if meters_beyond > 0 { "{words}. {meters_beyond} m is out of reach." } else { words }
 }
 
-table link_hint(news: News) -> Text {
-  :copied              => "Link copied"
-  :copied_without_line => "Link copied. It has no line, only the mission and the seed."
+fn bend_hint(bend: Int, bends: Int, stuck: Int, meters_beyond: Int) -> Text {
+  with_reach("Bend {bend} of {bends}: {stuck} stuck on the way here", meters_beyond)
+}
+
+table link_hint(news: News, meters_beyond: Int) -> Text {
+  :copied | _ => "Link copied"
+  :copied_without_line | _ => "Link copied. It has no line, only the mission and the seed."
+  :arrived | _ => with_reach("This line came from a link", meters_beyond)
+  :refused(:unreadable) | _ => "The link's line couldn't be read. It may have been cut short."
+  :refused(:other_try) | _ => "The link's line was drawn for another mission or seed."
+  :refused(:already_sent) | _ => "The link's line can't be used: you've already sent sol 1 here."
 }
 
 fn hint() -> Text {
-  if sharing.news is some(news) { return link_hint(news) }
-  if not game.is_drawing { return "" }
   meters_beyond = game.trip.meters_out_of_reach()
+  if sharing.news is some(news) { return link_hint(news, meters_beyond) }
+  if not game.is_drawing { return "" }
   if adjusting.chosen is some(bend) {
     risks = game.trip.leg_risks()
     return bend_hint(bend + 1, risks.size, risks[bend], meters_beyond)
