@@ -3,6 +3,7 @@ import widgets/tooltips
 import ./dialog_guard
 import ./game
 import ./keys
+import ./sharing
 import ./views/briefing { Briefing, Legend }
 import ./views/delay { Delay }
 import ./views/forecast { Battery, Forecast }
@@ -10,6 +11,9 @@ import ./views/help { Help, Hint }
 import ./views/map { MapCanvas, Tools }
 import ./views/mission_bar { MissionBar }
 import ./views/report { Goals, NextStep, Report }
+import ./views/uncopied_link { UncopiedLink }
+
+with sharing.Copier = sharing.BrowserCopier {}
 
 view Page() {
   <div class="page dark" on.mount={dialog_guard.listen()} on.keydown={keys.run_shortcut(event)}>
@@ -32,6 +36,7 @@ view Page() {
         <NextStep/>
       </div>
     </main>
+    <UncopiedLink/>
     <dialog.ConfirmDialog/>
     <tooltips.Tooltips/>
   </div>

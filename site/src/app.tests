@@ -1,6 +1,6 @@
 import test_tabs { BrowserTab, css, wait }
 import ./player {
-  battery, click_on_map, color_at, draw, map, open_game, pixels, point_at, send_and_skip,
+  battery, click_on_map, color_at, draw, map, open_game, out_of_view, pixels, point_at, send_and_skip,
   skip_to_report,
 }
 
@@ -132,18 +132,6 @@ test "in a window of any shape, the map is usable, and nothing is covered or cut
   }
 
   expect bad_sizes == []
-}
-
-// Those of the targets that would have to be scrolled to.
-fn out_of_view(tab: BrowserTab, width: Int, height: Int, targets: [Text]) -> List<Text> {
-  targets.filter(target => {
-    tab.bounding_boxes(target).any(box => {
-      box.x < 0.0
-        or box.y < 0.0
-        or box.x + box.width > F64(width)
-        or box.y + box.height > F64(height)
-    })
-  })
 }
 
 test "on a phone on its side, the map, the figures, the tools and Send to Mars are in view together" {

@@ -74,6 +74,18 @@ pub fn open_at_the_needle() -> BrowserTab {
   tab
 }
 
+// Those of the targets that would have to be scrolled to.
+pub fn out_of_view(tab: BrowserTab, width: Int, height: Int, targets: [Text]) -> List<Text> {
+  targets.filter(target => {
+    tab.bounding_boxes(target).any(box => {
+      box.x < 0.0
+        or box.y < 0.0
+        or box.x + box.width > F64(width)
+        or box.y + box.height > F64(height)
+    })
+  })
+}
+
 pub fn report(tab: BrowserTab) -> Text { text_of(tab, "#report h3, #report h2") }
 
 pub fn times_asked(tab: BrowserTab) -> Int {

@@ -10,6 +10,19 @@ import ./rules/sketch { Sketch }
 // The line is in the fragment, which isn't sent to the host, so no host's limit applies to it.
 const line_prefix = "line="
 
+// A test can't make the browser's own clipboard refuse, but it can stand in for this.
+pub port Copier {
+  write(text: Text) within 10s -> copied | refused
+}
+
+pub data BrowserCopier {}
+
+pub BrowserCopier is Copier {
+  fn write(self, text: Text) -> Copier.write {
+    if await Clipboard.write(text) { :copied } else { :refused }
+  }
+}
+
 pub type News = copied | copied_without_line | arrived | refused(Refusal)
 
 // News lasts until any of this changes. The end of the wait isn't the player's doing, so it's left
@@ -28,6 +41,11 @@ var situation_at_news: Situation? = none
 
 // This tells one piece of news from the next, even if they're alike.
 pub var news_number = 0
+
+pub data Link { address: Text, has_line: Bool }
+
+// A link that the browser wouldn't copy, which is shown to be copied by hand.
+pub var uncopied: Link? = none
 
 fn announce(latest: News) {
   @news = latest
@@ -66,14 +84,24 @@ action take_line(code: Text) {
   announce(:arrived)
 }
 
+fn present_link() -> Link {
+  page = "{window.origin}{window.location.pathname}"
+  short = "{page}?mission={game.mission_id.name}&seed={game.trip.seed}"
+  code = link.code_of(game.mission_id, game.trip)
+    else return Link { address: short, has_line: false }
+  Link { address: "{short}#{line_prefix}{code}", has_line: true }
+}
+
 pub action copy_link() {
   restart if running
 
-  code = link.code_of(game.mission_id, game.trip)
-  short =
-    "{window.origin}{window.location.pathname}?mission={game.mission_id.name}&seed={game.trip.seed}"
-  address = if code is some(line) { "{short}#{line_prefix}{line}" } else { short }
-  if await Clipboard.write(address) {
-    announce(if code is none { :copied_without_line } else { :copied })
+  wanted = present_link()
+  if await Copier.write(wanted.address) is :copied {
+    announce(if wanted.has_line { :copied } else { :copied_without_line })
+  } else {
+    @news = none
+    @uncopied = wanted
   }
 }
+
+pub fn dismiss_uncopied() { @uncopied = none }

@@ -1,7 +1,7 @@
 import test_tabs { BrowserTab, css, role, wait }
 import ./player {
   Milestone, battery, click_on_map, draw, figures, game_at, hint, is_adjusting, map, open_game,
-  point_at, text_of, has_handle, color_at, open_at_the_needle, report, send_and_skip,
+  out_of_view, point_at, text_of, has_handle, color_at, open_at_the_needle, report, send_and_skip,
   skip_to_report, times_asked,
 }
 
@@ -256,4 +256,52 @@ test "Back from a link that didn't load the page again leaves the address true" 
 test "any other fragment is ignored" {
   tab = open_game(address: "{seed_77}#map")
   expect hint(tab).starts_with("Drag or click") and tab.address() == seed_77
+}
+
+type RefusingCopier {}
+
+RefusingCopier is Copier {
+  fn write(self, _text: Text) -> Copier.write { :refused }
+}
+
+test "if the browser won't copy, the link is shown, to be copied by hand"
+    with Copier = RefusingCopier {} {
+  set_time_limit(120s)
+  tab = open_at_the_needle()
+  (width, height) = each((568, 320), (390, 800))
+  tab.resize(width, height)
+  expect out_of_view(tab, width, height, ["Copy link"]) == []
+  before = game_state(tab)
+  tab.click("Copy link")
+  expect out_of_view(tab, width, height, [css("dialog"), css("#link")]) == []
+  expect tab.is_focused(css("#link")) and not tab.screen().contains("Link copied")
+  friend = open_as_friend(path_of(tab.value(css("#link"))))
+  expect figures(friend) == "108 | 96 | 96"
+
+  // The keys that copy it are no shortcuts here.
+  for key in ["c", "ctrl+c"] { tab.press(key) }
+  tab.click("Done")
+  expect tab.count(role(:dialog)) == 0 and game_state(tab) == before
+}
+
+test "a link that's shown by hand says if it has no line" with Copier = RefusingCopier {} {
+  tab = open_game(address: seed_77)
+  tab.click("Copy link")
+  expect path_of(tab.value(css("#link"))) == seed_77
+    and tab.has_text(role(:dialog), "It has no line")
+}
+
+test "a drag that's let go behind the shown link doesn't go on drawing"
+    with Copier = RefusingCopier {} {
+  set_time_limit(120s)
+  tab = open_game()
+  point_at(tab, 202, 400)
+  tab.pointer_down()
+  tab.press("l")
+  tab.point_at(css("dialog"), 20.0, 20.0)
+  tab.pointer_up()
+  when_let_go = battery(tab)
+  tab.press("escape")
+  point_at(tab, 402, 400)
+  expect battery(tab) == when_let_go and tab.is_enabled("Undo")
 }

@@ -1,0 +1,3 @@
+.by-hand { display: grid; gap: 0.75rem }
+input { font-family: var(--figures) }
+p { color: var(--soft) }
