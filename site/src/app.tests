@@ -1,7 +1,7 @@
 import test_tabs { BrowserTab, css, wait }
 import ./player {
-  battery, click_on_map, color_at, draw, map, open_game, out_of_view, pixels, point_at, send_and_skip,
-  skip_to_report,
+  battery, click_on_map, color_at, draw, map, open_game, out_of_view, pixels, point_at,
+  send_and_skip, skip_to_report,
 }
 
 with test_tabs

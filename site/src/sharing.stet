@@ -95,6 +95,10 @@ fn present_link() -> Link {
 pub action copy_link() {
   restart if running
 
+  // Copying a link changes nothing that's kept, and makes no move.
+  claim never uses Storage.set
+  claim game.set_sketch never called
+
   wanted = present_link()
   if await Copier.write(wanted.address) is :copied {
     announce(if wanted.has_line { :copied } else { :copied_without_line })

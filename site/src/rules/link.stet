@@ -5,6 +5,7 @@ import codec
 import crc
 import ./expedition { Expedition }
 import ./missions { MissionId }
+import ./plan { the_line_decides }
 import ./sketch { Leg, Sketch }
 import ./terrain { map_height, map_width }
 import ./vector { Vector }
@@ -45,6 +46,30 @@ pub fn line_in(code: Str, mission_id: MissionId, trip: Expedition) -> Sketch {
   line = Sketch(trip.sketch.start, legs: shared.legs)
   if line.route.waypoints.size == 1 or not is_within_map(line) { fail Refusal.unreadable }
   line
+}
+
+// Any unsent first sol on the same mission and seed takes the very line that was copied.
+pub proof fn the_line_arrives(
+  code: Text,
+  mission_id: MissionId,
+  mine: Expedition,
+  theirs: Expedition,
+) {
+  require code_of(mission_id, mine) == some(code), is_within_map(mine.sketch)
+  require identical(mine.mission, theirs.mission), mine.seed == theirs.seed
+  require theirs.sol == 1, theirs.stage == :drawing
+  claim identical(line_in(code, mission_id, theirs), mine.sketch)
+}
+
+// With that line drawn, every rover is where it was at every step, so all the figures are too.
+pub proof fn the_figures_arrive(mine: Expedition, theirs: Expedition) {
+  require identical(mine.mission, theirs.mission), mine.seed == theirs.seed
+  require mine.sol == 1, theirs.sol == 1
+  require identical(mine.sketch, theirs.sketch), is_within_map(mine.sketch)
+  claim identical(mine.plan, theirs.plan)
+  claim mine.forecast() == theirs.forecast() and mine.leg_risks() == theirs.leg_risks()
+
+  the_line_decides(mine.plan, theirs.plan, mine.plan.frames.size - 1)
 }
 
 fn written(shared: SharedLine) -> Text {

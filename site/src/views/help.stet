@@ -18,11 +18,11 @@ fn bend_hint(bend: Int, bends: Int, stuck: Int, meters_beyond: Int) -> Text {
 }
 
 table link_hint(news: News, meters_beyond: Int) -> Text {
-  :copied | _ => "Link copied"
-  :copied_without_line | _ => "Link copied. It has no line, only the mission and the seed."
-  :arrived | _ => with_reach("This line came from a link", meters_beyond)
-  :refused(:unreadable) | _ => "The link's line couldn't be read. It may have been cut short."
-  :refused(:other_try) | _ => "The link's line was drawn for another mission or seed."
+  :copied                 | _ => "Link copied"
+  :copied_without_line    | _ => "Link copied. It has no line, only the mission and the seed."
+  :arrived                | _ => with_reach("This line came from a link", meters_beyond)
+  :refused(:unreadable)   | _ => "The link's line couldn't be read. It may have been cut short."
+  :refused(:other_try)    | _ => "The link's line was drawn for another mission or seed."
   :refused(:already_sent) | _ => "The link's line can't be used: you've already sent sol 1 here."
 }
 
