@@ -129,13 +129,18 @@ test "a code takes about 32 characters for each click, and 8,200 for the longest
   }
 
   drag = start.dragged(0, Vector(882.0, 290.0)).dragged(0, Vector(228.0, 290.0))
-  expect drag.route.waypoints.size == 291
-  sizes = [start.clicked(Vector(200.0, 100.0)), clicks, drag].map(line => {
+  var twitches = copy start
+  for turn in 0..290 {
+    twitches = twitches.dragged(turn, Vector(if turn % 2 == 0 { 86.0 } else { 79.0 }, 290.0))
+  }
+
+  expect twitches.route.waypoints.size == 291 and drag.route.waypoints.size == 291
+  sizes = [start.clicked(Vector(200.0, 100.0)), clicks, drag, twitches].map(line => {
     trip.draw(line)
     code_of(:wall, trip)?.size
   })
 
-  expect sizes == [75, 3246, 8195]
+  expect sizes == [75, 3246, 8195, 25_180]
 }
 
 // Links outlive the page that wrote them.

@@ -123,3 +123,15 @@ test "with an empty battery, neither the rest of a drag nor another stroke adds 
   tab.click("Undo")
   expect battery(tab) == "950 m left"
 }
+
+test "the map doesn't move for the longest hints about links" {
+  set_time_limit(120s)
+  tab = open_game()
+  (width, height) = each((640, 481), (545, 256), (320, 568))
+  tab.resize(width, height)
+  at_first = map_on_page(tab)
+  tab.press("l")
+  expect text_of(tab, ".hint").contains("no line") and map_on_page(tab) == at_first
+  tab.visit("{tab.address()}#line=")
+  expect text_of(tab, ".hint").contains("couldn't be read") and map_on_page(tab) == at_first
+}
