@@ -26,9 +26,9 @@ It's written in Stet, whose pages are experimental. It has been tried only in Ch
   one for sending no plan with more than 3 rovers stuck. The browser keeps your best.
 
 Hints have a line of their own, off the map. The tools do without their icons where there's no room
-for them. A name goes under its place, or on another side if something is in the way. The possible
-rovers are painted over the names and the legs' counts. On a phone on its side, only the briefing or
-the report scrolls.
+for them, and the legend folds in two to stay beside them. A name goes under its place, or on another
+side if something is in the way. The possible rovers are painted over the names and the legs' counts.
+On a phone on its side, only the briefing or the report scrolls.
 
 ## Bends, and adjusting them
 
@@ -104,8 +104,15 @@ outright may lose its last minute of saves.
 - **A line that can't be used changes nothing,** and the hint says why: it's cut short or damaged, the
   address names another mission or seed than it was drawn for, or this browser's try on that seed has
   already sent its first plan.
-- **What the hint says about a link stays** until the line is changed or sent, a bend is chosen, or
-  another sol or try begins.
+- **What the hint says about a link stays** until the line is changed or sent, "Adjust" is switched,
+  another bend is chosen, or another sol or try begins.
+
+A link is the short address, then `#line=` and a code, which no server sees. **The code has 75
+characters for one click, and 32 for each one more.** A drag's steps all go in unrounded, at about 28
+characters for every 5 m. So the longest battery's 1,450 m take 8,200 characters as one drag, and 25,200
+as 290 drags of one step. Any part that's out of reach adds to that at the same rates, and there's no
+limit, since there's none on adding bends. Chromium takes 2 million characters, but a chat app may cut a
+dragged line's link short. A forged link of 1,000 bends opens in a second, and one of 10,000 in seven.
 
 These must always hold:
 
@@ -152,6 +159,13 @@ line.
   (expedition.stet)
 - **One logbook follows from another only if it has all of that one's sent plans,** unchanged. That's
   the test that a tab makes before it saves over a kept try. (logbook.stet)
+- **A link's line arrives with exactly the steps and bends that it had,** in any try on that mission
+  and seed whose first plan hasn't been sent. Once it's drawn there, every rover is the same at every
+  step, and so are the figures and the legs' counts. This is about lines that stay on the map. That
+  drawing and adjusting make no others is only tested. (link.stet)
+- **No link's line is taken for a plan that has been sent, or for a later sol.** Reading one never
+  panics, whatever it holds. A link has a line just when it's the first sol and that has a step.
+  (link.stet)
 - **A try counts as under way** just when it has a line or a drive, and hasn't ended. What the page
   does about that is only tested. (expedition.stet)
 - **Samples, endings and stars go as "How to play" says.** No site gives two samples, and nothing is
@@ -165,6 +179,8 @@ a step of a trail, is green just when a landmark corrects that rover at that ste
 patches that the names are given never overlap (names.stet). And a count's patch overlaps no name's
 and no other count's (tags.stet).
 
+So is one thing about the page: copying a link saves nothing and doesn't redraw the line (sharing.stet).
+
 ### Where the proofs stop
 
 - They're about one try at a mission. A second try on the same seed has the same real rovers, so a
@@ -173,6 +189,9 @@ and no other count's (tags.stet).
   rules, undo, the wait, the saved stars and the painting are only tested. So is all of "Carrying on":
   writing and reading a logbook, giving bends to an old one, which tries are kept, and that no reload
   or second tab takes back a sent plan.
+- A link's proofs go from a line to its code and back. Putting the code in an address, finding it
+  there, drawing it as one stroke, and that copying leaves the rest of the page alone are only tested.
+  So is refusing a code that's damaged, or was written for another mission or seed.
 - That a replayed try has the very logbook that it was given is checked on every call, and one that
   hasn't starts over. That every real logbook passes is only tested, on generated games.
 - That a line starts at the rover, and that a bend which is adjusted exists, are checked on every
@@ -201,20 +220,22 @@ and no other count's (tags.stet).
   ground, a ring, the line, its handles and its dashed part, all 300 rovers, the real track and an old
   one. They see that a count is red on dark, and read its number from the hint. Of the rover's
   photograph, only the camera's geometry is tested. The layout is tried in 24 windows, from 320 by 256
-  up, and in seven short, wide ones at each stage of a sol.
+  up, and in seven short, wide ones at each stage of a sol. A browser that won't copy is a stand-in.
 - That every name finds a spot, on all six maps from 240 pixels long. One that didn't would be left
   out. The same goes for the counts, which are tried on one map with at least 15 crowded together.
 
 ## The code
 
 In site/src, game.stet holds the expedition and shares it between tabs, shelf.stet the kept tries,
-drawing.stet the strokes and Undo, adjusting.stet the chosen bend, radio.stet the wait and
-progress.stet the stars. paint/ draws on the canvases, and views/ has the markup.
+drawing.stet the strokes and Undo, adjusting.stet the chosen bend, sharing.stet the address and the
+links, radio.stet the wait and progress.stet the stars. paint/ draws on the canvases, and views/ has
+the markup.
 
 A kept try is only its lines and the present one's legs, and is driven again when it's opened. So a
 change to a map, to how rovers move or to how legs are laid would change the kept tries too, or start
-them over. Each move of a bend drives all 300 rovers again from the bend before it, so an early bend
-of a long line follows the pointer less smoothly than a late one.
+them over. It would change what old links show as well, since a link has only legs. Each move of a
+bend drives all 300 rovers again from the bend before it, so an early bend of a long line follows the
+pointer less smoothly than a late one.
 
 It uses Stet's look, icons, dialog, tooltips, shortcuts, extra/undo and extra/perlin. It leaves out
 extra/zoomable, since a drag on the map has to draw and not pan. It leaves out widgets/tabs for the
