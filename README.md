@@ -22,8 +22,9 @@ It's written in Stet, whose pages are experimental. It has been tried only in Ch
 - **Pass through a landmark's green glow** to gather the cloud, or **draw into a cliff** to line it
   up. A rover and its trail are green just while a landmark corrects it, and otherwise violet while
   it's against a cliff. Each night an orbiter finds the rover, so every sol starts with no doubt.
-- Each of the six missions has three stars: one for every sample, one for keeping the spare sol, and
-  one for sending no plan with more than 3 rovers stuck. The browser keeps your best.
+- Each of the six missions has three stars. Taking all its samples earns the first. With that, you get
+  one for keeping the spare sol, and one for sending no plan with more than 3 rovers stuck. The browser
+  keeps your best.
 
 Hints have a line of their own, off the map. The tools do without their icons where there's no room
 for them, and the legend folds in two to stay beside them. A name goes under its place, or on another
@@ -122,7 +123,8 @@ These must always hold:
 ## The rules, and what's proved
 
 The rules are in site/src/rules, which has no vars or views. These are proved for every map, seed and
-line.
+line. A *plan* is the part of a line that the battery lasts for, and a *logbook* is what's kept of a
+try: its lines, and how far it has got.
 
 - **The real rover is one of the previewed rovers.** The track that comes back and is recorded is,
   step for step, the one that was previewed for it, and it ends as the forecast said. A recorded drive
@@ -138,10 +140,11 @@ line.
   (rover.stet, terrain.stet)
 - **Every sol is planned on its mission's map, with its mission's battery.** All the rovers start at
   the landing site, or where the last track ended. (expedition.stet)
-- **The plan is the line that its bends make,** as far as the battery lasts. A click keeps what was
-  there, and brings the line's end to within a step of the place that's aimed at, if that's at least
-  8 m inside the map. It leaves a bend just when it adds a step. (expedition.stet, sketch.stet,
-  route.stet)
+- **The plan follows the line step for step,** as far as the battery lasts. (expedition.stet)
+- **The line follows its bends.** This is proved for clicks. A click keeps what was there, and brings
+  the line's end to within a step of the place that's aimed at, if that's at least 8 m inside the map.
+  It leaves a bend just when it adds a step. That a dragged leg follows its curve, or reaches its bend,
+  is only tested. (sketch.stet, route.stet)
 - **The legs' counts add up to the risk.** Each is the number of rovers that are stuck at the leg's
   end, or where the battery runs out, less those that were stuck at its start. (expedition.stet)
 - **Moving, adding or removing a bend changes neither the line nor any rover up to the bend before
@@ -149,37 +152,36 @@ line.
 - **A line of straight legs is exactly the one that clicking its bends in order would draw,** however
   it was adjusted. This is about legs that were clicked, or straightened by adjusting. One that was
   dragged keeps its own steps until its start shifts, even if it looks straight. (sketch.stet)
-- **No line is longer than the battery allows.** Each step is 5 m, to a micrometer. The line's measured
-  length and the meters that are left add up to a full battery, to 10 cm. This is about the line, and
-  a rover that slips or catches up may drive further. (route.stet, plan.stet)
+- **No plan is longer than the battery allows.** Each step is 5 m, to a micrometer. The plan's measured
+  length and the meters that are left add up to a full battery, to 10 cm. A rover that slips or catches
+  up may drive further than its plan. (route.stet, plan.stet)
 - **Within a try, a plan that has been sent can't be changed or taken back.** Each sol is drawn, sent
   and received, once and in that order, and its track is withheld until it's sent. (expedition.stet)
 - **A try's mission, seed and lines decide its rovers, real rover, risks and tracks,** on every sol,
   however the lines were drawn. So a try that's played again from its logbook has the same ones.
   (expedition.stet)
-- **One logbook follows from another only if it has all of that one's sent plans,** unchanged. That's
-  the test that a tab makes before it saves over a kept try. (logbook.stet)
+- **The check that a tab makes before saving over a kept try** passes only if all of that try's sent
+  plans stay as they are. That tabs do make the check is only tested. (logbook.stet)
 - **A link's line arrives with exactly the steps and bends that it had,** in any try on that mission
   and seed whose first plan hasn't been sent. Once it's drawn there, every rover is the same at every
-  step, and so are the figures and the legs' counts. This is about lines that stay on the map. That
-  drawing and adjusting make no others is only tested. (link.stet)
-- **No link's line is taken for a plan that has been sent, or for a later sol.** Reading one never
-  panics, whatever it holds. A link has a line just when it's the first sol and that has a step.
-  (link.stet)
+  step, and so are the figures and the legs' counts. This is proved for lines that stay on the map.
+  That drawing and adjusting always keep them there is only tested. (link.stet)
+- **A link's line is refused once the try's first plan has been sent.** Reading a link never panics,
+  whatever it holds. A copied link has a line just when it's the first sol, and the line has at least
+  one step. (link.stet)
 - **A try counts as under way** just when it has a line or a drive, and hasn't ended. What the page
   does about that is only tested. (expedition.stet)
 - **Samples, endings and stars go as "How to play" says.** No site gives two samples, and nothing is
   driven after a stuck rover or the spare sol. (mission.stet, expedition.stet)
-- No rover drives through a cliff's edge, and every outline is closed. The test for whether two lines
-  touch, which pits, cliffs and views all use, is true just when they share a place. (rover.stet,
-  outline.stet, grid.stet)
+- **No rover drives through a cliff's edge,** and no cliff's edge or pit's rim has a gap. The check for
+  whether a step or a view touches an edge is exact. (rover.stet, outline.stet, grid.stet)
 
 Three things about the picture are proved too, in site/src/paint. The color that's picked for a dot, or
 a step of a trail, is green just when a landmark corrects that rover at that step (preview.stet). The
 patches that the names are given never overlap (names.stet). And a count's patch overlaps no name's
 and no other count's (tags.stet).
 
-So is one thing about the page: copying a link saves nothing and doesn't redraw the line (sharing.stet).
+So is one thing about the page: copying a link saves nothing and doesn't change the line (sharing.stet).
 
 ### Where the proofs stop
 
@@ -192,13 +194,14 @@ So is one thing about the page: copying a link saves nothing and doesn't redraw 
 - A link's proofs go from a line to its code and back. Putting the code in an address, finding it
   there, drawing it as one stroke, and that copying leaves the rest of the page alone are only tested.
   So is refusing a code that's damaged, or was written for another mission or seed.
-- That a replayed try has the very logbook that it was given is checked on every call, and one that
-  hasn't starts over. That every real logbook passes is only tested, on generated games.
+- Each time a kept try is opened, it's played again and checked against its logbook, and it starts
+  over if they differ. That every real try passes this check is only tested, on generated games.
 - That a line starts at the rover, and that a bend which is adjusted exists, are checked on every
   call, and would panic if they weren't so. Apart from that, starting, playing and replaying an
   expedition, and extending, adjusting or clearing its line, are proved not to panic. Building the six
   maps is only tested.
-- They cover calls that return, and take it that the seed's random numbers do.
+- They say nothing about time or memory, and a forged link can freeze the page for minutes (REVIEWS.md).
+  They assume that each call finishes, including those for the seed's random numbers.
 
 ### What's only tested
 
