@@ -17,6 +17,8 @@ It's written in Stet, whose pages are experimental. It has been tried only in Ch
   keys and draw with Enter. The **?** button lists the other keys. A touch that the browser
   interrupts is undone, and Redo brings it back. The second half of a double click that closes a
   dialog does nothing.
+- **A held key repeats only as fast as its moves can be painted,** so the line changes at least twice
+  a second, and stops within a second of the release. A separate press is never skipped.
 - **End the sol in a gold ring** to take its sample. A mission has a sol for each ring, and one to
   spare. A stuck rover ends it.
 - **Pass through a landmark's green glow** to gather the cloud, or **draw into a cliff** to line it

@@ -2,6 +2,7 @@ import widgets/dialog
 import widgets/tooltips
 import ./dialog_guard
 import ./game
+import ./held_keys
 import ./keys
 import ./sharing
 import ./views/briefing { Briefing, Legend }
@@ -15,8 +16,13 @@ import ./views/uncopied_link { UncopiedLink }
 
 with sharing.Copier = sharing.BrowserCopier {}
 
+fn listen() {
+  dialog_guard.listen()
+  held_keys.listen()
+}
+
 view Page() {
-  <div class="page dark" on.mount={dialog_guard.listen()} on.keydown={keys.run_shortcut(event)}>
+  <div class="page dark" on.mount={listen()} on.keydown={keys.run_shortcut(event)}>
     <header>
       <h1>"Twenty Minutes " <span>"to Mars"</span></h1>
       <MissionBar/>
