@@ -108,7 +108,11 @@ class Tab {
     await this.send("Page.navigate", { url: "about:blank" });
     await this.painted();
     await this.send("Page.navigate", { url: this.origin + address });
-    while (!await this.run(() => document.querySelector("#map") !== null)) await sleep(20);
+    await this.waitFor("#map");
+  }
+
+  async waitFor(selector) {
+    while (!await this.run(selector => document.querySelector(selector) !== null, selector)) await sleep(20);
     await this.painted();
   }
 
@@ -124,6 +128,11 @@ class Tab {
     return this.run(selector => [...document.querySelectorAll(selector)]
       .map(it => ({ text: it.textContent, ...it.getBoundingClientRect().toJSON() }))
       .filter(box => box.width > 0), selector);
+  }
+
+  // What the screen shows in a box, as a PNG in base 64.
+  async picture({ x, y, width, height }) {
+    return (await this.send("Page.captureScreenshot", { clip: { x, y, width, height, scale: 1 } })).data;
   }
 
   async mouse(x, y, types) {
