@@ -34,6 +34,15 @@ async function pictures(tab) {
   }
 }
 
+function listCanvases() {
+  const getContext = HTMLCanvasElement.prototype.getContext;
+  window.canvases = new Set();
+  HTMLCanvasElement.prototype.getContext = function (...options) {
+    window.canvases.add(this);
+    return getContext.apply(this, options);
+  };
+}
+
 await runCases({
   async "the map and the photograph come back as they were, and the line and Undo carry on"(tab) {
     await drawAtTheNeedle(tab);
@@ -52,6 +61,42 @@ await runCases({
     assert.equal(await tab.text("#report h3, #report h2"), "Sol 1 · Yours was rover 246 | Mission complete");
     const reported = await pictures(tab);
     await resetGraphics(tab);
+    assert.deepEqual(await pictures(tab), reported);
+  },
+
+  // This finds the canvases for itself, so it covers any that's added later, on the page or off it.
+  async "whichever canvas is wiped, the screen comes back as it was"(tab) {
+    await tab.send("Page.enable");
+    await tab.send("Page.addScriptToEvaluateOnNewDocument", { source: `(${listCanvases})()` });
+    await tab.visit("/?mission=needle&seed=5");
+    await tab.clickOnMap([200, 160]);
+    await sendAndSkip(tab);
+    const before = await pictures(tab);
+    for (let index = 0, count = await tab.run(() => window.canvases.size); index < count; index++) {
+      await tab.run(index => {
+        const canvas = [...window.canvases][index];
+        canvas.getContext("2d").reset();
+        for (const name of ["contextlost", "contextrestored"]) canvas.dispatchEvent(new Event(name));
+      }, index);
+
+      assert.deepEqual(await pictures(tab), before, `canvas ${index + 1} of ${count} didn't come back`);
+    }
+  },
+
+  async "a move that's made while the graphics are away shows when they're back, and a wait carries on"(tab) {
+    await tab.visit("/?mission=needle&seed=5");
+    await resetGraphics(tab, () => tab.clickOnMap([200, 160]));
+    await tab.press("a");
+    const drawn = await pictures(tab);
+    await tab.visit("/?mission=needle&seed=5");
+    await tab.press("a");
+    assert.deepEqual(await pictures(tab), drawn);
+
+    await tab.click("Send to Mars");
+    await resetGraphics(tab);
+    await tab.waitFor("#postcard");
+    const reported = await pictures(tab);
+    await tab.visit("/?mission=needle&seed=5");
     assert.deepEqual(await pictures(tab), reported);
   },
 });
