@@ -33,6 +33,8 @@ for them, and the legend folds in two to stay beside them. A name goes under its
 side if something is in the way. The possible rovers are painted over the names and the legs' counts.
 On a phone on its side, only the briefing or the report scrolls.
 
+After the browser resets its graphics, the map and the rover's photograph come back by themselves.
+
 ## Bends, and adjusting them
 
 A line is made of legs, each from one bend, or the rover, to the next bend.

@@ -6,7 +6,7 @@ import ../rules/outline { Outline }
 import ../rules/terrain { Terrain, map_height, map_width }
 import ../rules/vector { Vector }
 import ./places { paint_glow }
-import ./sheet { Sheet, pen_of, spare_canvas }
+import ./sheet { Sheet }
 
 const sunlight = Vector(0.78, 0.62)
 
@@ -26,7 +26,7 @@ pub fn paint_ground(sheet: Sheet, terrain: Terrain, relief: HTMLCanvasElement, s
 }
 
 // Lightens the slopes that face the sun and darkens the others, at two meters to a pixel.
-pub fn shaded_relief() -> HTMLCanvasElement {
+pub fn shaded_relief() -> ImageData {
   (width, height) = (480, 300)
   hills = perlin.Noise { grid_spacing: 110.0, octaves: 6, gain: 0.52 }
   row = width + 1
@@ -41,11 +41,7 @@ pub fn shaded_relief() -> HTMLCanvasElement {
     }
   }
 
-  canvas = spare_canvas()
-  canvas.width = width
-  canvas.height = height
-  pen_of(canvas).put_image_data(ImageData(Uint8ClampedArray(pixels), width), 0, 0)
-  canvas
+  ImageData(Uint8ClampedArray(pixels), width)
 }
 
 fn paint_pebbles(sheet: Sheet, seed: u32) {

@@ -46,7 +46,15 @@ fn Camera.project(self, place: Vector) -> Vector? {
     + Vector(offset.dot(@forward.turned_right()), camera_height) * (focal_length / depth)
 }
 
-pub fn paint_postcard(canvas: HTMLCanvasElement, terrain: Terrain, track: [Rover]) {
+// A graphics reset gives the canvas back blank.
+pub fn keep_painted(canvas: HTMLCanvasElement, terrain: Terrain, track: [Rover]) {
+  loop {
+    paint_postcard(canvas, terrain, track)
+    _ = await canvas.next_contextrestored()
+  }
+}
+
+fn paint_postcard(canvas: HTMLCanvasElement, terrain: Terrain, track: [Rover]) {
   sheet = Sheet(canvas, Viewport { width: width / 2.0, height: height / 2.0 })
   camera = camera_after(track)
   paint_sky(sheet)

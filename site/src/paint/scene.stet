@@ -12,7 +12,7 @@ import ./ground { paint_ground, shaded_relief }
 import ./names { Patch }
 import ./places
 import ./preview
-import ./sheet { Sheet, spare_canvas }
+import ./sheet { Sheet, put_pixels }
 import ./sprites
 import ./track
 import ./viewport { Viewport }
@@ -28,20 +28,37 @@ live appearance = (
   radio.steps_received,
 )
 
-pub fn keep_painted(canvas: HTMLCanvasElement) {
-  relief = shaded_relief()
-  loop { await paint_until_map_changes(canvas, relief) }
+data Spares { relief: HTMLCanvasElement, ground: HTMLCanvasElement, trails: HTMLCanvasElement }
+
+// After a graphics reset, the browser gives each canvas back blank and with a new pen, in any
+// order.
+var is_wiped = false
+
+fn watched(canvas: HTMLCanvasElement) -> HTMLCanvasElement {
+  canvas.on_contextrestored(_ => @is_wiped = true)
+  canvas
 }
 
-fn paint_until_map_changes(canvas: HTMLCanvasElement, relief: HTMLCanvasElement) {
-  (viewport, mission_id) = (viewport_of(canvas), game.mission_id)
-  sheet = Sheet(canvas, viewport)
-  backdrop = Sheet(spare_canvas(), viewport)
-  paint_ground(backdrop, game.trip.plan.terrain, relief, u32(Int(mission_id)))
+fn spare_canvas() -> HTMLCanvasElement { watched(document.create_element("canvas")) }
 
-  var trails = Trails { sheet: Sheet(spare_canvas(), viewport) }
+pub fn keep_painted(element: HTMLCanvasElement) {
+  canvas = watched(element)
+  spares = Spares { relief: spare_canvas(), ground: spare_canvas(), trails: spare_canvas() }
+  relief = shaded_relief()
+  loop { await paint_until_map_changes(canvas, spares, relief) }
+}
+
+fn paint_until_map_changes(canvas: HTMLCanvasElement, spares: Spares, relief: ImageData) {
+  (viewport, mission_id) = (viewport_of(canvas), game.mission_id)
+  @is_wiped = false
+  sheet = Sheet(canvas, viewport)
+  backdrop = Sheet(spares.ground, viewport)
+  put_pixels(spares.relief, relief)
+  paint_ground(backdrop, game.trip.plan.terrain, spares.relief, u32(Int(mission_id)))
+
+  var trails = Trails { sheet: Sheet(spares.trails, viewport) }
   var has_changed = true
-  while viewport_of(canvas) == viewport and game.mission_id == mission_id {
+  while viewport_of(canvas) == viewport and game.mission_id == mission_id and not @is_wiped {
     if has_changed {
       trails.catch_up(game.trip.plan, game.plan_number, shown_step())
       sheet.overlay(backdrop)

@@ -29,9 +29,14 @@ pub fn Sheet.new(canvas: HTMLCanvasElement, viewport: Viewport) -> Sheet {
   Sheet { pen, viewport, density }
 }
 
-pub fn spare_canvas() -> HTMLCanvasElement { document.create_element("canvas") }
+// Makes a canvas hold just these pixels.
+pub fn put_pixels(canvas: HTMLCanvasElement, pixels: ImageData) {
+  canvas.width = pixels.width
+  canvas.height = pixels.height
+  pen_of(canvas).put_image_data(pixels, 0, 0)
+}
 
-pub fn pen_of(canvas: HTMLCanvasElement) -> CanvasRenderingContext2D {
+fn pen_of(canvas: HTMLCanvasElement) -> CanvasRenderingContext2D {
   canvas.get_context("2d") else panic("this browser has no 2D canvas")
 }
 

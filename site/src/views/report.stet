@@ -3,7 +3,7 @@ import browser
 import icons { Icon }
 import ../drawing
 import ../game
-import ../paint/postcard { paint_postcard }
+import ../paint/postcard
 import ../radio
 import ../rules/expedition { Drive, Ending, Star, careful_risk }
 import ../rules/mission { Fate }
@@ -40,7 +40,7 @@ pub view Report(drive: Drive) {
       class.askew={drive.fate == :stuck}
       role="img"
       aria-label="The rover's photograph, looking back along its track"
-      on.mount={paint_postcard(element, game.trip.plan.terrain, drive.track)}
+      on.mount={await postcard.keep_painted(element, game.trip.plan.terrain, drive.track)}
     ></canvas>
     <p>{news(drive)}</p>
     if game.trip.ending() == :complete { <Stars/> }
