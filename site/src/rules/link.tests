@@ -41,6 +41,11 @@ fn code() -> Text {
   code_of(:first_tracks, drawn()) else panic("there's no code")
 }
 
+// A well-formed code for First Tracks, seed 77, whatever its legs are.
+pub fn made_up(legs: [Leg]) -> Text {
+  written(SharedLine { mission_id: :first_tracks, seed: 77, legs })
+}
+
 test "any line that can be drawn and adjusted arrives with the same steps and bends" (
   mission_id: MissionId,
   seed: u32,
@@ -115,8 +120,7 @@ test "a forged code is refused if its line has no step, or has a place that isn'
     [Leg { ..good, curve: [Vector(100.0, 400.0), Vector(-5.0, F64.infinity())] }],
   )
 
-  forged = written(SharedLine { mission_id: :first_tracks, seed: 77, legs })
-  expect line_in(forged, :first_tracks, blank()) fails Refusal.unreadable
+  expect line_in(made_up(legs), :first_tracks, blank()) fails Refusal.unreadable
 }
 
 // README.md gives these figures.

@@ -1,0 +1,122 @@
+// The limit on a line: 500 bends and 10,000 m.
+import json
+import test_tabs { BrowserTab }
+import ./player { battery, figures, hint, map, open_game, point_at, text_of }
+import ./rules/link { made_up }
+import ./rules/logbook { Logbook }
+import ./rules/route { Route, extended }
+import ./rules/sketch { Leg }
+import ./rules/vector { Vector }
+import ./shelf { KeptTry }
+
+with test_tabs
+
+const seed_77 = "/?mission=first_tracks&seed=77"
+const key_77 = "try/first_tracks/77"
+const link_hint = "The link's line is too long: 500 bends and 10,000 m at most."
+const move_hint = "That would make the line too long: 500 bends and 10,000 m at most."
+
+fn to_and_fro(count: Int, first: Vector, second: Vector) -> List<Leg> {
+  List.filled_by(count, index => Leg { bend: if index % 2 == 0 { first } else { second } })
+}
+
+fn across(count: Int) -> List<Leg> { to_and_fro(count, Vector(950.0, 590.0), Vector(10.0, 10.0)) }
+
+fn short(count: Int) -> List<Leg> {
+  to_and_fro(count, Vector(200.0, 400.0), Vector(215.0, 400.0))
+}
+
+fn open_link(legs: [Leg]) -> BrowserTab { open_game(address: "{seed_77}#line={made_up(legs)}") }
+
+fn kept_legs(tab: BrowserTab) -> List<Leg> {
+  json.decode<KeptTry>(tab.stored(:local, key_77) else panic("the try wasn't kept")).logbook.legs
+}
+
+test "a link's line that's over the limit changes nothing, and the hint says that it's too long" {
+  set_time_limit(120s)
+  tab = open_link(each(across(10), across(10_000), short(501)))
+  expect hint(tab) == link_hint and battery(tab) == "950 m left" and tab.address() == seed_77
+  expect tab.is_disabled("Undo") and tab.stored_keys(:local) == []
+}
+
+test "a try that was kept with a line that's over the limit starts over, and costs no stars" {
+  set_time_limit(120s)
+  driven =
+    extended(extended(Route([Vector(100.0, 400.0)]), Vector(950.0, 590.0)), Vector(10.0, 10.0))
+  logbook = Logbook {
+    earlier_lines: [],
+    line: driven.waypoints[..191],
+    legs: across(10_000),
+    stage: :drawing,
+  }
+
+  tab = test_tabs.open_blank_tab()
+  tab.set_frame_rate(4)
+  tab.store(:local, key_77, json.encode(KeptTry {
+    id: "old",
+    turn: 1,
+    is_under_way: true,
+    logbook,
+  }))
+
+  tab.store(:local, "progress", `{"stars_by_mission":{"needle":2}}`)
+  tab.visit("/")
+  expect tab.is_visible("Mission 2, Eye of the Needle: 2 stars") and tab.address() != seed_77
+  tab.visit(seed_77)
+  expect text_of(tab, "#sol") == "Sol 1 of 2" and battery(tab) == "950 m left"
+  player.draw(tab, [(202, 400)])
+  tab.reload()
+  expect battery(tab) == "850 m left"
+}
+
+test "a drag that would go over 10,000 m leaves the line where it last fitted" {
+  set_time_limit(120s)
+  tab = open_link(across(9))
+  expect figures(tab) == "0 | 266 | 34" and hint(tab).ends_with(" 8720 m is out of reach.")
+  tab.click("Adjust")
+  point_at(tab, 480, 300)
+  tab.pointer_down()
+  has_fitted = each(false, true)
+  if has_fitted { point_at(tab, 500, 200) }
+  point_at(tab, 950, 10)
+  tab.pointer_up()
+  expect hint(tab) == move_hint and figures(tab) == "0 | 266 | 34"
+  if has_fitted {
+    expect kept_legs(tab).any(leg => leg.bend.distance_to(Vector(500.0, 200.0)) < 1.0)
+    tab.click("Undo")
+  }
+
+  expect kept_legs(tab) == across(9)
+  tab.click("Undo")
+  expect battery(tab) == "950 m left"
+}
+
+test "a line of 500 bends takes no more, and arrives whole by its link" {
+  set_time_limit(120s)
+  tab = open_link(short(500))
+  expect figures(tab) == "0 | 300 | 0" and hint(tab).ends_with(" 6635 m is out of reach.")
+  tab.click("Adjust")
+  tab.press("enter")
+  expect hint(tab) == move_hint and kept_legs(tab) == short(500)
+  tab.click("Undo")
+  expect battery(tab) == "950 m left"
+  for button in ["Redo", "Copy link"] { tab.click(button) }
+  (_, some(code)) = (tab.copied() else "").cut_text("#line=") else panic("no line was copied")
+  friend = test_tabs.open_tab("{seed_77}#line={code}", browser: "friend")
+  expect kept_legs(friend) == short(500)
+}
+
+test "with battery to spare, no click, drag or key draws a 501st bend" {
+  set_time_limit(120s)
+  legs = List.filled(500, Leg { bend: Vector(200.0, 400.0) })
+  tab = open_link(legs)
+  match each("click", "drag", "key") {
+    "click" => player.draw(tab, [(302, 400)])
+    "drag" => player.draw(tab, [(201, 400), (302, 400)])
+    else => for key in ["right", "enter"] { tab.press_in(map, key) }
+  }
+
+  expect hint(tab) == move_hint and battery(tab) == "850 m left" and kept_legs(tab) == legs
+  tab.click("Undo")
+  expect battery(tab) == "950 m left" and hint(tab).starts_with("Drag or click")
+}
