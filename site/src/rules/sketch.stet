@@ -42,6 +42,8 @@ pub type Sketch {
   claim is_on_the_grid(@start)
     and identical(@route.start(), @start)
     and identical(@route, laid(@start, @legs))
+  // No line has over 500 bends or 10,000 m, however it came to be.
+  claim @legs.size <= 500 and 5 * (@route.waypoints.size - 1) <= 10_000
   claim @joints.size == @legs.size + 1
   claim @joints[0] == 0 and @joints[@legs.size] == @route.waypoints.size - 1
   claim every leg in 0..@legs.size { @joints[leg] <= @joints[leg + 1] }
