@@ -235,8 +235,8 @@ So is one thing about the page: copying a link saves nothing and doesn't change 
 
 In site/src, game.stet holds the expedition and shares it between tabs, shelf.stet the kept tries,
 drawing.stet the strokes and Undo, adjusting.stet the chosen bend, sharing.stet the address and the
-links, radio.stet the wait and progress.stet the stars. paint/ draws on the canvases, and views/ has
-the markup.
+links, news.stet what the hint says has just happened, radio.stet the wait and progress.stet the stars.
+paint/ draws on the canvases, and views/ has the markup.
 
 A kept try is only its lines and the present one's legs, and is driven again when it's opened. So a
 change to a map, to how rovers move or to how legs are laid would change the kept tries too, or start

@@ -1,11 +1,10 @@
-// Links that carry a line: copying one, opening one, and what the hint says about that.
+// Links that carry a line: copying one, and opening one.
 import browser
 import router
-import ./adjusting
 import ./drawing
 import ./game
-import ./rules/link { Refusal }
-import ./rules/sketch { Sketch }
+import ./news
+import ./rules/link
 
 // The line is in the fragment, which isn't sent to the host, so no host's limit applies to it.
 const line_prefix = "line="
@@ -23,41 +22,10 @@ pub BrowserCopier is Copier {
   }
 }
 
-pub type News = copied | copied_without_line | arrived | refused(Refusal)
-
-// News lasts until any of this changes. The end of the wait isn't the player's doing, so it's left
-// out.
-data Situation { plan_number: Int, is_drawing: Bool, line: Sketch, chosen_bend: Int? }
-
-live situation = Situation {
-  plan_number: game.plan_number,
-  is_drawing: game.is_drawing,
-  line: game.trip.sketch,
-  chosen_bend: adjusting.chosen,
-}
-
-pub var news: News? = none
-var situation_at_news: Situation? = none
-
-// This tells one piece of news from the next, even if they're alike.
-pub var news_number = 0
-
 pub data Link { address: Text, has_line: Bool }
 
 // A link that the browser wouldn't copy, which is shown to be copied by hand.
 pub var uncopied: Link? = none
-
-fn announce(latest: News) {
-  @news = latest
-  @news_number += 1
-  @situation_at_news = @situation
-}
-
-task forget_news {
-  run while @news is not none and @situation_at_news != @situation
-
-  @news = none
-}
 
 // The address names the mission and the seed, so a friend who opens it gets the same rovers. A link
 // to the try that's showing changes only the fragment, and doesn't load the page again.
@@ -76,12 +44,12 @@ action take_line(code: Text) {
   // A try that has just been opened empties Undo, and the line has to come after that.
   await next_draw()
   line = link.line_in(code, game.mission_id, game.trip) catch refusal {
-    announce(:refused(refusal))
+    news.announce(:refused(refusal))
     return
   }
 
   if line == game.trip.sketch { drawing.end_stroke() } else { drawing.change(line) }
-  announce(:arrived)
+  news.announce(:arrived)
 }
 
 fn present_link() -> Link {
@@ -101,9 +69,9 @@ pub action copy_link() {
 
   wanted = present_link()
   if await Copier.write(wanted.address) is :copied {
-    announce(if wanted.has_line { :copied } else { :copied_without_line })
+    news.announce(if wanted.has_line { :copied } else { :copied_without_line })
   } else {
-    @news = none
+    news.forget()
     @uncopied = wanted
   }
 }

@@ -5,9 +5,9 @@ import ../adjusting
 import ../drawing
 import ../game
 import ../keys
+import ../news { News }
 import ../rules/expedition { careful_risk }
 import ../rules/plan { rover_count }
-import ../sharing { News }
 
 fn with_reach(words: Str, meters_beyond: Int) -> Text {
   if meters_beyond > 0 { "{words}. {meters_beyond} m is out of reach." } else { words }
@@ -17,7 +17,7 @@ fn bend_hint(bend: Int, bends: Int, stuck: Int, meters_beyond: Int) -> Text {
   with_reach("Bend {bend} of {bends}: {stuck} stuck on the way here", meters_beyond)
 }
 
-table link_hint(news: News, meters_beyond: Int) -> Text {
+table news_hint(latest: News, meters_beyond: Int) -> Text {
   :copied                 | _ => "Link copied"
   :copied_without_line    | _ => "Link copied. It has no line, only the mission and the seed."
   :arrived                | _ => with_reach("This line came from a link", meters_beyond)
@@ -28,7 +28,7 @@ table link_hint(news: News, meters_beyond: Int) -> Text {
 
 fn hint() -> Text {
   meters_beyond = game.trip.meters_out_of_reach()
-  if sharing.news is some(news) { return link_hint(news, meters_beyond) }
+  if news.latest is some(latest) { return news_hint(latest, meters_beyond) }
   if not game.is_drawing { return "" }
   if adjusting.chosen is some(bend) {
     risks = game.trip.leg_risks()
@@ -56,7 +56,7 @@ pub view Hint() {
     <p class="room">{bend_hint(100, 100, rover_count, 10_000)}</p>
     <p role="status" class.hint={@words != ""}>
       // A new element has a screen reader say "Link copied" again for a second copy.
-      <span key={sharing.news_number}>{@words}</span>
+      <span key={news.number}>{@words}</span>
     </p>
   </div>
 }
