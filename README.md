@@ -68,6 +68,16 @@ These must always hold:
 - However it was adjusted, a line of straight legs is exactly the one that clicking its bends in order
   would draw.
 
+## The limit on a line
+
+**A line has at most 500 bends and 10,000 m,** counting what's out of reach.
+
+- **Drawing or adjusting that would go over it changes nothing,** and the hint says why. A dragged bend
+  stays where it last fitted.
+- **A link's line that's over it changes nothing,** and the hint says that it's too long. So is a forged
+  one whose curves have over 8,500 waypoints, which is more than 500 dragged legs can have.
+- **A try that was kept with such a line starts over,** as one that can't be read does.
+
 ## Carrying on
 
 The address holds the mission and its seed, so a link gives a friend the same rovers.

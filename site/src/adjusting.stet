@@ -54,14 +54,16 @@ pub fn move(pointer: Int, place: Vector, pixels_per_meter: F64) {
   travel = held.pressed_at.distance_to(place) * pixels_per_meter
   if not held.is_drag and travel < least_drag_pixels { return }
   @grip = Grip { ..held, is_drag: true }
-  @picked = held.bend
-  drawing.reshape(
+  line = drawing.if_it_fits(() => {
     if held.is_new {
       before.with_bend_added(held.bend, place)
     } else {
       before.with_bend_moved(held.bend, place)
     }
-  )
+  }) else return
+
+  @picked = held.bend
+  drawing.reshape(line)
 }
 
 // Chooses a later bend, or an earlier one if the count is negative, and stops at the ends.
@@ -77,17 +79,21 @@ pub fn nudge(step: Vector) {
 
   // A bend that's against the map's edge hasn't moved, so its legs keep their curves.
   if on_the_map(from + step) == from { return }
-  drawing.change(game.trip.sketch.with_bend_moved(bend, from + step))
+  line = drawing.if_it_fits(() => game.trip.sketch.with_bend_moved(bend, from + step)) else return
+  drawing.change(line)
 }
 
 pub fn add_halfway() {
   leg = @chosen else return
-  drawing.change(game.trip.sketch.with_bend_added(leg, game.trip.sketch.halfway_along(leg)))
+  halfway = game.trip.sketch.halfway_along(leg)
+  line = drawing.if_it_fits(() => game.trip.sketch.with_bend_added(leg, halfway)) else return
+  drawing.change(line)
   @picked = leg
 }
 
 pub fn remove() {
   bend = @chosen else return
-  drawing.change(game.trip.sketch.with_bend_removed(bend))
+  line = drawing.if_it_fits(() => game.trip.sketch.with_bend_removed(bend)) else return
+  drawing.change(line)
   @picked = max(bend - 1, 0)
 }

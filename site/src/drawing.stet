@@ -1,7 +1,8 @@
 // Drawing the line: strokes, undo, and how far along it the cloud has been shown.
 import extra/undo
 import ./game
-import ./rules/sketch { Sketch }
+import ./news
+import ./rules/sketch { Sketch, TooLong }
 import ./rules/terrain { on_the_map }
 import ./rules/vector { Vector }
 
@@ -67,7 +68,7 @@ pub fn sketch_before_stroke(pointer: Int) -> Sketch? {
 
 pub fn press(pointer: Int, place: Vector) {
   if not begin_stroke(pointer) { return }
-  if @has_battery { show(game.trip.sketch.clicked(place)) }
+  extend(() => game.trip.sketch.clicked(place))
   @legs_when_pressed = game.trip.sketch.legs.size
   @cursor = on_the_map(place)
 }
@@ -75,10 +76,22 @@ pub fn press(pointer: Int, place: Vector) {
 pub fn move(pointer: Int, place: Vector) {
   if @stroke is some(stroke) {
     if stroke.pointer != pointer { return }
-    if @has_battery { show(game.trip.sketch.dragged(@legs_when_pressed, place)) }
+    extend(() => game.trip.sketch.dragged(@legs_when_pressed, place))
   }
 
   @cursor = on_the_map(place)
+}
+
+fn extend(longer_line: fn() -> Sketch fails TooLong) {
+  if @has_battery and if_it_fits(longer_line) is some(line) { show(line) }
+}
+
+// This is none if the new line would be over the limit, and the hint then says so.
+pub fn if_it_fits(new_line: fn() -> Sketch fails TooLong) -> Sketch? {
+  new_line() catch _ {
+    news.announce(:over_the_limit)
+    return none
+  }
 }
 
 pub fn release(pointer: Int) {

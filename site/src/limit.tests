@@ -1,6 +1,6 @@
 // The limit on a line: 500 bends and 10,000 m.
 import json
-import test_tabs { BrowserTab }
+import test_tabs { BrowserTab, css }
 import ./player { battery, figures, hint, map, open_game, point_at, text_of }
 import ./rules/link { made_up }
 import ./rules/logbook { Logbook }
@@ -119,4 +119,18 @@ test "with battery to spare, no click, drag or key draws a 501st bend" {
   expect hint(tab) == move_hint and battery(tab) == "850 m left" and kept_legs(tab) == legs
   tab.click("Undo")
   expect battery(tab) == "950 m left" and hint(tab).starts_with("Drag or click")
+}
+
+test "the map doesn't move for the hints about the limit" {
+  set_time_limit(120s)
+  tab = open_link(short(500))
+  (width, height) = each((640, 481), (545, 256), (320, 568))
+  tab.resize(width, height)
+  tab.press_in(map, "l")
+  room = tab.bounding_box(css(".hints")).height
+  for key in ["a", "enter"] { tab.press_in(map, key) }
+  expect hint(tab) == move_hint and tab.bounding_box(css(".hints")).height == room
+  tab.visit("{seed_77}#line={made_up(short(501))}")
+  expect hint(tab) == link_hint and tab.bounding_box(css(".hints")).height == room
+  expect kept_legs(tab) == short(500)
 }

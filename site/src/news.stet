@@ -4,7 +4,7 @@ import ./game
 import ./rules/link { Refusal }
 import ./rules/sketch { Sketch }
 
-pub type News = copied | copied_without_line | arrived | refused(Refusal)
+pub type News = copied | copied_without_line | arrived | refused(Refusal) | over_the_limit
 
 // News lasts until any of this changes. The end of the wait isn't the player's doing, so it's left
 // out.

@@ -56,7 +56,10 @@ test "any line that can be drawn and adjusted arrives with the same steps and be
   // A short battery keeps this quick, and leaves most of the line out of reach.
   friend = Expedition(Mission { ..mission_id.mission(), steps_per_sol: 3 }, seed)
   var mine = copy friend, line = copy friend.sketch
-  for move in moves { line = after(line, move) }
+  for move in moves {
+    line = after(line, move) catch _ { continue }
+  }
+
   mine.draw(line)
   if code_of(mission_id, mine) is some(sent) {
     expect line_in(sent, mission_id, friend) == line
@@ -121,6 +124,14 @@ test "a forged code is refused if its line has no step, or has a place that isn'
   )
 
   expect line_in(made_up(legs), :first_tracks, blank()) fails Refusal.unreadable
+}
+
+test "a code is refused if its line is over the limit" {
+  expect line_in(
+    made_up(List.filled(501, Leg { bend: Vector(200.0, 400.0) })),
+    :first_tracks,
+    blank(),
+  ) fails Refusal.too_long
 }
 
 // README.md gives these figures.

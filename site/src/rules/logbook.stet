@@ -45,7 +45,8 @@ pub fn Logbook.follows(self, earlier: Logbook) -> Bool {
   @line == earlier.line and Int(@stage) >= Int(earlier.stage)
 }
 
-// Plays a try again from its logbook. This is none if no try could have written that.
+// Plays a try again from its logbook. This is none if no try could have written that, as
+// when its line is over the limit.
 pub fn replayed(take mission: Mission, seed: u32, logbook: Logbook) -> Expedition? {
   claim never panics
   claim if result is some(trip) {
@@ -54,16 +55,16 @@ pub fn replayed(take mission: Mission, seed: u32, logbook: Logbook) -> Expeditio
 
   var trip = Expedition(mission, seed)
   for line in logbook.earlier_lines {
-    play_sol(edit trip, legs_of(line), :received)
+    play_sol(edit trip, legs_of(line), :received) catch _ { return none }
     trip.begin_next_sol()
   }
 
-  play_sol(edit trip, logbook.legs, logbook.stage)
+  play_sol(edit trip, logbook.legs, logbook.stage) catch _ { return none }
   if trip.logbook() == logbook { trip } else { none }
 }
 
 fn play_sol(edit trip: Expedition, legs: [Leg], until: Stage) {
-  trip.draw(Sketch(trip.sketch.start, legs: legs))
+  trip.draw(Sketch.along(trip.sketch.start, legs))
   if until != :drawing { trip.send() }
   if until == :received { trip.receive() }
 }

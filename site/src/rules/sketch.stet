@@ -1,12 +1,22 @@
 // The line as the player made it: legs that lead from bend to bend, however far the battery lasts.
 // Its steps are laid afresh from those each time, so no amount of adjusting wears a curve down.
 import json { Json }
-import ./route { Route, extended, is_on_the_grid, joined }
+import ./route { Route, extended, is_on_the_grid, joined, meters_per_step }
 import ./terrain { on_the_map }
 import ./vector { Vector }
 
 // A drag leaves a bend every 80 m.
 const steps_between_bends = 16
+
+pub const max_bends = 500
+pub const max_meters = 10_000
+
+// This is all that the most bends can have been dragged through. Only a forged line has more, and
+// its waypoints cost time even if they're too close together to add any length.
+const max_drawn_waypoints = max_bends * (steps_between_bends + 1)
+
+// Whatever would make a line that's over the limit fails with this.
+pub data TooLong {}
 
 // A leg that was dragged has the waypoints that were drawn, from its start. Any other is straight.
 pub data Leg { bend: Vector, curve: List<Vector> = [] }
@@ -28,6 +38,14 @@ spec fn clicked_in_order(start: Vector, legs: [Leg]) -> Route {
   extended(clicked_in_order(start, legs[..legs.size - 1]), last.bend)
 }
 
+pub spec fn is_within_limit(start: Vector, legs: [Leg]) -> Bool {
+  require is_on_the_grid(start)
+
+  legs.size <= 500
+    and 5 * (laid(start, legs).waypoints.size - 1) <= 10_000
+    and legs.sum(leg => leg.curve.size) <= 8500
+}
+
 spec fn reaches(route: Route, joint: Int, earlier: Route) -> Bool {
   joint == earlier.waypoints.size - 1 and route.continues(earlier)
 }
@@ -44,6 +62,7 @@ pub type Sketch {
     and identical(@route, laid(@start, @legs))
   // No line has over 500 bends or 10,000 m, however it came to be.
   claim @legs.size <= 500 and 5 * (@route.waypoints.size - 1) <= 10_000
+  claim @legs.sum(leg => leg.curve.size) <= 8500
   claim @joints.size == @legs.size + 1
   claim @joints[0] == 0 and @joints[@legs.size] == @route.waypoints.size - 1
   claim every leg in 0..@legs.size { @joints[leg] <= @joints[leg + 1] }
@@ -63,10 +82,25 @@ pub spec fn Sketch.shares_legs(self, other: Sketch, count: Int) -> Bool {
     }
 }
 
-pub fn Sketch.new(start: Vector, take legs: List<Leg> = []) -> Sketch {
+pub fn Sketch.new(start: Vector) -> Sketch {
   require start.x.abs() <= 2000.0 and start.y.abs() <= 2000.0
   claim never panics
-  claim identical(result.start, start) and identical(result.legs, old legs)
+  claim identical(result.start, start) and result.legs.is_empty()
+
+  Sketch { start, legs: [], route: Route([start]), joints: [0] }
+}
+
+pub fn Sketch.along(start: Vector, take legs: List<Leg>) -> Sketch {
+  require start.x.abs() <= 2000.0 and start.y.abs() <= 2000.0
+  claim never panics
+  claim succeeds == is_within_limit(start, old legs)
+  claim if succeeds {
+    identical(result.start, start) and identical(result.legs, old legs)
+  }
+
+  if legs.size > max_bends or legs.sum(leg => leg.curve.size) > max_drawn_waypoints {
+    fail TooLong {}
+  }
 
   var route = Route([start]), joints: List<Int> = [0]
   for index, leg in legs {
@@ -83,8 +117,11 @@ pub fn Sketch.new(start: Vector, take legs: List<Leg> = []) -> Sketch {
     joints.push(route.waypoints.size - 1)
   }
 
+  if is_too_long(route) { fail TooLong {} }
   Sketch { start, legs, route, joints }
 }
+
+fn is_too_long(route: Route) -> Bool { route.waypoints.size - 1 > max_meters / meters_per_step }
 
 pub fn Sketch.cleared(self) -> Sketch {
   claim never panics
@@ -102,7 +139,12 @@ fn with_leg(take route: Route, leg: Leg) -> Route {
     return joined(route, drawn)
   }
 
-  for corner in corners_of(leg.curve) { route = extended(route, corner) }
+  for corner in corners_of(leg.curve) {
+    // The line will be refused, and a forged curve could go on for millions of steps.
+    if is_too_long(route) { break }
+    route = extended(route, corner)
+  }
+
   extended(route, leg.bend)
 }
 
@@ -119,20 +161,17 @@ fn corners_of(curve: [Vector]) -> List<Vector> {
 
 pub fn Sketch.clicked(self, place: Vector) -> Sketch {
   claim never panics
-  claim identical(result.route, extended(@route, on_the_map(place)))
-  claim if result.route.waypoints.size == @route.waypoints.size {
-    identical(result.legs, @legs)
-  } else {
-    identical(result.legs, @legs + [Leg { bend: on_the_map(place) }])
-  }
 
-  longer = Sketch(@start, legs: @legs + [Leg { bend: on_the_map(place) }])
-  prove identical(longer.route, extended(@route, on_the_map(place)))
-  prove if longer.route.waypoints.size == @route.waypoints.size {
-    identical(longer.route.waypoints, @route.waypoints)
-  }
+  spec longer = extended(@route, on_the_map(place))
+  spec adds_a_step = longer.waypoints.size > @route.waypoints.size
+  spec more_legs = @legs + [Leg { bend: on_the_map(place) }]
+  claim fails == (adds_a_step and not is_within_limit(@start, more_legs))
+  claim if succeeds { identical(result.route, longer) }
+  claim if succeeds { identical(result.legs, if adds_a_step { more_legs } else { @legs }) }
 
-  if longer.route.waypoints.size > @route.waypoints.size { longer } else { self }
+  bend = on_the_map(place)
+  if extended(@route, bend).waypoints.size == @route.waypoints.size { return self }
+  Sketch.along(@start, @legs + [Leg { bend }])
 }
 
 // Carries on a drag to a place. The first `fixed` legs were there once it had been pressed, and the
@@ -142,7 +181,7 @@ pub fn Sketch.dragged(self, fixed: Int, place: Vector) -> Sketch {
   claim never panics
 
   trail = extended(@route, place).waypoints[@joints[fixed]..]
-  Sketch(@start, legs: @legs[..fixed] + legs_along(trail, place))
+  Sketch.along(@start, @legs[..fixed] + legs_along(trail, place))
 }
 
 // Cuts a drag's waypoints into legs. The last bend is where the drag was aimed when it ended.
@@ -160,7 +199,7 @@ pub fn legs_along(trail: [Vector], aim: Vector) -> List<Leg> {
 pub fn Sketch.with_bend_moved(self, bend: Int, place: Vector) -> Sketch {
   require 0 <= bend < @legs.size
   claim never panics
-  claim result.shares_legs(self, bend)
+  claim if succeeds { result.shares_legs(self, bend) }
 
   @spliced(bend, [Leg { bend: on_the_map(place) }], bend + 1)
 }
@@ -169,7 +208,7 @@ pub fn Sketch.with_bend_moved(self, bend: Int, place: Vector) -> Sketch {
 pub fn Sketch.with_bend_added(self, leg: Int, place: Vector) -> Sketch {
   require 0 <= leg < @legs.size
   claim never panics
-  claim result.shares_legs(self, leg)
+  claim if succeeds { result.shares_legs(self, leg) }
 
   @spliced(leg, [Leg { bend: on_the_map(place) }], leg)
 }
@@ -177,7 +216,7 @@ pub fn Sketch.with_bend_added(self, leg: Int, place: Vector) -> Sketch {
 pub fn Sketch.with_bend_removed(self, bend: Int) -> Sketch {
   require 0 <= bend < @legs.size
   claim never panics
-  claim result.shares_legs(self, bend)
+  claim if succeeds { result.shares_legs(self, bend) }
 
   @spliced(bend, [], bend + 1)
 }
@@ -185,11 +224,11 @@ pub fn Sketch.with_bend_removed(self, bend: Int) -> Sketch {
 // Puts some legs in place of those from `from` up to `to`, and straightens the one that comes next.
 fn Sketch.spliced(self, from: Int, middle: [Leg], to: Int) -> Sketch {
   require 0 <= from <= to <= @legs.size
-  claim result.shares_legs(self, from)
+  claim if succeeds { result.shares_legs(self, from) }
 
   var later: List<Leg> = @legs[to..]
   if not later.is_empty() { later[0].curve.clear() }
-  Sketch(@start, legs: @legs[..from] + middle + later)
+  Sketch.along(@start, @legs[..from] + middle + later)
 }
 
 pub fn Sketch.halfway_along(self, leg: Int) -> Vector {

@@ -7,11 +7,15 @@ const start = Vector(100.0, 400.0)
 
 fn place(x: Int, y: Int) -> Vector { Vector(F64(x), F64(y)) }
 
-// Presses at the first place, and drags through the rest.
+// Presses at the first place, and drags through the rest. As on the page, a move that's refused
+// changes nothing.
 fn Sketch.stroked(self, places: [(Int, Int)]) -> Sketch {
-  var sketch = @clicked(place(places[0].0, places[0].1))
+  var sketch = @clicked(place(places[0].0, places[0].1)) catch _ { self }
   fixed = sketch.legs.size
-  for (x, y) in places[1..] { sketch = sketch.dragged(fixed, place(x, y)) }
+  for (x, y) in places[1..] {
+    sketch = sketch.dragged(fixed, place(x, y)) catch _ { continue }
+  }
+
   sketch
 }
 
@@ -35,7 +39,10 @@ test "clicks and drags draw just the line that heads for each of their places in
 ) {
   var route = Route([start])
   for stroke in strokes {
-    for (x, y) in stroke { route = extended(route, place(x, y)) }
+    for (x, y) in stroke {
+      longer = extended(route, place(x, y))
+      if 5 * (longer.waypoints.size - 1) <= 10_000 { route = longer }
+    }
   }
 
   expect drawn(strokes).route == route
@@ -94,7 +101,7 @@ test "an adjustment leaves the earlier legs alone, and the later curves within 1
     if sketch.legs.is_empty() { break }
     bend = Int(pick) % sketch.legs.size
     earlier = copy sketch.route.waypoints[..sketch.joints[bend] + 1]
-    sketch = sketch.changed(bend, change)
+    sketch = sketch.changed(bend, change) catch _ { continue }
     expect sketch.route.waypoints.starts_with(earlier)
   }
 
@@ -114,7 +121,7 @@ test "however it was adjusted, a line of clicks is the one that clicking its ben
   var sketch = drawn(strokes.map(stroke => stroke[..1]))
   for (pick, change) in changes {
     if not sketch.legs.is_empty() {
-      sketch = sketch.changed(Int(pick) % sketch.legs.size, change)
+      sketch = sketch.changed(Int(pick) % sketch.legs.size, change) catch _ { continue }
     }
   }
 
@@ -166,4 +173,40 @@ test "a leg that's too short for a step keeps its bend, and a press finds the le
   sketch = drawn([[(200, 400)], [(200, 300)], [(300, 400)]]).with_bend_moved(1, place(202, 400))
   expect sketch.joints == [0, 20, 20, 40] and sketch.halfway_along(1) == place(200, 400)
   expect sketch.leg_near(place(202, 405), 20.0) == 2
+}
+
+// The first leg is 100 m long, and so is each of the rest.
+fn to_and_fro(count: Int) -> List<Leg> {
+  List.filled_by(count, index => Leg { bend: place(if index % 2 == 0 { 202 } else { 98 }, 400) })
+}
+
+test "a line can be 10,000 m long, and no way of drawing or adjusting adds a step to that" {
+  full = Sketch.along(start, to_and_fro(100))
+  expect full.route.waypoints.size == 2001 and full.clicked(place(97, 400)) == full
+  expect full.clicked(place(93, 400)) fails TooLong {}
+  expect full.dragged(100, place(93, 400)) fails TooLong {}
+  expect full.with_bend_moved(99, place(93, 400)) fails TooLong {}
+  expect full.with_bend_added(0, place(93, 400)) fails TooLong {}
+  expect full.with_bend_moved(99, place(96, 400)).route == full.route
+}
+
+test "a line can have 500 bends, and a click that adds no step is no 501st" {
+  full = Sketch.along(start, List.filled(500, Leg { bend: place(202, 400) }))
+  expect full.clicked(place(203, 400)) == full and full.dragged(500, place(203, 400)) == full
+  expect full.clicked(place(302, 400)) fails TooLong {}
+  expect full.dragged(500, place(302, 400)) fails TooLong {}
+  expect full.with_bend_added(0, place(150, 400)) fails TooLong {}
+  expect full.with_bend_removed(0).clicked(place(302, 400)).legs.size == 500
+}
+
+fn with_curve(count: Int, width: Int) -> Sketch {
+  curve = List.filled_by(count, index => place(100 + width * (index % 2), 400))
+  Sketch.along(start, [Leg { bend: start, curve }])
+}
+
+test "a forged curve is refused for its length, or for more waypoints than any drags could leave" {
+  expect with_curve(13, 800).route.waypoints.size == 1921 and with_curve(8500, 1).legs.size == 1
+  for (count, width) in [(15, 800), (8500, 800), (8501, 1)] {
+    expect with_curve(count, width) fails TooLong {}
+  }
 }

@@ -8,6 +8,9 @@ import ../keys
 import ../news { News }
 import ../rules/expedition { careful_risk }
 import ../rules/plan { rover_count }
+import ../rules/sketch { max_bends, max_meters }
+
+const limit = "{max_bends} bends and {max_meters.with_commas()} m at most"
 
 fn with_reach(words: Str, meters_beyond: Int) -> Text {
   if meters_beyond > 0 { "{words}. {meters_beyond} m is out of reach." } else { words }
@@ -24,6 +27,8 @@ table news_hint(latest: News, meters_beyond: Int) -> Text {
   :refused(:unreadable)   | _ => "The link's line couldn't be read. It may have been cut short."
   :refused(:other_try)    | _ => "The link's line was drawn for another mission or seed."
   :refused(:already_sent) | _ => "The link's line can't be used: you've already sent sol 1 here."
+  :refused(:too_long)     | _ => "The link's line is too long: {limit}."
+  :over_the_limit         | _ => "That would make the line too long: {limit}."
 }
 
 fn hint() -> Text {
