@@ -35,28 +35,33 @@ pub fn find(name: TryName) -> KeptTry? {
   KeptTry { ..kept, logbook: kept.logbook.with_bends() }
 }
 
+// Every move lists the tries, so this leaves out their logbooks, which are slow to copy.
+data Entry { name: TryName, turn: Int?, is_under_way: Bool }
+
+fn entry(name: TryName) -> Entry {
+  kept = find(name)
+  Entry { name, turn: kept?.turn, is_under_way: kept?.is_under_way == true }
+}
+
 // The most recently played comes first, and those that can't be read come last.
-fn contents() -> List<(TryName, KeptTry?)> {
+fn contents() -> List<Entry> {
   names = Storage.keys(:local).filter_map(key => TryName.from_key(key))
-  names
-    .map(name => (name, find(name)))
-    .sorted_by(((_, kept)) => (kept is not none, kept?.turn else 0))
-    .reversed()
+  names.map(name => entry(name)).sorted_by(it => (it.turn is not none, it.turn else 0)).reversed()
 }
 
 // The most recently played comes first.
 pub fn tries_under_way() -> List<TryName> {
-  contents().filter_map(((name, kept)) => if kept?.is_under_way == true { name } else { none })
+  contents().filter(it => it.is_under_way).map(it => it.name)
 }
 
 // Returns what's now kept, or none if it couldn't be saved.
 pub fn keep(name: TryName, id: Str, trip: Expedition) -> KeptTry? {
-  others = contents().filter(((other, _)) => other != name)
-  last_turn = others.first()?.1?.turn else 0
+  others = contents().filter(other => other.name != name)
+  last_turn = others.first()?.turn else 0
   turn = last_turn.checked_add(1) else last_turn
   kept = KeptTry { id, turn, is_under_way: trip.is_under_way(), logbook: trip.logbook() }
   if not Storage.set(:local, name.key(), json.encode(kept)) { return none }
-  for index in capacity - 1..others.size { forget(others[index].0) }
+  for index in capacity - 1..others.size { forget(others[index].name) }
   kept
 }
 
