@@ -3,6 +3,7 @@ import ./player {
   battery, click_on_map, color_at, draw, map, open_game, out_of_view, pixels, point_at,
   send_and_skip, skip_to_report,
 }
+import ./rules/missions { MissionId }
 
 with test_tabs
 
@@ -206,5 +207,41 @@ test "Copy link is in view with the other tools, and costs the map nothing" {
     tab.resize(width, height)
     expect tab.bounding_box(map).width >= F64(map_width) and is_laid_out_well(tab)
     expect out_of_view(tab, width, height, [map, css(".tools button"), "Copy link"]) == []
+  }
+}
+
+fn open_on_a_phone(mission: MissionId, width: Int, height: Int) -> BrowserTab {
+  tab = test_tabs.open_blank_tab()
+  tab.add_touch_screen()
+  tab.resize(width, height)
+  tab.set_frame_rate(4)
+  tab.visit("/?mission={mission.name}&seed=5")
+  tab
+}
+
+fn touch_the_map(tab: BrowserTab, x: F64, y: F64) {
+  tab.finger_down(map, x, y)
+  tab.finger_up()
+}
+
+// The page is at its top, so none of this was scrolled to.
+fn is_ready_to_draw(tab: BrowserTab, width: Int, height: Int) -> Bool {
+  wanted = [map, css("h1, .tools button, .forecast dd, .forecast dt")]
+  tools = tab.bounding_boxes(css(".tools button"))
+  out_of_view(tab, width, height, wanted) == []
+    and tools.size == 7
+    and tools.all(tool => tool.height >= 44.0)
+    and is_laid_out_well(tab)
+}
+
+test "on an upright phone, the map, the tools and the figures are in view while I draw and adjust" {
+  set_time_limit(240s)
+  (width, height) = each((390, 664), (375, 667))
+  tab = open_on_a_phone(each(MissionId.all), width, height)
+  for stage in 0..3 {
+    if stage == 1 { touch_the_map(tab, 128.0, 200.0) }
+    if stage == 2 { tab.tap("Adjust") }
+    expect is_ready_to_draw(tab, width, height) and player.is_adjusting(tab) == (stage == 2)
+    expect tab.bounding_box(map).width >= 256.0 and tab.bounding_box(map).height >= 410.0
   }
 }
