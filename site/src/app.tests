@@ -245,3 +245,24 @@ test "on an upright phone, the map, the tools and the figures are in view while 
     expect tab.bounding_box(map).width >= 256.0 and tab.bounding_box(map).height >= 410.0
   }
 }
+
+test "no briefing, hint or sol pushes the figures off any upright phone that's 664 high or more" {
+  set_time_limit(240s)
+  tab = open_on_a_phone(each(MissionId.all), 390, 664)
+
+  // A short drive leads to the second sol, where a link has no line, and the hint is long.
+  for key in ["up", "enter"] { tab.press_in(map, key) }
+  send_and_skip(tab)
+  tab.click("Plan sol 2")
+  tab.press("l")
+  var bad_sizes = List<(Int, Int)>()
+  for width in [360, 375, 390, 430] {
+    for height in [664, 700, 754, 792, 793, 900] {
+      tab.resize(width, height)
+      tab.scroll_by(css(".tools"), 0.0, -1000.0)
+      if not is_ready_to_draw(tab, width, height) { bad_sizes.push((width, height)) }
+    }
+  }
+
+  expect bad_sizes == [] and player.hint(tab).contains("no line")
+}
