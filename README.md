@@ -31,7 +31,8 @@ It's written in Stet, whose pages are experimental. It has been tried only in Ch
 Hints have a line of their own, off the map. The tools do without their icons where there's no room
 for them, and the legend folds in two to stay beside them. A name goes under its place, or on another
 side if something is in the way. The possible rovers are painted over the names and the legs' counts.
-On a phone on its side, only the briefing or the report scrolls.
+On a phone on its side, only the briefing or the report scrolls. On an upright one, from 360 by 664 up,
+the map, the tools and the three figures are in view together, though "Send to Mars" may take a scroll.
 
 After the browser resets its graphics, the map and the rover's photograph come back by themselves.
 

@@ -58,7 +58,8 @@ main {
   h1 { width: 100%; font-size: 1rem }
 
   main {
-    --map-width: max(16rem, (100svh - 21.5rem) / 1.6);
+    /* At its narrowest, the map is just over 410 pixels high. */
+    --map-width: max(16.02rem, (100svh - 21.5rem) / 1.6);
 
     grid-template:
       "orders orders"
@@ -72,6 +73,12 @@ main {
   .advice { display: grid; min-height: 1.7rem; margin-block: -0.5rem }
   .under-map { flex-flow: column-reverse; align-items: stretch }
   .console { display: grid; grid-template-columns: 1.2fr 1fr; gap: 0.5rem; padding: 0; border: 0 }
+
+  @media (max-height: 49.5rem) {
+    main { row-gap: 0.3rem }
+    .advice { margin-block: -0.25rem }
+    .under-map { gap: 0.3rem }
+  }
 }
 
 /* A small window has little room, so the frame gives up what it can. */

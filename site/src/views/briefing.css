@@ -24,6 +24,16 @@ li { margin: 0 }
   #sites { display: flex; flex-wrap: wrap; gap: 0 0.75rem }
   .legend { flex-direction: column; gap: 0.5rem; font-size: 0.7rem; line-height: 1.15 }
   .legend i { flex: none }
+
+  /* The briefing has what the map and the figures leave, and scrolls if a font makes it longer. */
+  @media (min-height: 41.5rem) { .briefing { max-height: calc(100svh - 35.5rem); overflow-y: auto } }
+
+  /* The legend has to end where the map does, or it would push the figures down. */
+  @media (max-height: 49.5rem) {
+    p, #sites { line-height: 1.25 }
+    .legend { gap: 0.1rem; line-height: 1 }
+    .legend i { width: 0.75rem; height: 0.75rem }
+  }
 }
 
 @media (height <= 30rem) and (width > 34rem) {

@@ -24,6 +24,9 @@ dd { margin: 0; font: 700 1.9rem/1.1 var(--figures) }
   .forecast { grid-row: span 2; gap: 0.2rem; align-content: start }
   dd { font-size: 1.5rem }
   .rovers { display: none }
+
+  /* The figures go right under the map, and their heading under them. */
+  @media (max-height: 49.5rem) { .forecast h3 { order: 1 } }
 }
 
 @media (max-height: 30rem) { .rovers { display: none } }

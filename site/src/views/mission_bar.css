@@ -14,4 +14,7 @@ b { font-family: var(--figures) }
 i { color: #ffffff30; font-size: 0.7rem; font-style: normal }
 i.earned { color: var(--target) }
 
+/* This keeps the instructions' button in the same row. */
+@media (22rem < width < 23.25rem) { button { width: 2.75rem } }
+
 @media (height <= 30rem) and (width > 34rem) { button { width: 2.5rem; height: 2.1rem; gap: 0 } }
