@@ -135,6 +135,30 @@ class Tab {
     return (await this.send("Page.captureScreenshot", { clip: { x, y, width, height, scale: 1 } })).data;
   }
 
+  // Returns a function that gives the colors that the screen now shows in a box, as [red, green, blue].
+  async screen() {
+    const { data } = await this.send("Page.captureScreenshot");
+    const { width, pixels } = await this.run(async png => {
+      const picture = await createImageBitmap(new Blob([Uint8Array.fromBase64(png)]));
+      const pen = new OffscreenCanvas(picture.width, picture.height).getContext("2d");
+      pen.drawImage(picture, 0, 0);
+      const { width, data } = pen.getImageData(0, 0, picture.width, picture.height);
+      return { width, pixels: new Uint8Array(data).toBase64() };
+    }, data);
+
+    const bytes = Buffer.from(pixels, "base64");
+    return box => {
+      const colors = [];
+      for (let y = Math.floor(box.y); y < box.y + box.height; y++) {
+        for (let x = Math.floor(box.x); x < box.x + box.width; x++) {
+          colors.push([...bytes.subarray(4 * (y * width + x), 4 * (y * width + x) + 3)]);
+        }
+      }
+
+      return colors;
+    };
+  }
+
   async mouse(x, y, types) {
     for (const type of types) {
       const button = type === "mouseMoved" ? "none" : "left";
