@@ -29,6 +29,25 @@ async function drawFirstTracks(tab) {
   await tab.clickOnMap([600, 220], [842, 330]);
 }
 
+// Every word or mark in sight: an element that has no others in it, and isn't a disabled control's.
+// Its box is widened a little, to take in what it has to stand out from.
+function wordsAndMarks(tab) {
+  return tab.run(() => [...document.querySelectorAll(".page *:not(:has(*), svg *, canvas, :disabled, :disabled *)")]
+    .filter(element => element.checkVisibility({ visibilityProperty: true }))
+    .map(element => ({ name: element.outerHTML.replace(/ data-\S*""/g, ""), box: element.getBoundingClientRect().toJSON() }))
+    .filter(({ box }) => box.width > 0 && box.height > 0 && box.top > 0 && box.bottom < innerHeight - 1)
+    .map(({ name, box }) => ({ name, x: box.x - 1, y: box.y - 1, width: box.width + 2, height: box.height + 2 })));
+}
+
+async function expectAllToStandOut(tab) {
+  for (const theme of ["light", "dark"]) {
+    await setTheme(tab, theme);
+    const things = await wordsAndMarks(tab), screen = await tab.screen();
+    const faint = new Set(things.filter(thing => contrast(screen(thing)) < 3).map(thing => thing.name));
+    assert.ok(things.length > 300 && faint.size === 0, `lost in the ${theme} theme: ${[...faint].join(" ")}`);
+  }
+}
+
 await runCases({
   async "the stars, the dots, the gauge and the legend say what they do in the page's own colors"(tab) {
     await drawAtTheNeedle(tab);
@@ -58,5 +77,21 @@ await runCases({
       assert.deepEqual([0.05, 0.14, 0.19].map(share => contrast([...screen(spot(gauge, share)), empty]) >= 3), [true, true, false]);
       assert.deepEqual(await middles(screen, ".legend i"), legend);
     }
+  },
+
+  async "no word or mark is lost in either theme, while adjusting or at a report"(tab) {
+    await drawAtTheNeedle(tab);
+    await tab.press("a");
+    await expectAllToStandOut(tab);
+    await sendAndSkip(tab);
+    await expectAllToStandOut(tab);
+  },
+
+  async "the wait hides the map, so that its planets aren't taken for places"(tab) {
+    await setTheme(tab, "light");
+    await drawFirstTracks(tab);
+    await tab.click("Send to Mars");
+    await tab.waitFor(".delay");
+    assert.equal(await tab.run(() => getComputedStyle(document.querySelector(".delay")).backgroundColor), "rgb(255, 255, 255)");
   },
 });
