@@ -34,6 +34,9 @@ side if something is in the way. The possible rovers are painted over the names 
 On a phone on its side, only the briefing or the report scrolls. On an upright one, from 360 by 664 up,
 the map, the tools and the three figures are in view together, though "Send to Mars" may take a scroll.
 
+In a contrast theme, earned stars are solid and the rest are hollow. The 300 dots and the legend keep
+their colors, and each kind of dot has a shape, which is shown beside its figure.
+
 After the browser resets its graphics, the map and the rover's photograph come back by themselves.
 
 ## Bends, and adjusting them

@@ -11,7 +11,9 @@ li { margin: 0 }
 
 .legend { display: flex; flex-wrap: wrap; gap: 0.2rem 0.9rem; color: var(--soft); font-size: 0.8rem }
 .legend li { display: flex; align-items: center; gap: 0.35rem }
-.legend i { width: 0.9rem; height: 0.9rem; border-radius: 50% }
+
+/* These are samples of the map, which keeps its colors in a contrast theme. */
+.legend i { width: 0.9rem; height: 0.9rem; border-radius: 50%; forced-color-adjust: none }
 .sand { background: #c2854c }
 .pit { background: #2b212b; border: 1px dashed #b9a2c4 }
 .view { background: #47785f; border: 1px solid var(--corrected) }

@@ -21,6 +21,12 @@ svg { width: min(100%, 40rem) }
 .remark { min-height: 2lh; font-size: 1.2rem }
 .skip { position: absolute; right: 0.75rem; bottom: 0.75rem; background: #241c1c }
 
+/* A contrast theme drops the gradient, which would leave the planets on the map. */
+@media (forced-colors: active) {
+  .delay { background: Canvas; border: 1px solid }
+  svg { forced-color-adjust: none; border-radius: 12px; background: #171226 }
+}
+
 @media (height <= 30rem) and (width > 34rem) {
   .delay { gap: 0.2rem; padding: 0.5rem 0.5rem 2.4rem }
   h3 { font-size: 0.72rem }

@@ -20,16 +20,41 @@ dd { margin: 0; font: 700 1.9rem/1.1 var(--figures) }
 .gauge { grid-column: 1 / -1; height: 6px; border-radius: 3px; background: #ffffff1a }
 .gauge div { height: 100%; border-radius: inherit; background: var(--primary) }
 
+/* A contrast theme would wipe out the dots, so they keep their colors, on a ground of their own. It
+   takes the figures' colors too, so each kind has a shape, which is shown beside its name. */
+@media (forced-colors: active) {
+  .sampled { --dot: var(--target); --round: 50% }
+  .parked { --dot: var(--possible); --round: 50%; --size: 0.6 }
+  .stuck { --dot: var(--stuck); --round: 0 }
+
+  .rovers, dt::before { forced-color-adjust: none }
+  .rovers { padding: 3px; border-radius: 4px; background: #0e0a0d }
+  .rovers i, .rovers .parked, dt::before { border-radius: var(--round); background: var(--dot) }
+  .rovers i:not(.real), dt::before { scale: var(--size, 1) }
+
+  dt::before {
+    content: "";
+    display: inline-block;
+    width: 8px;
+    height: 8px;
+    margin: 0 0.4rem 0 2px;
+    outline: 2px solid #0e0a0d;
+  }
+
+  .gauge { height: 8px; border: 1px solid }
+  .gauge div { forced-color-adjust: none; background: CanvasText }
+}
+
 @media (orientation: portrait) and (max-width: 56rem), (max-width: 34rem) {
   .forecast { grid-row: span 2; gap: 0.2rem; align-content: start }
   dd { font-size: 1.5rem }
-  .rovers { display: none }
+  .rovers, dt::before { display: none }
 
   /* The figures go right under the map, and their heading under them. */
   @media (max-height: 49.5rem) { .forecast h3 { order: 1 } }
 }
 
-@media (max-height: 30rem) { .rovers { display: none } }
+@media (max-height: 30rem) { .rovers, dt::before { display: none } }
 
 @media (height <= 30rem) and (width > 34rem) {
   .forecast { gap: 0.1rem }

@@ -15,7 +15,7 @@ pub view MissionBar() {
       >
         <b>{index + 1}</b>
         <span>
-          for star in 0..Star.all.size { <i class.earned={star < stars}>"★"</i> }
+          for star in 0..Star.all.size { <i class.earned={star < stars}></i> }
         </span>
       </button>
     }
