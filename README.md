@@ -121,8 +121,10 @@ outright may lose its last minute of saves.
   back. If it's the line that's already there, there's nothing to undo. The address then becomes the
   short one, so a reload doesn't bring the line again.
 - **A line that can't be used changes nothing,** and the hint says why: it's cut short or damaged, the
-  address names another mission or seed than it was drawn for, or this browser's try on that seed has
-  already sent its first plan.
+  address names another mission or seed than it was drawn for, it's too long, or this browser's try on
+  that seed has already sent its first plan.
+- **A private window will show a friend's line for a try that you've sent or finished,** since a link
+  never replaces a sent plan.
 - **What the hint says about a link stays** until the line is changed or sent, "Adjust" is switched,
   another bend is chosen, or another sol or try begins.
 

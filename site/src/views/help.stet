@@ -124,7 +124,8 @@ view Instructions() {
   <p>
     <b>"Copy link"</b>
     " gives a friend this mission, the same rovers and your first sol's line, ready to "
-    "adjust or send."
+    "adjust or send. A link never replaces a plan that you've sent, so to see a friend's line for "
+    "that try, open the link in a private window."
   </p>
   <p>
     "With the focus on the map, the arrow keys aim, Shift aims finely, and Enter draws. While you "

@@ -51,6 +51,7 @@ test "the instructions mention Copy link, and list its key" {
   tab = open_game()
   tab.click("How to play")
   expect tab.has_text(role(:dialog), "Copy link gives a friend")
+  expect tab.has_text(role(:dialog), "open the link in a private window")
   expect text_of(tab, ".keys").contains("Copy link L")
 }
 
