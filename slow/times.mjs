@@ -20,6 +20,12 @@ const mostCounts = linkTo(straight([
   ...toAndFro(360, [800, 430], [820, 430]),
 ]), "sand_sea", 1);
 
+// These spend the whole battery against a cliff, which is where a step costs most.
+const intoCliffs = [
+  linkTo(straight([[100, 280], [630, 150], ...toAndFro(30, [760, 20], [700, 60])]), "wall", 1),
+  linkTo(straight([[90, 420], [400, 200], ...toAndFro(20, [480, 220], [350, 180])]), "blind_side", 1),
+];
+
 async function expectToOpen(tab, what, address, hint) {
   const began = Date.now();
   await tab.visit(address);
@@ -72,7 +78,7 @@ await runCases({
   },
 
   async "a held key keeps up on the heaviest lines"(tab) {
-    for (const address of [heaviest, mostCounts]) {
+    for (const address of [heaviest, mostCounts, ...intoCliffs]) {
       await tab.visit(address);
       await tab.press("a", ...Array(499).fill(","));
       await tab.painted();

@@ -1,7 +1,7 @@
 // Made-up links, in the format of site/src/rules/link.stet. The hex is Stet's names for its fields.
 import { crc32 } from "node:zlib";
 
-const missionNames = { first_tracks: "cd51", wall: "338a", sand_sea: "72c4", labyrinth: "0b42" };
+const missionNames = { first_tracks: "cd51", wall: "338a", blind_side: "6ff7", sand_sea: "72c4" };
 
 const hex = digits => Buffer.from(digits, "hex");
 

@@ -82,7 +82,7 @@ fn Segment.is_to_one_side_of(self, line: Segment) -> Bool {
 
 // Whether the two cross or touch.
 pub fn Segment.meets(self, other: Segment) -> Bool {
-  @bounds().overlaps(other.bounds())
+  not @is_outside(other.bounds())
     and not @is_to_one_side_of(other)
     and not other.is_to_one_side_of(self)
 }

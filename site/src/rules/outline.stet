@@ -27,8 +27,8 @@ pub fn Outline.edge_met_by(self, path: Segment) -> Segment? {
   claim (result is none) == every edge in @edges { not edge.meets(path) }
   claim if result is some(edge) { @edges.has(edge) and edge.meets(path) }
 
+  if path.is_outside(@bounds) { return none }
   near = path.bounds()
-  if not @bounds.overlaps(near) { return none }
   for edge in @edges {
     if not edge.is_outside(near) and edge.meets(path) { return edge }
   }
