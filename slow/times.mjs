@@ -3,16 +3,10 @@
 // the project's top, after `stet build`.
 import assert from "node:assert/strict";
 import { runCases } from "../test/support/chromium.mjs";
-import { chooseEarlyBend, wall } from "../test/support/lines.mjs";
+import { chooseEarlyBend, heaviest } from "../test/support/lines.mjs";
 import { across, linkTo, straight, toAndFro } from "../test/support/links.mjs";
 
 const arrived = /^This line came from a link/, refused = /too long/;
-
-// The slow line along the cliff, and then all the bends, meters and waypoints that the limit allows.
-const heaviest = linkTo([
-  ...straight(wall.clicks),
-  ...toAndFro(495, [833, 383], [833, 365]).map(bend => [bend, ...toAndFro(17, [833, 370], [834, 370])]),
-], "wall", 1);
 
 // Short legs through the widest cloud, so that as many as can be have a count to place.
 const mostCounts = linkTo(straight([

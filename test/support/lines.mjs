@@ -1,10 +1,17 @@
 // Lines for the scripts to work on.
 import assert from "node:assert/strict";
+import { linkTo, straight, toAndFro } from "./links.mjs";
 
 export const wall = {
   address: "/?mission=wall&seed=1",
   clicks: [[520, 170], [790, 10], [640, 150], [635, 320], [833, 366]],
 };
+
+// The slow line along the cliff, and then as many bends and waypoints as a line can have.
+export const heaviest = linkTo([
+  ...straight(wall.clicks),
+  ...toAndFro(495, [833, 383], [833, 365]).map(bend => [bend, ...toAndFro(17, [833, 370], [834, 370])]),
+], "wall", 1);
 
 // Sending this line earns two stars.
 export async function drawAtTheNeedle(tab) {
