@@ -6,8 +6,11 @@ them again. Then you send the plan, wait for the speed of light, and learn which
 
     stet run --watch    # serves it at http://127.0.0.1:8080
     stet test           # runs the tests, which need Node 22.15 or later, and Chromium
+    stet test --scripts # also drives the built site, by the scripts in test/
     stet prove          # proves the claims
     stet release        # writes the site to site/dist
+
+`stet build && slow/times.mjs` checks the times that are given here. It needs the machine to itself.
 
 It's written in Stet, whose pages are experimental. It has been tried only in Chromium.
 
@@ -131,9 +134,13 @@ outright may lose its last minute of saves.
 A link is the short address, then `#line=` and a code, which no server sees. **The code has 75
 characters for one click, and 32 for each one more.** A drag's steps all go in unrounded, at about 28
 characters for every 5 m. So the longest battery's 1,450 m take 8,200 characters as one drag, and 25,200
-as 290 drags of one step. Any part that's out of reach adds to that at the same rates, and there's no
-limit, since there's none on adding bends. Chromium takes 2 million characters, but a chat app may cut a
-dragged line's link short. A forged link of 1,000 bends opens in a second, and one of 10,000 in seven.
+as 290 drags of one step. Any part that's out of reach adds to that at the same rates, up to the limit on
+a line. So 500 clicks take 16,000 characters, and no line that can be made takes over 225,000. Chromium
+takes 2 million, but a chat app may cut a dragged line's link short.
+
+**Whatever it holds, a link opens or is refused within five seconds.** On four cores with no GPU, and
+counting the page's own second to load, the heaviest line opens in 1.5 seconds. A forged link of 10,000
+bends is refused in 1.3, and one of 2 million characters in 4, most of which is the browser's own time.
 
 These must always hold:
 
@@ -161,10 +168,13 @@ try: its lines, and how far it has got.
 - **Every sol is planned on its mission's map, with its mission's battery.** All the rovers start at
   the landing site, or where the last track ended. (expedition.stet)
 - **The plan follows the line step for step,** as far as the battery lasts. (expedition.stet)
-- **The line follows its bends.** This is proved for clicks. A click keeps what was there, and brings
-  the line's end to within a step of the place that's aimed at, if that's at least 8 m inside the map.
-  It leaves a bend just when it adds a step. That a dragged leg follows its curve, or reaches its bend,
-  is only tested. (sketch.stet, route.stet)
+- **No line has over 500 bends or 10,000 m,** whether it was drawn, adjusted, kept or linked. Legs are
+  refused just when they'd go over that, or their curves have over 8,500 waypoints. (sketch.stet)
+- **The line follows its bends.** This is proved for clicks. A click is refused just when it would go
+  over the limit. Otherwise it keeps what was there, and brings the line's end to within a step of the
+  place that's aimed at, if that's at least 8 m inside the map. It leaves a bend just when it adds a
+  step. That a dragged leg follows its curve, or reaches its bend, is only tested. (sketch.stet,
+  route.stet)
 - **The legs' counts add up to the risk.** Each is the number of rovers that are stuck at the leg's
   end, or where the battery runs out, less those that were stuck at its start. (expedition.stet)
 - **Moving, adding or removing a bend changes neither the line nor any rover up to the bend before
@@ -220,8 +230,10 @@ So is one thing about the page: copying a link saves nothing and doesn't change 
   call, and would panic if they weren't so. Apart from that, starting, playing and replaying an
   expedition, and extending, adjusting or clearing its line, are proved not to panic. Building the six
   maps is only tested.
-- They say nothing about time or memory, and a forged link can freeze the page for minutes (REVIEWS.md).
-  They assume that each call finishes, including those for the seed's random numbers.
+- That a drag or an adjustment is refused only at the limit, and that a refusal leaves the page as it
+  was and gives a hint, are only tested.
+- They say nothing about time or memory. They assume that each call finishes, including those for the
+  seed's random numbers.
 
 ### What's only tested
 
@@ -243,7 +255,10 @@ So is one thing about the page: copying a link saves nothing and doesn't change 
   ground, a ring, the line, its handles and its dashed part, all 300 rovers, the real track and an old
   one. They see that a count is red on dark, and read its number from the hint. Of the rover's
   photograph, only the camera's geometry is tested. The layout is tried in 24 windows, from 320 by 256
-  up, and in seven short, wide ones at each stage of a sol. A browser that won't copy is a stand-in.
+  up, and in seven short, wide ones at each stage of a sol. With touch, every mission is tried in 25
+  upright ones. A browser that won't copy is a stand-in.
+- Held keys, graphics resets, contrast themes and the largest links, on the built site in Chromium. The
+  keys, the reset and the themes are staged through DevTools, and no real phone has been tried.
 - That every name finds a spot, on all six maps from 240 pixels long. One that didn't would be left
   out. The same goes for the counts, which are tried on one map with at least 15 crowded together.
 
@@ -252,13 +267,14 @@ So is one thing about the page: copying a link saves nothing and doesn't change 
 In site/src, game.stet holds the expedition and shares it between tabs, shelf.stet the kept tries,
 drawing.stet the strokes and Undo, adjusting.stet the chosen bend, sharing.stet the address and the
 links, news.stet what the hint says has just happened, radio.stet the wait and progress.stet the stars.
-paint/ draws on the canvases, and views/ has the markup.
+held_keys.stet paces a key's repeats. paint/ draws on the canvases, and views/ has the markup.
 
 A kept try is only its lines and the present one's legs, and is driven again when it's opened. So a
 change to a map, to how rovers move or to how legs are laid would change the kept tries too, or start
 them over. It would change what old links show as well, since a link has only legs. Each move of a
 bend drives all 300 rovers again from the bend before it, so an early bend of a long line follows the
-pointer less smoothly than a late one.
+pointer less smoothly than a late one. On the machine above, the slowest moves take 0.3 to 0.45 seconds,
+so on a slower one a held key may show them less than twice a second. It still won't fall behind.
 
 It uses Stet's look, icons, dialog, tooltips, shortcuts, extra/undo and extra/perlin. It leaves out
 extra/zoomable, since a drag on the map has to draw and not pan. It leaves out widgets/tabs for the
