@@ -167,7 +167,9 @@ pub fn Sketch.clicked(self, place: Vector) -> Sketch {
   spec more_legs = @legs + [Leg { bend: on_the_map(place) }]
   claim fails == (adds_a_step and not is_within_limit(@start, more_legs))
   claim if succeeds { identical(result.route, longer) }
-  claim if succeeds { identical(result.legs, if adds_a_step { more_legs } else { @legs }) }
+  claim if succeeds {
+    identical(result.legs, if adds_a_step { more_legs } else { @legs })
+  }
 
   bend = on_the_map(place)
   if extended(@route, bend).waypoints.size == @route.waypoints.size { return self }
