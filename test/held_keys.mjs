@@ -4,6 +4,7 @@
 import assert from "node:assert/strict";
 import { runCases } from "./support/chromium.mjs";
 import { chooseEarlyBend, wall } from "./support/lines.mjs";
+import { linkTo, straight } from "./support/links.mjs";
 
 const bends = async tab => (await tab.kept("wall/1")).logbook.legs.map(leg => leg.bend);
 
@@ -32,8 +33,11 @@ await runCases({
 
     await tab.visit(wall.address);
     assert.equal(await tab.figures(), figures);
+
+    // A click can't be aimed to the last digit, but a link's straight legs are laid as clicks are.
+    const afresh = linkTo(straight((await bends(tab)).map(({ x, y }) => [x, y])), "wall", 1);
     await tab.press("c");
-    await tab.clickOnMap([520 - 5 * moves, 170], ...wall.clicks.slice(1));
+    await tab.visit(afresh);
     assert.equal(await tab.figures(), figures);
   },
 
