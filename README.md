@@ -10,7 +10,7 @@ them again. Then you send the plan, wait for the speed of light, and learn which
     stet prove          # proves the claims
     stet release        # writes the site to site/dist
 
-`stet build && slow/times.mjs` checks the times that are given here. It needs the machine to itself.
+`stet build && slow/times.mjs` times links and held keys. It needs the machine to itself.
 
 It's written in Stet, whose pages are experimental. It has been tried only in Chromium.
 
@@ -81,8 +81,8 @@ These must always hold:
 
 - **Drawing or adjusting that would go over it changes nothing,** and the hint says why. A dragged bend
   stays where it last fitted.
-- **A link's line that's over it changes nothing,** and the hint says that it's too long. So is a forged
-  one whose curves have over 8,500 waypoints, which is more than 500 dragged legs can have.
+- **A link's line that's over it changes nothing,** and the hint says that it's too long. The same goes
+  for a forged one whose curves have over 8,500 waypoints, which is more than 500 dragged legs can have.
 - **A try that was kept with such a line starts over,** as one that can't be read does.
 
 ## Carrying on
