@@ -1,14 +1,11 @@
-import json
 import test_tabs { BrowserTab, css, role, wait }
 import ./player {
-  battery, click_on_map, color_at, draw, figures, has_handle, hint, is_adjusting, map,
-  open_at_the_needle, open_game, pixels, point_at, report, send_and_skip,
+  battery, click_on_map, color_at, draw, figures, has_handle, hint, is_adjusting, kept_logbook, map,
+  open_at_the_needle, open_game, open_two_tabs, open_with_clicks, pixels, point_at, report, seed_77,
+  send_and_skip, skip_to_report, times_asked,
 }
-import ./shelf { KeptTry }
 
 with test_tabs
-
-const seed_77 = "/?mission=first_tracks&seed=77"
 
 fn hint_at(tab: BrowserTab, x: Int, y: Int) -> Text {
   draw(tab, [(x, y)])
@@ -64,14 +61,13 @@ test "a drag from the line adds a bend, which Remove takes out again, and a clic
 
 test "bends beyond the battery's reach outlast a reload, and come back when a leg is shortened" {
   set_time_limit(120s)
-  tab = open_game(address: seed_77)
-  click_on_map(tab, [(600, 220), (842, 330)])
+  tab = open_with_clicks([(600, 220), (842, 330)])
   tab.click("Adjust")
   draw(tab, [(600, 220), (600, 20)])
   expect battery(tab) == "Empty" and figures(tab) == "0 | 264 | 36"
   expect hint(tab) == "Bend 1 of 2: 36 stuck on the way here. 65 m is out of reach."
   tab.reload()
-  expect not is_adjusting(tab) and player.times_asked(tab) == 0
+  expect not is_adjusting(tab) and times_asked(tab) == 0
   tab.click("Adjust")
   draw(tab, [(600, 20), (600, 220)])
   expect figures(tab) == "281 | 18 | 1" and battery(tab) == "155 m left"
@@ -95,15 +91,14 @@ test "a drag's corner stays where it was drawn, however often an earlier bend is
     draw(tab, [(202, 400), (200, 340)])
   }
 
-  kept = tab.stored(:local, "try/first_tracks/77") else panic("the try wasn't kept")
-  line = json.decode<KeptTry>(kept).logbook.line
+  line = kept_logbook(tab).line
   expect line.any(place => place.distance_to(Vector(200.0, 340.0)) <= 5.0)
   expect line.any(place => place.distance_to(Vector(400.0, 400.0)) <= 5.0)
 }
 
 test "a sent plan can't be adjusted in any tab, and the next sol starts by drawing" {
   set_time_limit(120s)
-  (tab, second) = (open_game(address: seed_77), open_game(address: seed_77))
+  (tab, second) = open_two_tabs()
   expect tab.is_disabled("Adjust") and tab.is_disabled("Remove")
   draw(tab, [(600, 220)])
   for either in [tab, second] { either.click("Adjust") }
@@ -117,7 +112,7 @@ test "a sent plan can't be adjusted in any tab, and the next sol starts by drawi
     expect battery(either) == "420 m left"
   }
 
-  player.skip_to_report(tab)
+  skip_to_report(tab)
   tab.click("Plan sol 2")
   draw(tab, [(760, 330)])
   tab.hover(css("h1"))
@@ -136,7 +131,7 @@ test "a sent plan can't be adjusted in any tab, and the next sol starts by drawi
 
 test "two tabs take turns at adjusting, and both go on doing so" {
   set_time_limit(120s)
-  (first, second) = (open_game(address: seed_77), open_game(address: seed_77))
+  (first, second) = open_two_tabs()
   click_on_map(first, [(202, 400), (302, 400)])
   for tab in [first, second] { tab.click("Adjust") }
 

@@ -1,7 +1,7 @@
 import test_tabs { BrowserTab, css, wait }
 import ./player {
-  battery, click_on_map, color_at, draw, map, open_game, out_of_view, pixels, point_at,
-  send_and_skip, skip_to_report,
+  battery, click_on_map, color_at, draw, hint, is_adjusting, map, open_at_the_needle, open_game,
+  open_on_a_phone, out_of_view, pixels, point_at, seed_77, send_and_skip, skip_to_report,
 }
 import ./rules/missions { MissionId }
 
@@ -146,7 +146,7 @@ test "on a phone on its side, the map, the figures, the tools and Send to Mars a
 
 test "in any short, wide window, all that's needed to play is in view, at every stage" {
   set_time_limit(240s)
-  tab = open_game(address: "/?mission=first_tracks&seed=77")
+  tab = open_game(address: seed_77)
   var bad_sizes = List<(Int, Int)>()
   for stage in 0..4 {
     match stage {
@@ -178,7 +178,7 @@ test "in any short, wide window, all that's needed to play is in view, at every 
 
 test "on a phone, the map, the hint, the figures and the tools for adjusting are in view together" {
   set_time_limit(120s)
-  tab = player.open_at_the_needle()
+  tab = open_at_the_needle()
   tab.click("Adjust")
   for (width, height) in [(844, 390), (568, 320), (390, 800)] {
     tab.resize(width, height)
@@ -210,15 +210,6 @@ test "Copy link is in view with the other tools, and costs the map nothing" {
   }
 }
 
-fn open_on_a_phone(mission: MissionId, width: Int, height: Int) -> BrowserTab {
-  tab = test_tabs.open_blank_tab()
-  tab.add_touch_screen()
-  tab.resize(width, height)
-  tab.set_frame_rate(4)
-  tab.visit("/?mission={mission.name}&seed=5")
-  tab
-}
-
 fn touch_the_map(tab: BrowserTab, x: F64, y: F64) {
   tab.finger_down(map, x, y)
   tab.finger_up()
@@ -237,18 +228,18 @@ fn is_ready_to_draw(tab: BrowserTab, width: Int, height: Int) -> Bool {
 test "on an upright phone, the map, the tools and the figures are in view while I draw and adjust" {
   set_time_limit(240s)
   (width, height) = each((390, 664), (375, 667))
-  tab = open_on_a_phone(each(MissionId.all), width, height)
+  tab = open_on_a_phone("/?mission={each(MissionId.all).name}&seed=5", width, height)
   for stage in 0..3 {
     if stage == 1 { touch_the_map(tab, 128.0, 200.0) }
     if stage == 2 { tab.tap("Adjust") }
-    expect is_ready_to_draw(tab, width, height) and player.is_adjusting(tab) == (stage == 2)
+    expect is_ready_to_draw(tab, width, height) and is_adjusting(tab) == (stage == 2)
     expect tab.bounding_box(map).width >= 256.0 and tab.bounding_box(map).height >= 410.0
   }
 }
 
 test "no briefing, hint or sol pushes the figures off any upright phone that's 664 high or more" {
   set_time_limit(240s)
-  tab = open_on_a_phone(each(MissionId.all), 390, 664)
+  tab = open_on_a_phone("/?mission={each(MissionId.all).name}&seed=5", 390, 664)
 
   // A short drive leads to the second sol, where a link has no line, and the hint is long.
   for key in ["up", "enter"] { tab.press_in(map, key) }
@@ -264,5 +255,5 @@ test "no briefing, hint or sol pushes the figures off any upright phone that's 6
     }
   }
 
-  expect bad_sizes == [] and player.hint(tab).contains("no line")
+  expect bad_sizes == [] and hint(tab).contains("no line")
 }

@@ -1,13 +1,11 @@
 import test_tabs { BrowserTab, css, wait }
 import ./player {
-  Milestone, battery, click_on_map, color_at, draw, figures, game_at, open_game, report,
+  Milestone, battery, click_on_map, color_at, draw, figures, game_at, kept_text, key_1, key_77, map,
+  open_as_friend, open_game, open_two_tabs, open_with_clicks, press_all, report, seed_1, seed_77,
   send_and_skip, skip_to_report, text_of, times_asked,
 }
 
 with test_tabs
-
-const seed_77 = "/?mission=first_tracks&seed=77"
-const key_77 = "try/first_tracks/77"
 
 fn real_rover_after(tab: BrowserTab, places: [(Int, Int)]) -> Text {
   draw(tab, places)
@@ -19,8 +17,7 @@ test "the address brings back the same real rover, whatever is drawn" {
   set_time_limit(120s)
   tab = open_game(address: "/")
   real = real_rover_after(tab, [(200, 400)])
-  friend = test_tabs.open_tab(tab.address(), browser: "friend")
-  friend.set_frame_rate(4)
+  friend = open_as_friend(tab.address())
   expect real_rover_after(friend, [(100, 250)]) == real
   tab.visit("/?seed=2")
   expect real_rover_after(tab, [(200, 400)]) != real
@@ -77,15 +74,14 @@ test "Undo, Redo, Clear and a line that's drawn by the keys are kept too" {
   (keys, meters) =
     each(("ctrl+z", 850), ("ctrl+z ctrl+z ctrl+shift+z", 850), ("c", 950), ("right enter", 730))
 
-  for key in keys.words() { tab.press_in(player.map, key) }
+  for key in keys.words() { tab.press_in(map, key) }
   tab.reload()
   expect battery(tab) == "{meters} m left" and times_asked(tab) == 0
 }
 
 test "a line outlasts any number of reloads, and a reload during the wait leads to its stars" {
   set_time_limit(120s)
-  tab = open_game(address: seed_77)
-  click_on_map(tab, [(600, 220), (842, 330)])
+  tab = open_with_clicks([(600, 220), (842, 330)])
   for _ in 0..6 {
     tab.reload()
     expect figures(tab) == "281 | 18 | 1" and battery(tab) == "155 m left"
@@ -112,7 +108,7 @@ test "a reload doesn't bring back a lost rover" {
   expect not tab.address().ends_with("seed=1")
 
   // Only "Abandon" forgets a try.
-  tab.visit("/?mission=first_tracks&seed=1")
+  tab.visit(seed_1)
   expect tab.is_visible("Stuck for good")
 }
 
@@ -132,8 +128,7 @@ test "Abandon forgets the try, and a second one on its seed earns stars" {
 
 test "a kept try that has ended gives its stars, if they weren't saved with it" {
   set_time_limit(120s)
-  tab = open_game(address: seed_77)
-  click_on_map(tab, [(600, 220), (842, 330)])
+  tab = open_with_clicks([(600, 220), (842, 330)])
   send_and_skip(tab)
   tab.store(:local, "progress", none)
   tab.reload()
@@ -147,7 +142,7 @@ test "a kept try that can't be read starts over, and costs no stars and no other
   tab.visit(seed_77)
   draw(tab, [(600, 220)])
   tab.click("Send to Mars")
-  text = tab.stored(:local, key_77) else panic("the try wasn't kept")
+  text = kept_text(tab)
   tab.store(
     :local,
     key_77,
@@ -159,12 +154,8 @@ test "a kept try that can't be read starts over, and costs no stars and no other
   draw(tab, [(302, 400)])
   tab.reload()
   expect battery(tab) == "750 m left" and tab.is_visible("Mission 3, Nose to the Wall: 2 stars")
-  tab.visit("/?mission=first_tracks&seed=1")
+  tab.visit(seed_1)
   expect battery(tab) == "850 m left"
-}
-
-fn open_two_tabs() -> (BrowserTab, BrowserTab) {
-  (open_game(address: seed_77), open_game(address: seed_77))
 }
 
 test "once one tab has sent a plan, another shows it, and can't send a different one" {
@@ -173,8 +164,8 @@ test "once one tab has sent a plan, another shows it, and can't send a different
   draw(first, [(600, 220)])
   expect battery(second) == "420 m left"
   first.click("Send to Mars")
-  second.press_in(player.map, "right")
-  for key in ["enter", "ctrl+enter"] { second.press(key) }
+  second.press_in(map, "right")
+  press_all(second, "enter ctrl+enter")
   expect text_of(second, "#leg") == "Your plan is on its way to Mars"
   wait(12s)
   for tab in [first, second, first, second] {
@@ -208,13 +199,11 @@ test "a tab that hasn't heard of a sent plan can't change it, whatever it does n
   set_time_limit(240s)
   tab = open_game(address: seed_77)
   draw(tab, [(600, 220)])
-  drawn = tab.stored(:local, key_77) else panic("the try wasn't kept")
+  drawn = kept_text(tab)
   draw(tab, [(842, 330)])
   sent = drawn.replace(`"drawing"`, `"sent"`)
   tab.store(:local, key_77, sent, is_heard: false)
-  for key in each("ctrl+enter", "ctrl+z", "c", "left enter").words() {
-    tab.press_in(player.map, key)
-  }
+  for key in each("ctrl+enter", "ctrl+z", "c", "left enter").words() { tab.press_in(map, key) }
 
   expect tab.stored(:local, key_77) == sent and battery(tab) == "420 m left"
   skip_to_report(tab)
@@ -250,7 +239,7 @@ test "a try that one tab abandons isn't brought back by another, and gives way t
 test "a tab whose try has been forgotten asks before leaving, until a move keeps it again" {
   set_time_limit(120s)
   tab = game_at(:report_shown)
-  tab.store(:local, "try/first_tracks/1", none)
+  tab.store(:local, key_1, none)
   has_moved = each(false, true)
   if has_moved { tab.click("Plan sol 2") }
   tab.reload()

@@ -1,19 +1,21 @@
 import test_tabs
-import ./player { battery, click_on_map, figures, hint, is_adjusting, map, open_game, point_at }
+import ./player {
+  battery, click_on_map, figures, hint, is_adjusting, map, open_game, point_at, press_all,
+}
 
 with test_tabs
 
 test "a plan can be drawn, mended and sent with the keyboard alone" {
   tab = open_game()
   tab.focus(map)
-  for key in ["right", "right", "enter", "up", "shift+up", "space"] { tab.press(key) }
+  press_all(tab, "right right enter up shift+up space")
   expect battery(tab) == "885 m left"
   for (key, meters) in [("ctrl+z", 910), ("ctrl+shift+z", 885), ("c", 950), ("ctrl+z", 885)] {
     tab.press(key)
     expect battery(tab) == "{meters} m left"
   }
 
-  for key in ["ctrl+enter", "ctrl+z", "c"] { tab.press(key) }
+  press_all(tab, "ctrl+enter ctrl+z c")
   expect tab.is_focused("Skip ahead") and battery(tab) == "885 m left"
 }
 
@@ -28,10 +30,6 @@ test "undoing in the middle of a stroke ends it, and takes back just that stroke
   point_at(tab, 400, 400)
   tab.pointer_up()
   expect battery(tab) == "930 m left"
-}
-
-fn press_all(tab: test_tabs.BrowserTab, keys: Str) {
-  for key in keys.words() { tab.press(key) }
 }
 
 test "bends can be chosen, moved and removed by the keys, and each change is one step of Undo" {

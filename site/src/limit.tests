@@ -1,7 +1,10 @@
 // The limit on a line: 500 bends and 10,000 m.
 import json
 import test_tabs { BrowserTab, css }
-import ./player { battery, figures, hint, map, open_game, point_at, text_of }
+import ./player {
+  battery, blank_tab, draw, figures, hint, kept_logbook, key_77, map, open_as_friend, open_game,
+  point_at, seed_77, text_of,
+}
 import ./rules/link { made_up }
 import ./rules/logbook { Logbook }
 import ./rules/route { Route, extended }
@@ -11,8 +14,6 @@ import ./shelf { KeptTry }
 
 with test_tabs
 
-const seed_77 = "/?mission=first_tracks&seed=77"
-const key_77 = "try/first_tracks/77"
 const link_hint = "The link's line is too long: 500 bends and 10,000 m at most."
 const move_hint = "That would make the line too long: 500 bends and 10,000 m at most."
 
@@ -27,10 +28,6 @@ fn short(count: Int) -> List<Leg> {
 }
 
 fn open_link(legs: [Leg]) -> BrowserTab { open_game(address: "{seed_77}#line={made_up(legs)}") }
-
-fn kept_legs(tab: BrowserTab) -> List<Leg> {
-  json.decode<KeptTry>(tab.stored(:local, key_77) else panic("the try wasn't kept")).logbook.legs
-}
 
 test "a link's line that's over the limit changes nothing, and the hint says that it's too long" {
   set_time_limit(120s)
@@ -50,8 +47,7 @@ test "a try that was kept with a line that's over the limit starts over, and cos
     stage: :drawing,
   }
 
-  tab = test_tabs.open_blank_tab()
-  tab.set_frame_rate(4)
+  tab = blank_tab()
   tab.store(:local, key_77, json.encode(KeptTry {
     id: "old",
     turn: 1,
@@ -64,7 +60,7 @@ test "a try that was kept with a line that's over the limit starts over, and cos
   expect tab.is_visible("Mission 2, Eye of the Needle: 2 stars") and tab.address() != seed_77
   tab.visit(seed_77)
   expect text_of(tab, "#sol") == "Sol 1 of 2" and battery(tab) == "950 m left"
-  player.draw(tab, [(202, 400)])
+  draw(tab, [(202, 400)])
   tab.reload()
   expect battery(tab) == "850 m left"
 }
@@ -82,11 +78,11 @@ test "a drag that would go over 10,000 m leaves the line where it last fitted" {
   tab.pointer_up()
   expect hint(tab) == move_hint and figures(tab) == "0 | 266 | 34"
   if has_fitted {
-    expect kept_legs(tab).any(leg => leg.bend.distance_to(Vector(500.0, 200.0)) < 1.0)
+    expect kept_logbook(tab).legs.any(leg => leg.bend.distance_to(Vector(500.0, 200.0)) < 1.0)
     tab.click("Undo")
   }
 
-  expect kept_legs(tab) == across(9)
+  expect kept_logbook(tab).legs == across(9)
   tab.click("Undo")
   expect battery(tab) == "950 m left"
 }
@@ -97,13 +93,13 @@ test "a line of 500 bends takes no more, and arrives whole by its link" {
   expect figures(tab) == "0 | 300 | 0" and hint(tab).ends_with(" 6635 m is out of reach.")
   tab.click("Adjust")
   tab.press("enter")
-  expect hint(tab) == move_hint and kept_legs(tab) == short(500)
+  expect hint(tab) == move_hint and kept_logbook(tab).legs == short(500)
   tab.click("Undo")
   expect battery(tab) == "950 m left"
   for button in ["Redo", "Copy link"] { tab.click(button) }
   (_, some(code)) = (tab.copied() else "").cut_text("#line=") else panic("no line was copied")
-  friend = test_tabs.open_tab("{seed_77}#line={code}", browser: "friend")
-  expect kept_legs(friend) == short(500)
+  friend = open_as_friend("{seed_77}#line={code}")
+  expect kept_logbook(friend).legs == short(500)
 }
 
 test "with battery to spare, no click, drag or key draws a 501st bend" {
@@ -111,12 +107,12 @@ test "with battery to spare, no click, drag or key draws a 501st bend" {
   legs = List.filled(500, Leg { bend: Vector(200.0, 400.0) })
   tab = open_link(legs)
   match each("click", "drag", "key") {
-    "click" => player.draw(tab, [(302, 400)])
-    "drag" => player.draw(tab, [(201, 400), (302, 400)])
+    "click" => draw(tab, [(302, 400)])
+    "drag" => draw(tab, [(201, 400), (302, 400)])
     else => for key in ["right", "enter"] { tab.press_in(map, key) }
   }
 
-  expect hint(tab) == move_hint and battery(tab) == "850 m left" and kept_legs(tab) == legs
+  expect hint(tab) == move_hint and battery(tab) == "850 m left" and kept_logbook(tab).legs == legs
   tab.click("Undo")
   expect battery(tab) == "950 m left" and hint(tab).starts_with("Drag or click")
 }
@@ -132,5 +128,5 @@ test "the map doesn't move for the hints about the limit" {
   expect hint(tab) == move_hint and tab.bounding_box(css(".hints")).height == room
   tab.visit("{seed_77}#line={made_up(short(501))}")
   expect hint(tab) == link_hint and tab.bounding_box(css(".hints")).height == room
-  expect kept_legs(tab) == short(500)
+  expect kept_logbook(tab).legs == short(500)
 }

@@ -1,11 +1,47 @@
 // What a player does and reads, for the page's tests. Places are in the map's meters.
-import test_tabs { BrowserTab, TestColor, css, open_tab, wait }
+import json
+import test_tabs { BrowserTab, TestColor, css, open_blank_tab, wait }
+import ./rules/logbook { Logbook }
+import ./shelf { KeptTry }
 
 pub const map = css("#map")
 
-pub fn open_game(address: Str = "/?mission=first_tracks&seed=1") -> BrowserTab {
-  tab = open_tab(address)
+// Two tries at First Tracks, by their addresses and by the keys that they're kept under.
+pub const seed_1 = "/?mission=first_tracks&seed=1"
+pub const key_1 = "try/first_tracks/1"
+pub const seed_77 = "/?mission=first_tracks&seed=77"
+pub const key_77 = "try/first_tracks/77"
+
+// A tab with no page yet. Tabs share their storage unless they name different browsers.
+pub fn blank_tab(browser: Str = "mine") -> BrowserTab {
+  tab = open_blank_tab(browser: browser)
   tab.set_frame_rate(4)
+  tab
+}
+
+pub fn open_game(address: Str = seed_1, browser: Str = "mine") -> BrowserTab {
+  tab = blank_tab(browser: browser)
+  tab.visit(address)
+  tab
+}
+
+pub fn open_as_friend(address: Str) -> BrowserTab { open_game(address: address, browser: "friend") }
+
+pub fn open_two_tabs() -> (BrowserTab, BrowserTab) {
+  (open_game(address: seed_77), open_game(address: seed_77))
+}
+
+pub fn open_with_clicks(places: [(Int, Int)], address: Str = seed_77) -> BrowserTab {
+  tab = open_game(address: address)
+  click_on_map(tab, places)
+  tab
+}
+
+pub fn open_on_a_phone(address: Str, width: Int, height: Int) -> BrowserTab {
+  tab = blank_tab()
+  tab.add_touch_screen()
+  tab.resize(width, height)
+  tab.visit(address)
   tab
 }
 
@@ -29,6 +65,11 @@ pub fn draw(tab: BrowserTab, places: [(Int, Int)]) {
 
 pub fn click_on_map(tab: BrowserTab, places: [(Int, Int)]) {
   for place in places { draw(tab, [place]) }
+}
+
+// The keys are separated by spaces.
+pub fn press_all(tab: BrowserTab, keys: Str) {
+  for key in keys.words() { tab.press(key) }
 }
 
 pub fn send_and_skip(tab: BrowserTab) {
@@ -69,9 +110,10 @@ pub fn has_handle(tab: BrowserTab, x: Int, y: Int) -> Bool {
 
 // Four clicks that lose 96 rovers, most of them on the bridge.
 pub fn open_at_the_needle() -> BrowserTab {
-  tab = open_game(address: "/?mission=needle&seed=5")
-  click_on_map(tab, [(420, 220), (560, 310), (760, 306), (862, 208)])
-  tab
+  open_with_clicks(
+    [(420, 220), (560, 310), (760, 306), (862, 208)],
+    address: "/?mission=needle&seed=5",
+  )
 }
 
 // Those of the targets that would have to be scrolled to.
@@ -87,6 +129,13 @@ pub fn out_of_view(tab: BrowserTab, width: Int, height: Int, targets: [Text]) ->
 }
 
 pub fn report(tab: BrowserTab) -> Text { text_of(tab, "#report h3, #report h2") }
+
+// What the browser keeps of the try on seed 77.
+pub fn kept_text(tab: BrowserTab) -> Text {
+  tab.stored(:local, key_77) else panic("the try wasn't kept")
+}
+
+pub fn kept_logbook(tab: BrowserTab) -> Logbook { json.decode<KeptTry>(kept_text(tab)).logbook }
 
 pub fn times_asked(tab: BrowserTab) -> Int {
   tab.browser_messages().count(message => message == "Leave site?")

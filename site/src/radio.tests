@@ -1,5 +1,5 @@
 import test_tabs { css, wait }
-import ./player { battery, color_at, draw, open_game, send_and_skip, text_of }
+import ./player { battery, color_at, draw, figures, map, open_game, send_and_skip, text_of }
 import ./rules/expedition { Expedition }
 import ./rules/missions { MissionId }
 import ./rules/vector { Vector }
@@ -58,7 +58,7 @@ test "a sol that ends short is followed by a blank plan, until the sols run out"
   expect tab.is_visible("Parked for the night")
   tab.click("Plan sol 2")
   expect text_of(tab, "#sol") == "Sol 2 of 2" and battery(tab) == "950 m left"
-  expect tab.is_disabled("Undo") and tab.is_focused(css("#map"))
+  expect tab.is_disabled("Undo") and tab.is_focused(map)
   draw(tab, [(300, 400)])
   send_and_skip(tab)
   expect tab.is_visible("Out of time") and tab.is_focused("Try again")
@@ -80,13 +80,13 @@ test "driving into a pit ends the mission" {
 test "a sampled site is ticked off, and its ring counts for nothing on the next sol" {
   tab = open_game(address: "/?mission=blind_side&seed=1")
   draw(tab, [(480, 280), (640, 280), (780, 400), (812, 483)])
-  forecast = text_of(tab, ".forecast dd")
+  forecast = figures(tab)
   send_and_skip(tab)
   expect tab.is_visible("Sample in the tube") and tab.has_text(css("#report"), "Frost")
-  expect text_of(tab, ".forecast dd") == forecast
+  expect figures(tab) == forecast
   tab.click("Plan sol 2")
   expect text_of(tab, "#sites li") == "Sampled Shady Grove | End a sol at Lookout Point"
-  expect text_of(tab, ".forecast dd") == "0 | 300 | 0"
+  expect figures(tab) == "0 | 300 | 0"
 }
 
 test "a stuck rover is ringed in red, where it sank" {

@@ -1,14 +1,12 @@
 import test_tabs { BrowserTab, css, role, wait }
 import ./player {
-  Milestone, battery, click_on_map, draw, figures, game_at, hint, is_adjusting, map, open_game,
-  out_of_view, point_at, text_of, has_handle, color_at, open_at_the_needle, report, send_and_skip,
-  skip_to_report, times_asked,
+  Milestone, battery, click_on_map, color_at, draw, figures, game_at, hint, is_adjusting,
+  kept_logbook, key_77, map, open_as_friend, open_at_the_needle, open_game, open_with_clicks,
+  out_of_view, point_at, press_all, report, seed_1, seed_77, send_and_skip, text_of, times_asked,
 }
 
 with test_tabs
 
-const seed_77 = "/?mission=first_tracks&seed=77"
-const key_77 = "try/first_tracks/77"
 const arrived_hint = "This line came from a link"
 const sent_hint = "The link's line can't be used: you've already sent sol 1 here."
 const no_line_hint = "Link copied. It has no line, only the mission and the seed."
@@ -44,7 +42,7 @@ test "at every stage, a link has a line just when the first sol does, and copyin
   path = copy_from(tab)
   (short, code) = path.cut_text("#line=")
   has_line = milestone is :line_drawn | :plan_sent | :report_shown
-  expect short == "/?mission=first_tracks&seed=1" and (code is not none) == has_line
+  expect short == seed_1 and (code is not none) == has_line
   expect hint(tab) == if has_line { "Link copied" } else { no_line_hint }
   expect tab.texts(role(:status)).has(hint(tab))
   expect game_state(tab) == before
@@ -54,7 +52,7 @@ test "L copies while adjusting, and leaves the chosen bend and Redo as they were
   set_time_limit(120s)
   tab = open_game()
   click_on_map(tab, [(202, 400), (302, 400), (402, 400), (502, 400)])
-  for key in ["ctrl+z", "a", ","] { tab.press(key) }
+  press_all(tab, "ctrl+z a ,")
   before = game_state(tab)
   tab.press("l")
   expect hint(tab) == "Link copied" and game_state(tab) == before and tab.is_focused(map)
@@ -80,18 +78,6 @@ test "L in the middle of a drag doesn't end it" {
   expect battery(tab) == "950 m left"
 }
 
-fn open_as_friend(path: Str) -> BrowserTab {
-  friend = test_tabs.open_tab(path, browser: "friend")
-  friend.set_frame_rate(4)
-  friend
-}
-
-fn open_with_clicks(places: [(Int, Int)]) -> BrowserTab {
-  tab = open_game(address: seed_77)
-  click_on_map(tab, places)
-  tab
-}
-
 test "a friend gets the line as one stroke, under the short address, to adjust or send" {
   set_time_limit(120s)
   tab = open_at_the_needle()
@@ -112,8 +98,6 @@ test "a friend gets the line as one stroke, under the short address, to adjust o
   expect friend.is_visible("Mission 2, Eye of the Needle: 2 stars")
 }
 
-fn kept_logbook(tab: BrowserTab) -> Text? { tab.stored(:local, key_77)?.cut_text(`"logbook"`).1 }
-
 test "a curve arrives with its corner and its bends, and is kept to the last digit" {
   set_time_limit(120s)
   tab = open_game(address: seed_77)
@@ -122,7 +106,7 @@ test "a curve arrives with its corner and its bends, and is kept to the last dig
   tab.press("l")
   friend = open_as_friend(copied_path(tab))
   expect figures(friend) == "284 | 16 | 0" and battery(friend) == "5 m left"
-  expect kept_logbook(friend) is not none and kept_logbook(friend) == kept_logbook(tab)
+  expect kept_logbook(friend) == kept_logbook(tab)
   wait(250ms)
   expect color_at(friend, 396, 400).b > 180 and color_at(friend, 400, 396).b > 180
   friend.click("Adjust")
@@ -219,7 +203,7 @@ test "a link whose seed has been edited leaves that try's own line alone" {
 
 test "a link never changes a plan that has been sent, or a later sol's" {
   set_time_limit(240s)
-  friend = open_as_friend("/?mission=first_tracks&seed=1")
+  friend = open_as_friend(seed_1)
   draw(friend, [(100, 298)])
   path = copy_from(friend)
   tab = game_at(each(Milestone.plan_sent, Milestone.report_shown, Milestone.next_sol))
@@ -279,7 +263,7 @@ test "if the browser won't copy, the link is shown, to be copied by hand"
   expect figures(friend) == "108 | 96 | 96"
 
   // The keys that copy it are no shortcuts here.
-  for key in ["c", "ctrl+c"] { tab.press(key) }
+  press_all(tab, "c ctrl+c")
   tab.click("Done")
   expect tab.count(role(:dialog)) == 0 and game_state(tab) == before
 }

@@ -1,5 +1,8 @@
 import test_tabs { BrowserTab }
-import ./player { battery, draw, figures, game_at, open_game, report, send_and_skip, text_of }
+import ./player {
+  battery, draw, figures, game_at, hint, key_77, map, open_game, report, send_and_skip,
+  skip_to_report, text_of, times_asked,
+}
 import ./rules/route { Route, extended }
 import ./rules/vector { Vector }
 
@@ -9,7 +12,7 @@ fn address(seed: Int) -> Text { "/?mission=first_tracks&seed={seed}" }
 
 fn play(tab: BrowserTab, seed: Int) {
   tab.visit(address(seed))
-  tab.press_in(player.map, "right")
+  tab.press_in(map, "right")
   tab.press("enter")
 }
 
@@ -112,7 +115,7 @@ test "the longest try carries on, from among ten of its size" {
   tab.hide()
   tab.show()
   expect tab.is_visible("No going back now")
-  player.skip_to_report(tab)
+  skip_to_report(tab)
   expect tab.is_visible("Out of time")
 }
 
@@ -129,18 +132,18 @@ test "a try that was kept before there were bends opens as it was, and opening i
   set_time_limit(120s)
   stage = each("drawing", "sent", "received")
   tab = open_game()
-  tab.store(:local, "try/first_tracks/77", try_without_bends(stage))
+  tab.store(:local, key_77, try_without_bends(stage))
   tab.visit(address(77))
   tab.reload()
-  expect figures(tab) == "281 | 18 | 1" and player.times_asked(tab) == 0
-  expect tab.stored(:local, "try/first_tracks/77") == try_without_bends(stage)
+  expect figures(tab) == "281 | 18 | 1" and times_asked(tab) == 0
+  expect tab.stored(:local, key_77) == try_without_bends(stage)
   if stage == "drawing" {
     tab.click("Adjust")
-    expect player.hint(tab).starts_with("Bend 10 of 10")
+    expect hint(tab).starts_with("Bend 10 of 10")
     expect figures(tab) == "281 | 18 | 1" and battery(tab) == "155 m left"
     tab.click("Send to Mars")
   }
 
-  if stage != "received" { player.skip_to_report(tab) }
+  if stage != "received" { skip_to_report(tab) }
   expect report(tab) == "Sol 1 · Yours was rover 272 | Mission complete"
 }

@@ -1,5 +1,5 @@
 import test_tabs { BrowserTab, TestColor, css, wait }
-import ../player { click_on_map, color_at, draw, figures, open_game, send_and_skip }
+import ../player { click_on_map, color_at, draw, figures, map, open_game, pixels, send_and_skip }
 import ../rules/expedition { Expedition }
 import ../rules/grid { Point }
 import ../rules/missions { MissionId }
@@ -17,8 +17,8 @@ fn sent_east() -> Expedition {
 }
 
 fn color_under(tab: BrowserTab, rover: Rover) -> TestColor {
-  place = rover.position.meters() * player.pixels(tab, 1)
-  tab.color_at(player.map, place.x, place.y)
+  place = rover.position.meters() * pixels(tab, 1)
+  tab.color_at(map, place.x, place.y)
 }
 
 test "every possible rover is painted where the plan has it" {
@@ -134,8 +134,8 @@ test "on a small phone on its side, Opal Alcove isn't printed over The Minotaur"
   wait(1s)
 
   // This runs through the name, which is under its landmark and about 76 pixels wide.
-  (x, y) = (player.pixels(tab, 150), player.pixels(tab, 70) + 16.0)
-  row = List.filled_by(76, at => tab.color_at(player.map, x - 38.0 + F64(at), y))
+  (x, y) = (pixels(tab, 150), pixels(tab, 70) + 16.0)
+  row = List.filled_by(76, at => tab.color_at(map, x - 38.0 + F64(at), y))
   expect row.count(color => color.r > 180 and color.b > 200) >= 10
   expect row.count(color => color.r > 200 and color.b < 120) == 0
 }
@@ -168,7 +168,7 @@ fn is_ink(color: TestColor) -> Bool { color.r < 30 and color.b < 14 }
 // Whether there are red digits on a dark patch.
 fn shows_a_count(tab: BrowserTab, patch: Patch) -> Bool {
   colors = List.filled_by(48, at => {
-    tab.color_at(player.map, patch.left + 2.0 + F64(at % 12), patch.top + 4.0 + 3.0 * F64(at / 12))
+    tab.color_at(map, patch.left + 2.0 + F64(at % 12), patch.top + 4.0 + 3.0 * F64(at / 12))
   })
 
   colors.count(is_red) >= 3 and colors.count(is_ink) >= 10
@@ -185,7 +185,7 @@ test "each leg that traps rovers shows its count in red, until the plan is sent"
   wait(3s)
 
   // No name is near these two, so their spots don't depend on the browser's font.
-  box = tab.bounding_box(player.map)
+  box = tab.bounding_box(map)
   tags = place_tags(trip, [], Viewport { width: box.width, height: box.height })
   expect tags.map(tag => shows_a_count(tab, tag.patch)) == [true, true]
   tab.click("Send to Mars")

@@ -1,5 +1,5 @@
 import test_tabs { css, wait }
-import ../player { battery, color_at, draw, open_game, send_and_skip, text_of }
+import ../player { battery, color_at, draw, figures, open_game, send_and_skip, text_of }
 import ../rules/expedition { Expedition }
 import ../rules/missions { MissionId }
 import ../rules/vector { Vector }
@@ -7,7 +7,7 @@ import ../rules/vector { Vector }
 with test_tabs
 
 test "before anything is drawn, no rover is stuck or in a ring" {
-  expect text_of(open_game(), "dd") == "0 | 300 | 0"
+  expect figures(open_game()) == "0 | 300 | 0"
 }
 
 test "the figures and the dots count the rovers that end in the pit, and in the ring" {
@@ -24,7 +24,7 @@ test "the figures and the dots count the rovers that end in the pit, and in the 
   tab = open_game()
   draw(tab, [(100, 338), (842, 340)])
   expect text_of(tab, "dt") == "in a ring | elsewhere | stuck"
-  expect text_of(tab, "dd") == "{in_ring} | {300 - in_ring - in_pit} | {in_pit}"
+  expect figures(tab) == "{in_ring} | {300 - in_ring - in_pit} | {in_pit}"
   expect tab.count(css("i.stuck")) == in_pit and tab.count(css("i.sampled")) == in_ring
 
   wait(3s)
@@ -63,5 +63,5 @@ test "the risk on a later sol counts the mission's pits" {
   send_and_skip(tab)
   tab.click("Plan sol 2")
   draw(tab, [(690, 450)])
-  expect text_of(tab, "dd") == "0 | 0 | 300"
+  expect figures(tab) == "0 | 0 | 300"
 }

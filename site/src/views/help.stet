@@ -31,7 +31,7 @@ table news_hint(latest: News, meters_beyond: Int) -> Text {
   :over_the_limit         | _ => "That would make the line too long: {limit}."
 }
 
-fn hint() -> Text {
+fn wording() -> Text {
   meters_beyond = game.trip.meters_out_of_reach()
   if news.latest is some(latest) { return news_hint(latest, meters_beyond) }
   if not game.is_drawing { return "" }
@@ -55,7 +55,7 @@ fn hint() -> Text {
 // A few words beside the map, for when it isn't plain what to do next. The longest always takes up
 // its room, unseen, so that the map doesn't move in the middle of a stroke.
 pub view Hint() {
-  live words = hint()
+  live words = wording()
 
   <div class="hints">
     <p class="room">{bend_hint(100, 100, rover_count, 10_000)}</p>

@@ -1,15 +1,15 @@
 import test_tabs { BoundingBox, BrowserTab, css, role }
-import ../player { battery, draw, map, open_game, pixels, text_of }
+import ../player { battery, draw, hint, map, open_game, pixels, press_all, seed_77, text_of }
 
 with test_tabs
 
 test "the map says how to start, and why the line has stopped" {
   tab = open_game()
-  expect text_of(tab, ".hint").starts_with("Drag or click")
+  expect hint(tab).starts_with("Drag or click")
   draw(tab, [(900, 250)])
-  expect text_of(tab, ".hint") == ""
+  expect hint(tab) == ""
   draw(tab, [(100, 250)])
-  expect text_of(tab, ".hint").starts_with("The battery is empty")
+  expect hint(tab).starts_with("The battery is empty")
 }
 
 test "keys don't change the plan behind the instructions" {
@@ -17,12 +17,12 @@ test "keys don't change the plan behind the instructions" {
   draw(tab, [(202, 400)])
   tab.click("How to play")
   expect tab.count(role(:dialog)) == 1
-  for key in ["c", "escape"] { tab.press(key) }
+  press_all(tab, "c escape")
   expect tab.count(role(:dialog)) == 0 and battery(tab) == "850 m left"
 }
 
 test "a double click on Got it only closes the instructions" {
-  tab = open_game(address: "/?mission=first_tracks&seed=77")
+  tab = open_game(address: seed_77)
 
   // In the larger window, the button lies over the map.
   (width, height) = each((1280, 800), (1600, 1000))
@@ -82,9 +82,9 @@ test "in any window, a hint covers none of the map or its controls, and the map 
   for has_hint in [true, false, true] {
     expect map_on_page(tab) == at_first and tab.is_visible(css(".hint")) == has_hint
     if has_hint {
-      hint = tab.bounding_box(css(".hint"))
-      expect hint.y + hint.height <= F64(height) and hint.x + hint.width <= F64(width)
-      expect not tab.bounding_boxes(css("canvas, button, dd")).any(box => box.overlaps(hint))
+      words = tab.bounding_box(css(".hint"))
+      expect words.y + words.height <= F64(height) and words.x + words.width <= F64(width)
+      expect not tab.bounding_boxes(css("canvas, button, dd")).any(box => box.overlaps(words))
     }
 
     // The first turn draws a little, and the second runs the battery flat.
@@ -101,26 +101,26 @@ test "in any window, a hint covers none of the map or its controls, and the map 
 
   // This is the longest kind of hint.
   tab.click("Adjust")
-  expect text_of(tab, ".hint").ends_with("out of reach.") and map_on_page(tab) == at_first
-  hint = tab.bounding_box(css(".hint"))
-  expect not tab.bounding_boxes(css("canvas, button, dd")).any(box => box.overlaps(hint))
+  expect hint(tab).ends_with("out of reach.") and map_on_page(tab) == at_first
+  words = tab.bounding_box(css(".hint"))
+  expect not tab.bounding_boxes(css("canvas, button, dd")).any(box => box.overlaps(words))
 }
 
 test "the hint says how much of the line is out of reach, until it's sent" {
-  tab = open_game(address: "/?mission=first_tracks&seed=77")
+  tab = open_game(address: seed_77)
   draw(tab, [(600, 20)])
   draw(tab, [(842, 330)])
-  expect text_of(tab, ".hint") == "The battery is empty. 65 m is out of reach."
+  expect hint(tab) == "The battery is empty. 65 m is out of reach."
   tab.click("Send to Mars")
-  expect text_of(tab, ".hint") == ""
+  expect hint(tab) == ""
 }
 
 test "with an empty battery, neither the rest of a drag nor another stroke adds anything" {
   tab = open_game()
   draw(tab, [(902, 400), (900, 248), (500, 100)])
-  expect text_of(tab, ".hint") == "The battery is empty. Undo, or send this much."
+  expect hint(tab) == "The battery is empty. Undo, or send this much."
   draw(tab, [(100, 100), (200, 100)])
-  expect text_of(tab, ".hint") == "The battery is empty. Undo, or send this much."
+  expect hint(tab) == "The battery is empty. Undo, or send this much."
   tab.click("Undo")
   expect battery(tab) == "950 m left"
 }
@@ -132,7 +132,7 @@ test "the map doesn't move for the longest hints about links" {
   tab.resize(width, height)
   at_first = map_on_page(tab)
   tab.press("l")
-  expect text_of(tab, ".hint").contains("no line") and map_on_page(tab) == at_first
+  expect hint(tab).contains("no line") and map_on_page(tab) == at_first
   tab.visit("{tab.address()}#line=")
-  expect text_of(tab, ".hint").contains("couldn't be read") and map_on_page(tab) == at_first
+  expect hint(tab).contains("couldn't be read") and map_on_page(tab) == at_first
 }

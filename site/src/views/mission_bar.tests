@@ -1,5 +1,7 @@
 import test_tabs { css, wait }
-import ../player { Milestone, battery, color_at, draw, game_at, open_game, send_and_skip, text_of }
+import ../player {
+  Milestone, battery, color_at, draw, game_at, open_game, seed_1, send_and_skip, text_of,
+}
 
 with test_tabs
 
@@ -63,7 +65,7 @@ test "a mission's button asks before it throws away the first sol's line" {
     tab.click(mission)
     expect tab.is_visible("Abandon this mission?")
     tab.click("Cancel")
-    expect battery(tab) == "850 m left" and tab.address() == "/?mission=first_tracks&seed=1"
+    expect battery(tab) == "850 m left" and tab.address() == seed_1
   }
 }
 
