@@ -5,6 +5,7 @@ import ./player {
   battery, blank_tab, draw, figures, hint, kept_logbook, key_77, map, open_as_friend, open_game,
   point_at, seed_77, text_of,
 }
+import ./rules/helpers { to_and_fro }
 import ./rules/link { made_up }
 import ./rules/logbook { Logbook }
 import ./rules/route { Route, extended }
@@ -16,10 +17,6 @@ with test_tabs
 
 const link_hint = "The link's line is too long: 500 bends and 10,000 m at most."
 const move_hint = "That would make the line too long: 500 bends and 10,000 m at most."
-
-fn to_and_fro(count: Int, first: Vector, second: Vector) -> List<Leg> {
-  List.filled_by(count, index => Leg { bend: if index % 2 == 0 { first } else { second } })
-}
 
 fn across(count: Int) -> List<Leg> { to_and_fro(count, Vector(950.0, 590.0), Vector(10.0, 10.0)) }
 

@@ -1,8 +1,6 @@
 import test_tabs { css, wait }
 import ./player { battery, color_at, draw, figures, map, open_game, send_and_skip, text_of }
-import ./rules/expedition { Expedition }
-import ./rules/missions { MissionId }
-import ./rules/vector { Vector }
+import ./rules/helpers { after_clicks }
 
 with test_tabs
 
@@ -34,8 +32,7 @@ test "a plan can't be changed once it's sent" {
 }
 
 test "the track that's shown is the previewed track of the rover that the report names" {
-  var trip = Expedition(MissionId.first_tracks.mission(), 1)
-  trip.draw(trip.sketch.clicked(Vector(552.0, 400.0)))
+  var trip = after_clicks(:first_tracks, 1, [(552, 400)])
   trip.send()
   real = trip.downlink()?.rover else panic("nothing was sent")
 
@@ -90,11 +87,7 @@ test "a sampled site is ticked off, and its ring counts for nothing on the next 
 }
 
 test "a stuck rover is ringed in red, where it sank" {
-  var trip = Expedition(MissionId.first_tracks.mission(), 1)
-  for place in [Vector(100.0, 442.0), Vector(802.0, 440.0)] {
-    trip.draw(trip.sketch.clicked(place))
-  }
-
+  var trip = after_clicks(:first_tracks, 1, [(100, 442), (802, 440)])
   trip.send()
   end = trip.downlink()?.track.last()?.position else panic("nothing was sent")
 

@@ -3,6 +3,7 @@ import ./player {
   battery, draw, figures, game_at, hint, key_77, map, open_game, report, send_and_skip,
   skip_to_report, text_of, times_asked,
 }
+import ./rules/helpers { click }
 import ./rules/route { Route, extended }
 import ./rules/vector { Vector }
 
@@ -89,10 +90,7 @@ test "the ten most recently played are kept, and one that can't be read is the f
 fn longest_try() -> Text {
   var trip = Expedition(MissionId.labyrinth.mission(), 5)
   for sol in 1..=4 {
-    for turn in 0..20 {
-      trip.draw(trip.sketch.clicked(Vector(40.0 + 61.0 * F64(turn % 2), 480.0 + F64(turn))))
-    }
-
+    click(edit trip, List.filled_by(20, turn => (40 + 61 * (turn % 2), 480 + turn)))
     if sol == 4 { break }
     trip.send()
     trip.receive()

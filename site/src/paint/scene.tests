@@ -1,8 +1,11 @@
 import test_tabs { BrowserTab, TestColor, css, wait }
-import ../player { click_on_map, color_at, draw, figures, map, open_game, pixels, send_and_skip }
+import ../player {
+  click_on_map, color_at, draw, figures, map, open_game, open_with_clicks, pixels, seed_1,
+  send_and_skip,
+}
 import ../rules/expedition { Expedition }
 import ../rules/grid { Point }
-import ../rules/missions { MissionId }
+import ../rules/helpers { after_clicks }
 import ../rules/rover { Rover }
 import ./tags { place_tags }
 
@@ -10,8 +13,7 @@ with test_tabs
 
 // A line due east, across the first mission's sand, as the rules work it out.
 fn sent_east() -> Expedition {
-  var trip = Expedition(MissionId.first_tracks.mission(), 1)
-  trip.draw(trip.sketch.clicked(Vector(552.0, 400.0)))
+  var trip = after_clicks(:first_tracks, 1, [(552, 400)])
   trip.send()
   trip
 }
@@ -64,14 +66,10 @@ test "a ring is painted at the radius that gives a sample, and a cliff where it 
 const to_the_alcove: List<(Int, Int)> = [(270, 420), (250, 290), (240, 130), (323, 54)]
 
 fn open_at_the_alcove() -> (BrowserTab, Expedition) {
-  var trip = Expedition(MissionId.labyrinth.mission(), 5)
-  for (x, y) in to_the_alcove { trip.draw(trip.sketch.clicked(Vector(F64(x), F64(y)))) }
-
-  tab = open_game(address: "/?mission=labyrinth&seed=5")
-  click_on_map(tab, to_the_alcove)
+  tab = open_with_clicks(to_the_alcove, address: "/?mission=labyrinth&seed=5")
   tab.hover(css("h1"))
   wait(3s)
-  (tab, trip)
+  (tab, after_clicks(:labyrinth, 5, to_the_alcove))
 }
 
 fn is_green(color: TestColor) -> Bool { color.g > color.r + 40 and color.g > color.b + 20 }
@@ -82,7 +80,7 @@ fn is_a_dot(color: TestColor) -> Bool {
   is_pale_blue(color) or is_violet(color) or (is_green(color) and color.g > 200)
 }
 
-test "rovers that are held against a cliff are violet, and trails in a landmark's glow are" {
+test "rovers that are held against a cliff are violet, and trails in a landmark's glow are green" {
   set_time_limit(120s)
   (tab, trip) = open_at_the_alcove()
   expect figures(tab) == "264 | 33 | 3"
@@ -110,13 +108,8 @@ test "nothing that marks a place is painted over a possible rover, on a large ma
 
   // The cloud ends on a landmark, on its name, on a ring's edge and on the ring's name.
   (x, y) = each((660, 172), (660, 200), (814, 330), (840, 369))
-  var trip = Expedition(MissionId.first_tracks.mission(), 1)
-  for place in [Vector(600.0, 220.0), Vector(F64(x), F64(y))] {
-    trip.draw(trip.sketch.clicked(place))
-  }
-
-  tab = open_game()
-  click_on_map(tab, [(600, 220), (x, y)])
+  trip = after_clicks(:first_tracks, 1, [(600, 220), (x, y)])
+  tab = open_with_clicks([(600, 220), (x, y)], address: seed_1)
   tab.hover(css("h1"))
   for (width, height) in [(1280, 800), (568, 320)] {
     tab.resize(width, height, pixel_ratio: 2.0)
@@ -177,10 +170,8 @@ fn shows_a_count(tab: BrowserTab, patch: Patch) -> Bool {
 test "each leg that traps rovers shows its count in red, until the plan is sent" {
   set_time_limit(240s)
   clicks: List<(Int, Int)> = [(420, 220), (560, 310), (760, 306)]
-  var trip = Expedition(MissionId.needle.mission(), 5)
-  for (x, y) in clicks { trip.draw(trip.sketch.clicked(Vector(F64(x), F64(y)))) }
-  tab = open_game(address: "/?mission=needle&seed=5")
-  click_on_map(tab, clicks)
+  trip = after_clicks(:needle, 5, clicks)
+  tab = open_with_clicks(clicks, address: "/?mission=needle&seed=5")
   tab.hover(css("h1"))
   wait(3s)
 

@@ -1,13 +1,7 @@
-import ../rules/missions { MissionId }
+import ../rules/helpers { after_clicks }
 import ./names { gap, place_names, widths_of }
 
 const across_the_bridge: List<(Int, Int)> = [(420, 220), (560, 310), (760, 306), (862, 208)]
-
-fn needle(clicks: [(Int, Int)]) -> Expedition {
-  var trip = Expedition(MissionId.needle.mission(), 5)
-  for (x, y) in clicks { trip.draw(trip.sketch.clicked(Vector(F64(x), F64(y)))) }
-  trip
-}
 
 fn viewports() -> List<Viewport> {
   [240.0, 300.0, 348.0, 442.0, 460.0, 904.0, 2000.0].flat_map(long => [
@@ -31,7 +25,7 @@ fn checked_tags(trip: Expedition, viewport: Viewport) -> List<Tag> {
 }
 
 test "at any size, the counts are near their legs, and no rover ends up on one" {
-  trip = needle(across_the_bridge)
+  trip = after_clicks(:needle, 5, across_the_bridge)
   for viewport in viewports() {
     tags = checked_tags(trip, viewport)
     expect tags.map(tag => tag.count) == [1, 93, 2]
@@ -47,14 +41,18 @@ test "at any size, the counts are near their legs, and no rover ends up on one" 
 }
 
 test "a crowd of short legs by a pit all get their counts, even on the smallest map" {
-  trip = needle(across_the_bridge[..2] + List.filled_by(40, leg => (566 + 6 * leg, 310 + leg)))
+  trip = after_clicks(
+    :needle,
+    5,
+    across_the_bridge[..2] + List.filled_by(40, leg => (566 + 6 * leg, 310 + leg)),
+  )
   expect trip.leg_risks().count(count => count > 0) >= 15
   for viewport in viewports() { _ = checked_tags(trip, viewport) }
 }
 
 test "a leg that runs out of reach has its count beside the part that's driven" {
   // The last leg starts 400 m along the line, and the battery lasts for 700 m of it.
-  trip = needle([(80, 532), (952, 530)])
+  trip = after_clicks(:needle, 5, [(80, 532), (952, 530)])
   [tag] = checked_tags(trip, Viewport { width: 960.0, height: 600.0 }) else panic("not one count")
   expect trip.meters_out_of_reach() == 170 and tag.anchor == Vector(430.0, 530.0)
 }

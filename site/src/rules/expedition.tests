@@ -1,4 +1,4 @@
-import ./helpers { at, box }
+import ./helpers { at, box, click }
 import ./mission { Site }
 import ./terrain { Ground, Terrain }
 import ./vector { Vector }
@@ -12,10 +12,8 @@ fn new_expedition(seed: u32 = 1, pit_top: F64 = 350.0) -> Expedition {
   Expedition(Mission { briefing: "", terrain, start, sites, steps_per_sol: 30 }, seed)
 }
 
-fn Expedition.draw_to(edit self, x: F64, y: F64) { @draw(@sketch.clicked(Vector(x, y))) }
-
-fn Expedition.drive_to(edit self, x: F64, y: F64) {
-  @draw_to(x, y)
+fn Expedition.drive_to(edit self, x: Int, y: Int) {
+  click(edit self, [(x, y)])
   @send()
   @receive()
   @begin_next_sol()
@@ -25,9 +23,9 @@ test "the seed picks the real rover, whatever is drawn" {
   var picks = Set<Int>()
   for seed in 0..10 {
     var east = new_expedition(seed: u32(seed)), north = new_expedition(seed: u32(seed))
-    east.drive_to(110.0, 300.0)
-    east.drive_to(120.0, 300.0)
-    north.drive_to(100.0, 280.0)
+    east.drive_to(110, 300)
+    east.drive_to(120, 300)
+    north.drive_to(100, 280)
     expect east.drives[0].rover == north.drives[0].rover
     for drive in east.drives { picks.add(drive.rover) }
   }
@@ -61,7 +59,7 @@ test "an empty plan isn't sent" {
 
 test "sending or receiving twice changes nothing, and a sent plan can't be skipped" {
   var trip = new_expedition()
-  trip.draw_to(150.0, 300.0)
+  click(edit trip, [(150, 300)])
   for _ in 0..2 { trip.send() }
   trip.begin_next_sol()
   expect trip.sol == 1 and trip.stage == :sent
@@ -75,7 +73,7 @@ test "sending or receiving twice changes nothing, and a sent plan can't be skipp
 
 test "the next sol starts with every rover where the real one stopped" {
   var trip = new_expedition()
-  trip.drive_to(150.0, 300.0)
+  trip.drive_to(150, 300)
   stop = trip.drives[0].track.last() else panic("the track is empty")
   expect trip.sol == 2 and stop.position != at(150.0, 300.0)
   expect trip.plan.frames[0].cloud.all(
@@ -85,41 +83,41 @@ test "the next sol starts with every rover where the real one stopped" {
 
 test "a later sol has the mission's pits and its battery" {
   var trip = new_expedition()
-  trip.drive_to(150.0, 300.0)
-  trip.draw_to(150.0, 590.0)
+  trip.drive_to(150, 300)
+  click(edit trip, [(150, 590)])
   expect trip.sol == 2 and trip.plan.risk() == 300 and trip.plan.step_count() == 30
 }
 
 test "a sample a sol, with no risk, earns every star" {
   var trip = new_expedition()
-  trip.drive_to(220.0, 300.0)
+  trip.drive_to(220, 300)
   expect trip.ending() is none and trip.star_count() == 0
 
   // It only drove through the first site, which doesn't sample it.
   expect trip.sampled_sites() == [1]
-  trip.drive_to(150.0, 300.0)
+  trip.drive_to(150, 300)
   expect trip.ending() == :complete and trip.star_count() == 3 and trip.sol == 2
 }
 
 test "a site is sampled once, and using the spare sol costs a star" {
   var trip = new_expedition()
-  for x in [145.0, 160.0, 220.0] { trip.drive_to(x, 300.0) }
+  for x in [145, 160, 220] { trip.drive_to(x, 300) }
   expect trip.drives.map(drive => drive.fate) == [:sampled(0), :parked, :sampled(1)]
   expect Star.all.filter(star => trip.has_earned(star)) == [:every_sample, :careful]
 }
 
 test "a risky plan costs a star, even if the rover gets away with it" {
   var trip = new_expedition(pit_top: 306.0)
-  trip.drive_to(220.0, 300.0)
-  trip.drive_to(150.0, 290.0)
+  trip.drive_to(220, 300)
+  trip.drive_to(150, 290)
   expect trip.drives[0].risk > careful_risk
   expect Star.all.filter(star => trip.has_earned(star)) == [:every_sample, :on_schedule]
 }
 
 test "the mission ends when the rover is stuck, or the sols run out" {
   var sunk = new_expedition(), late = new_expedition()
-  for y in [400.0, 300.0] { sunk.drive_to(100.0, y) }
-  for y in [280.0, 260.0, 240.0, 220.0] { late.drive_to(100.0, y) }
+  for y in [400, 300] { sunk.drive_to(100, y) }
+  for y in [280, 260, 240, 220] { late.drive_to(100, y) }
   expect sunk.ending() == :stuck and sunk.drives.size == 1
   expect late.ending() == :out_of_sols and late.drives.size == 3
 }
@@ -133,7 +131,7 @@ test "a rover counts on the leg whose step traps it, and on no other" (clicks: C
   var trip = new_expedition(pit_top: 330.0), expected = List<Int>()
   for (x, y) in clicks {
     (legs, risk) = (trip.sketch.legs.size, trip.plan.risk())
-    trip.draw_to(F64(x), F64(y))
+    click(edit trip, [(Int(x), Int(y))])
     if trip.sketch.legs.size > legs { expected.push(trip.plan.risk() - risk) }
   }
 

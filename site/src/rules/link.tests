@@ -1,3 +1,4 @@
+import ./helpers { click }
 import ./mission { Mission }
 
 // These are sevenths of a meter, which no short decimal holds. Some are off the map, as a drag can
@@ -75,7 +76,7 @@ test "the code is the same until the second sol, which has none" {
   trip.receive()
   expect code_of(:first_tracks, trip) == code()
   trip.begin_next_sol()
-  trip.draw(trip.sketch.clicked(Vector(300.0, 300.0)))
+  click(edit trip, [(300, 300)])
   expect code_of(:first_tracks, trip) is none
 }
 

@@ -1,6 +1,6 @@
 import json
 import ./expedition { Ending }
-import ./helpers { at, box, spire }
+import ./helpers { at, box, click, spire }
 import ./mission { Site }
 import ./route { extended }
 import ./terrain { Ground, Terrain }
@@ -29,7 +29,7 @@ type Moves = List<Move> where it.size <= 10
 
 fn make(edit trip: Expedition, move: Move) {
   match move {
-    :stroke(x, y) => trip.draw(trip.sketch.clicked(Vector(F64(x), F64(y))))
+    :stroke(x, y) => click(edit trip, [(Int(x), Int(y))])
     :drag(x, y) => {
       fixed = trip.sketch.legs.size
       for place in [Vector(F64(x), F64(y)), Vector(F64(y), F64(x))] {

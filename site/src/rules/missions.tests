@@ -1,5 +1,6 @@
 import random { Rng }
 import ./expedition { Expedition, careful_risk }
+import ./helpers { click }
 
 const tried_seeds: List<Int> = [1, 2, 3] + List.filled_by(20, index => 100 + index)
 
@@ -30,10 +31,6 @@ pub table solution(id: MissionId) -> List<Line> {
     ],
     [(810, 240), (795, 450), (882, 532)],
   ]
-}
-
-fn click(edit trip: Expedition, places: [(Int, Int)]) {
-  for (x, y) in places { trip.draw(trip.sketch.clicked(place(x, y).meters())) }
 }
 
 fn count_in_ring(trip: Expedition) -> Int { trip.forecast().count(fate => fate is :sampled(_)) }

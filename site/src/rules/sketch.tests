@@ -1,3 +1,5 @@
+import ./helpers { to_and_fro }
+
 // Some places are off the map, as a drag can be.
 type Meters = Int where -50 <= it <= 1000
 type Stroke = List<(Meters, Meters)> where 1 <= it.size <= 5
@@ -175,13 +177,9 @@ test "a leg that's too short for a step keeps its bend, and a press finds the le
   expect sketch.leg_near(place(202, 405), 20.0) == 2
 }
 
-// The first leg is 100 m long, and so is each of the rest.
-fn to_and_fro(count: Int) -> List<Leg> {
-  List.filled_by(count, index => Leg { bend: place(if index % 2 == 0 { 202 } else { 98 }, 400) })
-}
-
 test "a line can be 10,000 m long, and no way of drawing or adjusting adds a step to that" {
-  full = Sketch.along(start, to_and_fro(100))
+  // Each leg is 100 m long.
+  full = Sketch.along(start, to_and_fro(100, place(202, 400), place(98, 400)))
   expect full.route.waypoints.size == 2001 and full.clicked(place(97, 400)) == full
   expect full.clicked(place(93, 400)) fails TooLong {}
   expect full.dragged(100, place(93, 400)) fails TooLong {}

@@ -1,7 +1,6 @@
 import test_tabs { css, wait }
 import ../player { battery, color_at, draw, figures, open_game, send_and_skip, text_of }
-import ../rules/expedition { Expedition }
-import ../rules/missions { MissionId }
+import ../rules/helpers { after_clicks }
 import ../rules/vector { Vector }
 
 with test_tabs
@@ -11,11 +10,7 @@ test "before anything is drawn, no rover is stuck or in a ring" {
 }
 
 test "the figures and the dots count the rovers that end in the pit, and in the ring" {
-  var trip = Expedition(MissionId.first_tracks.mission(), 1)
-  for place in [Vector(100.0, 338.0), Vector(842.0, 340.0)] {
-    trip.draw(trip.sketch.clicked(place))
-  }
-
+  trip = after_clicks(:first_tracks, 1, [(100, 338), (842, 340)])
   ends = trip.plan.last_frame().cloud.map(rover => rover.position)
   in_pit = ends.count(end => trip.plan.terrain.ground.pits[0].contains(end))
   in_ring = ends.count(end => end.meters().distance_to(Vector(840.0, 330.0)) <= 26.0)
