@@ -257,3 +257,19 @@ test "no briefing, hint or sol pushes the figures off any upright phone that's 6
 
   expect bad_sizes == [] and hint(tab).contains("no line")
 }
+
+fn map_size(tab: BrowserTab, width: Int, height: Int) -> (F64, F64) {
+  tab.resize(width, height)
+  box = tab.bounding_box(map)
+  (box.width.round(), box.height.round())
+}
+
+test "the map's size is known to the pixel, with a mouse and with touch" {
+  tab = open_game(address: "/?mission=needle&seed=5")
+  expect map_size(tab, 1920, 1080) == (1477.0, 923.0) and map_size(tab, 897, 700) == (521.0, 326.0)
+  expect map_size(tab, 896, 700).0 == 620.0
+  phone = open_on_a_phone("/?mission=needle&seed=5", 768, 1024)
+  expect map_size(phone, 768, 1024) == (425.0, 680.0)
+    and map_size(phone, 390, 844) == (276.0, 442.0)
+  expect map_size(phone, 360, 740) == (246.0, 394.0)
+}

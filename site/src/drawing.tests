@@ -1,5 +1,7 @@
 import test_tabs
-import ./player { battery, draw, map, open_game, pixels }
+import ./player {
+  battery, draw, figures, is_adjusting, link_77, map, open_game, pixels, press_all, seed_77,
+}
 
 with test_tabs
 
@@ -41,4 +43,32 @@ test "an interrupted touch that drew nothing takes nothing back" {
   tab.finger_down(map, pixels(tab, 202), pixels(tab, 400))
   tab.cancel_touch()
   expect battery(tab) == "850 m left" and tab.is_disabled("Redo")
+}
+
+test "a drag, a link, a key's move, a removal and Clear are each one step of Undo" {
+  set_time_limit(120s)
+  tab = open_game(address: seed_77)
+  draw(tab, [(202, 400), (402, 400), (400, 218)])
+  expect battery(tab) == "470 m left"
+  tab.visit(link_77)
+  expect battery(tab) == "155 m left"
+  press_all(tab, "a up")
+  expect figures(tab) == "259 | 41 | 0" and battery(tab) == "165 m left"
+  for (key, meters) in [("delete", 420), ("c", 950)] {
+    tab.press(key)
+    expect battery(tab) == "{meters} m left"
+  }
+
+  for meters in [420, 165, 155, 470, 950] {
+    tab.click("Undo")
+    expect battery(tab) == "{meters} m left" and not is_adjusting(tab)
+  }
+
+  for meters in [470, 155, 165] {
+    tab.click("Redo")
+    expect battery(tab) == "{meters} m left"
+  }
+
+  tab.reload()
+  expect figures(tab) == "259 | 41 | 0"
 }

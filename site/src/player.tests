@@ -12,6 +12,11 @@ pub const key_1 = "try/first_tracks/1"
 pub const seed_77 = "/?mission=first_tracks&seed=77"
 pub const key_77 = "try/first_tracks/77"
 
+// A link that was copied after clicks at (600, 220) and (842, 330).
+pub const link_77 = seed_77
+  + "#line=gu2Ch6tYQoOEEEEv6ezAzVGiAjgoLJ-Ci634suIAAAAAAMCCQOIAAAAAAIBrQGCCi634suIAAAAAAFCKQOIAAAAAAKB0"
+  + "QGAYTRtSOA2Z"
+
 // A tab with no page yet. Tabs share their storage unless they name different browsers.
 pub fn blank_tab(browser: Str = "mine") -> BrowserTab {
   tab = open_blank_tab(browser: browser)

@@ -1,5 +1,7 @@
 import test_tabs { css, wait }
-import ./player { battery, color_at, draw, figures, map, open_game, send_and_skip, text_of }
+import ./player {
+  battery, color_at, draw, figures, map, open_game, open_with_clicks, send_and_skip, text_of,
+}
 import ./rules/helpers { after_clicks }
 
 with test_tabs
@@ -95,4 +97,24 @@ test "a stuck rover is ringed in red, where it sank" {
   draw(tab, [(100, 442), (802, 440)])
   send_and_skip(tab)
   expect [22, 23, 24].any(east => color_at(tab, end.x / 100 + east, end.y / 100).r > 200)
+}
+
+test "each part of the wait has its remark, and there's no going back until the report" {
+  tab = open_with_clicks([(600, 220), (842, 330)])
+  tab.click("Send to Mars")
+  for words in [
+    "Your plan is on its way to Mars | You have just thought of a better route.",
+    "The rover is driving | Leaning in your chair will not help.",
+    "Its track is on the way back | Whatever happened has already happened.",
+  ] {
+    wait(1s)
+    expect text_of(tab, "#leg, .remark") == words
+    expect text_of(tab, ".next-step button") == "No going back now"
+    wait(1.25s)
+  }
+
+  wait(1s)
+  expect text_of(tab, ".next-step button") == "Receiving…"
+  wait(4s)
+  expect text_of(tab, ".next-step button") == "Play again | Next mission"
 }

@@ -1,8 +1,9 @@
 import test_tabs { BrowserTab, css, role, wait }
 import ./player {
   Milestone, battery, click_on_map, color_at, draw, figures, game_at, hint, is_adjusting,
-  kept_logbook, key_77, map, open_as_friend, open_at_the_needle, open_game, open_with_clicks,
-  out_of_view, point_at, press_all, report, seed_1, seed_77, send_and_skip, text_of, times_asked,
+  kept_logbook, key_77, link_77, map, open_as_friend, open_at_the_needle, open_game,
+  open_with_clicks, out_of_view, point_at, press_all, report, seed_1, seed_77, send_and_skip,
+  text_of, times_asked,
 }
 
 with test_tabs
@@ -288,4 +289,10 @@ test "a drag that's let go behind the shown link doesn't go on drawing"
   tab.press("escape")
   point_at(tab, 402, 400)
   expect battery(tab) == when_let_go and tab.is_enabled("Undo")
+}
+
+test "a link that an earlier version wrote opens, and is copied again to the letter" {
+  tab = open_game(address: link_77)
+  expect figures(tab) == "281 | 18 | 1" and battery(tab) == "155 m left"
+  expect copy_from(tab) == link_77
 }
