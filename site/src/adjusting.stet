@@ -1,5 +1,6 @@
 // Adjusting the line: choosing a bend, and moving, adding or removing one. Its strokes and its
 // steps of Undo are drawing's.
+import ./cursor
 import ./drawing
 import ./game
 import ./rules/terrain { on_the_map }
@@ -29,7 +30,7 @@ task switch_off {
 pub fn toggle() {
   if not drawing.has_bends { return }
   drawing.end_stroke()
-  drawing.hide_cursor()
+  cursor.hide()
   @is_switched_on = not @is_switched_on
   @picked = game.trip.sketch.legs.size - 1
   Window.focus("map")

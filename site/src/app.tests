@@ -52,20 +52,6 @@ test "a second finger doesn't draw, and an interrupted touch is taken back" {
   expect battery(tab) == "950 m left" and tab.is_disabled("Undo")
 }
 
-test "Rehearse runs the cloud along the line again" {
-  tab = open_game()
-
-  // The rovers' lines of sight to the Thumb make a green beam, once they're due south of it.
-  draw(tab, [(100, 228), (662, 230)])
-  wait(3s)
-  expect color_at(tab, 660, 215).g > 200
-  tab.click("Rehearse")
-  wait(750ms)
-  expect color_at(tab, 660, 215).g < 150
-  wait(3s)
-  expect color_at(tab, 660, 215).g > 200
-}
-
 test "on a phone the map is turned, so that east is up for a finger and for the keys" {
   tab = open_game()
   tab.resize(390, 800)

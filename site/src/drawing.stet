@@ -1,12 +1,11 @@
-// Drawing the line: strokes, undo, and how far along it the cloud has been shown.
+// Drawing the line: strokes and Undo.
 import extra/undo
+import ./cursor
 import ./game
 import ./news
+import ./rehearsal
 import ./rules/sketch { Sketch, TooLong }
-import ./rules/terrain { on_the_map }
 import ./rules/vector { Vector }
-
-const preview_steps_per_second = 70.0
 
 // The keyboard draws as a pointer does, under an id that no real pointer has.
 const keyboard_pointer = -1
@@ -16,12 +15,6 @@ data Stroke { pointer: Int, before: Sketch }
 var history = undo.History<Sketch>.new()
 var stroke: Stroke? = none
 var legs_when_pressed = 0
-
-// Where the line would go next.
-pub var cursor: Vector? = none
-
-// The step at which the cloud is shown. It runs along the line until it reaches the end.
-pub var shown_step = 0.0
 
 pub live has_line = game.is_drawing and game.trip.plan.step_count() > 0
 
@@ -36,23 +29,7 @@ task start_afresh {
 
   @history.clear()
   @stroke = none
-  @cursor = none
-  @shown_step = F64(game.trip.plan.step_count())
 }
-
-task run_cloud {
-  run while @shown_step < F64(game.trip.plan.step_count())
-
-  var last_frame = await Window.next_frame()
-  loop {
-    now = await Window.next_frame()
-    steps = (now - last_frame) / 1000.0 * preview_steps_per_second
-    @shown_step = min(@shown_step + steps, F64(game.trip.plan.step_count()))
-    last_frame = now
-  }
-}
-
-pub fn rehearse() { @shown_step = 0.0 }
 
 // Returns false if the plan has been sent, or another pointer is already down.
 pub fn begin_stroke(pointer: Int) -> Bool {
@@ -70,7 +47,7 @@ pub fn press(pointer: Int, place: Vector) {
   if not begin_stroke(pointer) { return }
   extend(() => game.trip.sketch.clicked(place))
   @legs_when_pressed = game.trip.sketch.legs.size
-  @cursor = on_the_map(place)
+  cursor.move_to(place)
 }
 
 pub fn move(pointer: Int, place: Vector) {
@@ -79,7 +56,7 @@ pub fn move(pointer: Int, place: Vector) {
     extend(() => game.trip.sketch.dragged(@legs_when_pressed, place))
   }
 
-  @cursor = on_the_map(place)
+  cursor.move_to(place)
 }
 
 fn extend(longer_line: fn() -> Sketch fails TooLong) {
@@ -113,14 +90,8 @@ pub fn cancel(pointer: Int) {
   }
 }
 
-pub fn hide_cursor() { @cursor = none }
-
-pub fn nudge_cursor(step: Vector) {
-  @cursor = on_the_map((@cursor else game.trip.plan.last_frame().waypoint) + step)
-}
-
 pub fn draw_to_cursor() {
-  place = @cursor else return
+  place = cursor.place else return
   press(keyboard_pointer, place)
   release(keyboard_pointer)
 }
@@ -159,10 +130,10 @@ pub fn change(line: Sketch) {
 // The cloud goes straight to the end, since that's where an adjustment's effect shows.
 pub fn reshape(line: Sketch) {
   game.set_sketch(line)
-  @shown_step = F64(game.trip.plan.step_count())
+  rehearsal.skip_to_end()
 }
 
 fn show(line: Sketch) {
   game.set_sketch(line)
-  @shown_step = min(@shown_step, F64(game.trip.plan.step_count()))
+  rehearsal.stay_on_the_line()
 }

@@ -1,8 +1,10 @@
 // The keyboard, with which the whole game can be played.
 import widgets/shortcuts { Command }
 import ./adjusting
+import ./cursor
 import ./drawing
 import ./radio
+import ./rehearsal
 import ./rules/vector { Vector }
 import ./sharing
 
@@ -43,7 +45,7 @@ pub fn run_shortcut(event: KeyEvent) {
     :undo => drawing.undo_stroke()
     :redo => drawing.redo_stroke()
     :clear => drawing.clear()
-    :rehearse => drawing.rehearse()
+    :rehearse => rehearsal.start_over()
     :send => radio.send()
     :adjust => if not event.repeat { adjusting.toggle() }
     :previous_bend => adjusting.choose_along(-1)
@@ -75,5 +77,5 @@ pub fn steer(event: KeyEvent, down: Vector) {
 }
 
 fn nudge(step: Vector) {
-  if adjusting.is_on { adjusting.nudge(step) } else { drawing.nudge_cursor(step) }
+  if adjusting.is_on { adjusting.nudge(step) } else { cursor.nudge(step) }
 }

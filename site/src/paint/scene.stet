@@ -2,9 +2,10 @@
 // on a canvas of its own, and copied from there.
 import browser
 import ../adjusting
-import ../drawing
+import ../cursor
 import ../game
 import ../radio
+import ../rehearsal
 import ../rules/plan { Plan }
 import ../rules/vector { Vector }
 import ./counts { paint_counts }
@@ -22,8 +23,8 @@ live appearance = (
   game.plan_number,
   game.trip.stage,
   game.trip.sketch,
-  drawing.shown_step,
-  drawing.cursor,
+  rehearsal.shown_step,
+  cursor.place,
   adjusting.chosen,
   radio.steps_received,
 )
@@ -76,7 +77,7 @@ pub fn viewport_of(canvas: HTMLCanvasElement) -> Viewport {
 }
 
 fn shown_step() -> Int {
-  drawing.shown_step.to_int_clamped(0, game.trip.plan.step_count())
+  rehearsal.shown_step.to_int_clamped(0, game.trip.plan.step_count())
 }
 
 // The trails that have been painted so far, and the waypoints that they follow.
@@ -122,9 +123,9 @@ fn paint_plan(sheet: Sheet, trails: Trails) {
   }
 
   preview.paint_line(sheet, game.trip.plan.route().waypoints)
-  if drawing.cursor is some(cursor) and game.is_drawing {
+  if cursor.place is some(aim) and game.is_drawing {
     line_end = game.trip.plan.last_frame().waypoint
-    preview.paint_cursor(sheet, line_end, cursor, F64(game.trip.plan.meters_left()))
+    preview.paint_cursor(sheet, line_end, aim, F64(game.trip.plan.meters_left()))
   }
 
   for index, landmark in game.trip.plan.terrain.landmarks {

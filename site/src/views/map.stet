@@ -1,11 +1,13 @@
 import browser
 import icons { Icon }
 import ../adjusting
+import ../cursor
 import ../drawing
 import ../game
 import ../keys
 import ../paint/scene
 import ../paint/viewport { Viewport }
+import ../rehearsal
 import ../rules/vector { Vector }
 import ../sharing
 
@@ -53,7 +55,7 @@ pub view MapCanvas() {
     on.pointermove={move(event)}
     on.pointerup={drawing.release(event.id)}
     on.pointercancel={drawing.cancel(event.id)}
-    on.pointerleave={drawing.hide_cursor()}
+    on.pointerleave={cursor.hide()}
   ></canvas>
 }
 
@@ -86,7 +88,7 @@ pub view Tools() {
     <button
       disabled={not drawing.has_line}
       data-tip="Watch the cloud run along the line again"
-      on.click={drawing.rehearse()}
+      on.click={rehearsal.start_over()}
     >
       <Icon name={icons.play}/>"Rehearse"
     </button>
