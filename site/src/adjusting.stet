@@ -1,35 +1,32 @@
-// Adjusting the line: choosing a bend, and moving, adding or removing one. Its strokes and its
-// steps of Undo are drawing's.
+// Adjusting the line: choosing a bend, and moving, adding or removing one.
 import ./cursor
-import ./drawing
+import ./edits
 import ./game
+import ./rehearsal
 import ./rules/terrain { on_the_map }
 import ./rules/vector { Vector }
+import ./stroke { HeldBend, Stroke }
 
 const reach_pixels = 20.0
 const least_drag_pixels = 4.0
 
-// What a press took hold of. A bend that's new isn't there until the press has become a drag.
-data Grip { bend: Int, is_new: Bool, pressed_at: Vector, is_drag: Bool = false }
-
 var is_switched_on = false
 var picked = 0
-var grip: Grip? = none
 
-pub live is_on = @is_switched_on and drawing.has_bends
+pub live is_on = @is_switched_on and game.has_bends
 
 // Undo, or another tab, may have taken away the bend that was picked.
 pub live chosen: Int? = if @is_on { min(@picked, game.trip.sketch.legs.size - 1) } else { none }
 
 task switch_off {
-  run while @is_switched_on and not drawing.has_bends
+  run while @is_switched_on and not game.has_bends
 
   @is_switched_on = false
 }
 
 pub fn toggle() {
-  if not drawing.has_bends { return }
-  drawing.end_stroke()
+  if not game.has_bends { return }
+  edits.end_stroke()
   cursor.hide()
   @is_switched_on = not @is_switched_on
   @picked = game.trip.sketch.legs.size - 1
@@ -37,41 +34,47 @@ pub fn toggle() {
 }
 
 pub fn press(pointer: Int, place: Vector, pixels_per_meter: F64) {
-  if not drawing.begin_stroke(pointer) { return }
-  reach = reach_pixels / pixels_per_meter
+  if not stroke.can_begin { return }
+  held = bend_to_hold(place, reach_pixels / pixels_per_meter) else return
+  if not held.is_new { @picked = held.index }
+  stroke.begin(Stroke { pointer, before: game.trip.sketch, grip: :bend(held) })
+}
+
+fn bend_to_hold(place: Vector, reach: F64) -> HeldBend? {
   if game.trip.sketch.bend_near(place, reach) is some(bend) {
-    @picked = bend
-    @grip = Grip { bend, is_new: false, pressed_at: place }
-  } else if game.trip.sketch.leg_near(place, reach) is some(leg) {
-    @grip = Grip { bend: leg, is_new: true, pressed_at: place }
-  } else {
-    drawing.finish_stroke()
+    return HeldBend { index: bend, is_new: false, pressed_at: place }
   }
+
+  HeldBend { index: try game.trip.sketch.leg_near(place, reach), is_new: true, pressed_at: place }
 }
 
 pub fn move(pointer: Int, place: Vector, pixels_per_meter: F64) {
-  before = drawing.sketch_before_stroke(pointer) else return
-  held = @grip else return
+  drag = stroke.present else return
+  :bend(held) = drag.grip else return
+  if drag.pointer != pointer { return }
   travel = held.pressed_at.distance_to(place) * pixels_per_meter
   if not held.is_drag and travel < least_drag_pixels { return }
-  @grip = Grip { ..held, is_drag: true }
-  line = drawing.if_it_fits(() => {
+  stroke.change_grip(:bend(HeldBend { ..held, is_drag: true }))
+  line = edits.if_it_fits(() => {
     if held.is_new {
-      before.with_bend_added(held.bend, place)
+      drag.before.with_bend_added(held.index, place)
     } else {
-      before.with_bend_moved(held.bend, place)
+      drag.before.with_bend_moved(held.index, place)
     }
   }) else return
 
-  @picked = held.bend
-  drawing.reshape(line)
+  @picked = held.index
+  game.set_sketch(line)
+
+  // The end is where an adjustment's effect shows.
+  rehearsal.skip_to_end()
 }
 
 // Chooses a later bend, or an earlier one if the count is negative, and stops at the ends.
 pub fn choose_along(count: Int) {
   bend = @chosen else return
   @picked = (bend + count).clamp(0, game.trip.sketch.legs.size - 1)
-  drawing.end_stroke()
+  edits.end_stroke()
 }
 
 pub fn nudge(step: Vector) {
@@ -80,21 +83,21 @@ pub fn nudge(step: Vector) {
 
   // A bend that's against the map's edge hasn't moved, so its legs keep their curves.
   if on_the_map(from + step) == from { return }
-  line = drawing.if_it_fits(() => game.trip.sketch.with_bend_moved(bend, from + step)) else return
-  drawing.change(line)
+  line = edits.if_it_fits(() => game.trip.sketch.with_bend_moved(bend, from + step)) else return
+  edits.replace_line(line)
 }
 
 pub fn add_halfway() {
   leg = @chosen else return
   halfway = game.trip.sketch.halfway_along(leg)
-  line = drawing.if_it_fits(() => game.trip.sketch.with_bend_added(leg, halfway)) else return
-  drawing.change(line)
+  line = edits.if_it_fits(() => game.trip.sketch.with_bend_added(leg, halfway)) else return
+  edits.replace_line(line)
   @picked = leg
 }
 
 pub fn remove() {
   bend = @chosen else return
-  line = drawing.if_it_fits(() => game.trip.sketch.with_bend_removed(bend)) else return
-  drawing.change(line)
+  line = edits.if_it_fits(() => game.trip.sketch.with_bend_removed(bend)) else return
+  edits.replace_line(line)
   @picked = max(bend - 1, 0)
 }

@@ -30,6 +30,11 @@ pub live trip = @attempt.trip
 pub var plan_number = 0
 
 pub live is_drawing = @trip.stage == :drawing
+pub live has_line = @is_drawing and @trip.plan.step_count() > 0
+
+// Adjusting can leave a line that has bends, but is too short for a step.
+pub live has_bends = @is_drawing and not @trip.sketch.legs.is_empty()
+
 live is_under_way = @trip.is_under_way()
 live is_safely_kept = @attempt.kept?.logbook == @trip.logbook()
 live try_name = TryName { mission_id: @mission_id, seed: @trip.seed }

@@ -3,6 +3,7 @@ import widgets/shortcuts { Command }
 import ./adjusting
 import ./cursor
 import ./drawing
+import ./edits
 import ./radio
 import ./rehearsal
 import ./rules/vector { Vector }
@@ -42,9 +43,9 @@ var listener = shortcuts.Listener()
 pub fn run_shortcut(event: KeyEvent) {
   chosen = @listener.press(event, with_second_keys) else return
   match chosen {
-    :undo => drawing.undo_stroke()
-    :redo => drawing.redo_stroke()
-    :clear => drawing.clear()
+    :undo => edits.undo()
+    :redo => edits.redo()
+    :clear => edits.clear()
     :rehearse => rehearsal.start_over()
     :send => radio.send()
     :adjust => if not event.repeat { adjusting.toggle() }

@@ -1,6 +1,6 @@
 // What happens between sending a plan and reading the report: the wait, and then the real track.
-import ./drawing
 import ./game
+import ./stroke
 
 pub table Leg | title: Str {
   outbound    | "Your plan is on its way to Mars"
@@ -42,8 +42,8 @@ pub live steps_received: F64? = if game.is_drawing or @leg is not none {
 }
 
 pub fn send() {
-  if not drawing.has_line { return }
-  drawing.finish_stroke()
+  if not game.has_line { return }
+  stroke.drop()
   game.send()
 }
 

@@ -1,7 +1,7 @@
 // Links that carry a line: copying one, and opening one.
 import browser
 import router
-import ./drawing
+import ./edits
 import ./game
 import ./news
 import ./rules/link
@@ -48,7 +48,7 @@ action take_line(code: Text) {
     return
   }
 
-  if line == game.trip.sketch { drawing.end_stroke() } else { drawing.change(line) }
+  if line == game.trip.sketch { edits.end_stroke() } else { edits.replace_line(line) }
   news.announce(:arrived)
 }
 

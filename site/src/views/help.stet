@@ -2,7 +2,6 @@ import icons { Icon }
 import widgets/dialog
 import widgets/shortcuts
 import ../adjusting
-import ../drawing
 import ../game
 import ../keys
 import ../news { News }
@@ -40,7 +39,7 @@ fn wording() -> Text {
     return bend_hint(bend + 1, risks.size, risks[bend], meters_beyond)
   }
 
-  if not drawing.has_line { return "Drag or click on the map to draw today's drive" }
+  if not game.has_line { return "Drag or click on the map to draw today's drive" }
   if meters_beyond > 0 {
     return "The battery is empty. {meters_beyond} m is out of reach."
   }

@@ -3,6 +3,7 @@ import icons { Icon }
 import ../adjusting
 import ../cursor
 import ../drawing
+import ../edits
 import ../game
 import ../keys
 import ../paint/scene
@@ -53,8 +54,8 @@ pub view MapCanvas() {
     on.mount={await scene.keep_painted(element)}
     on.pointerdown={if event.button == 0 { press(event) }}
     on.pointermove={move(event)}
-    on.pointerup={drawing.release(event.id)}
-    on.pointercancel={drawing.cancel(event.id)}
+    on.pointerup={edits.release(event.id)}
+    on.pointercancel={edits.cancel(event.id)}
     on.pointerleave={cursor.hide()}
   ></canvas>
 }
@@ -63,7 +64,7 @@ pub view Tools() {
   <div class="tools" role="group" aria-label="Drawing tools">
     <button
       aria-pressed={adjusting.is_on}
-      disabled={not drawing.has_bends}
+      disabled={not game.has_bends}
       data-tip="Move, add and remove the line's bends"
       on.click={adjusting.toggle()}
     >
@@ -76,17 +77,17 @@ pub view Tools() {
     >
       <Icon name={icons.circle_minus}/>"Remove"
     </button>
-    <button disabled={not drawing.can_undo} on.click={drawing.undo_stroke()}>
+    <button disabled={not edits.can_undo} on.click={edits.undo()}>
       <Icon name={icons.undo_2}/>"Undo"
     </button>
-    <button disabled={not drawing.can_redo} on.click={drawing.redo_stroke()}>
+    <button disabled={not edits.can_redo} on.click={edits.redo()}>
       <Icon name={icons.redo_2}/>"Redo"
     </button>
-    <button disabled={not drawing.has_bends} on.click={drawing.clear()}>
+    <button disabled={not game.has_bends} on.click={edits.clear()}>
       <Icon name={icons.eraser}/>"Clear"
     </button>
     <button
-      disabled={not drawing.has_line}
+      disabled={not game.has_line}
       data-tip="Watch the cloud run along the line again"
       on.click={rehearsal.start_over()}
     >

@@ -1,7 +1,6 @@
 // The news from Mars, and the one button that moves the game on.
 import browser
 import icons { Icon }
-import ../drawing
 import ../game
 import ../paint/postcard
 import ../radio
@@ -64,7 +63,7 @@ pub view NextStep() {
   <div class="next-step">
     match game.trip.stage {
       :drawing => {
-        <button class="primary" disabled={not drawing.has_line} on.click={radio.send()}>
+        <button class="primary" disabled={not game.has_line} on.click={radio.send()}>
           <Icon name={icons.satellite_dish}/>"Send to Mars"
         </button>
       }
