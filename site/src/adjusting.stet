@@ -3,6 +3,7 @@ import ./cursor
 import ./edits
 import ./game
 import ./rehearsal
+import ./rules/sketch { Sketch, TooLong }
 import ./rules/terrain { on_the_map }
 import ./rules/vector { Vector }
 import ./stroke { HeldBend, Stroke }
@@ -83,21 +84,22 @@ pub fn nudge(step: Vector) {
 
   // A bend that's against the map's edge hasn't moved, so its legs keep their curves.
   if on_the_map(from + step) == from { return }
-  line = edits.if_it_fits(() => game.trip.sketch.with_bend_moved(bend, from + step)) else return
-  edits.replace_line(line)
+  adjust(() => game.trip.sketch.with_bend_moved(bend, from + step), then_pick: @picked)
 }
 
 pub fn add_halfway() {
   leg = @chosen else return
   halfway = game.trip.sketch.halfway_along(leg)
-  line = edits.if_it_fits(() => game.trip.sketch.with_bend_added(leg, halfway)) else return
-  edits.replace_line(line)
-  @picked = leg
+  adjust(() => game.trip.sketch.with_bend_added(leg, halfway), then_pick: leg)
 }
 
 pub fn remove() {
   bend = @chosen else return
-  line = edits.if_it_fits(() => game.trip.sketch.with_bend_removed(bend)) else return
-  edits.replace_line(line)
-  @picked = max(bend - 1, 0)
+  adjust(() => game.trip.sketch.with_bend_removed(bend), then_pick: max(bend - 1, 0))
+}
+
+// An adjustment that's refused changes neither the line nor the chosen bend.
+fn adjust(new_line: fn() -> Sketch fails TooLong, then_pick: Int) {
+  edits.replace_line(edits.if_it_fits(new_line) else return)
+  @picked = then_pick
 }
