@@ -3,6 +3,7 @@ import page
 import router
 import storage
 import widgets/dialog
+import ./address
 import ./progress
 import ./rules/expedition { Expedition }
 import ./rules/logbook { replayed }
@@ -37,19 +38,19 @@ pub live has_bends = @is_drawing and not @trip.sketch.legs.is_empty()
 
 live is_under_way = @trip.is_under_way()
 live is_safely_kept = @attempt.kept?.logbook == @trip.logbook()
-live try_name = TryName { mission_id: @mission_id, seed: @trip.seed }
+pub live try_name = TryName { mission_id: @mission_id, seed: @trip.seed }
 pub live drive = @trip.downlink()
 
 // The drive, once its track has been watched to the end.
 pub live report = if @trip.stage == :received { @drive } else { none }
 
 fn opening_attempt() -> Attempt {
-  if router.query("mission") is none and router.query("seed") is none {
+  if address.is_bare() {
     for name in shelf.tries_under_way() { return resumed(name) else continue }
   }
 
-  id = linked_mission()
-  name = TryName { mission_id: id, seed: linked_seed() else fresh_seed(id) }
+  id = address.mission_id() else progress.first_unfinished()
+  name = TryName { mission_id: id, seed: address.seed() else fresh_seed(id) }
   resumed(name) else blank(name)
 }
 
@@ -62,12 +63,6 @@ fn resumed(name: TryName) -> Attempt? {
   played = try replayed(name.mission_id.mission(), name.seed, kept.logbook)
   Attempt { mission_id: name.mission_id, trip: played, id: kept.id, kept }
 }
-
-fn linked_mission() -> MissionId {
-  MissionId.from_name(router.query("mission") else "") else progress.first_unfinished()
-}
-
-fn linked_seed() -> u32? { u32.of(try router.query("seed")?.to_int()) }
 
 // This covers a try that's opened at its ending too, in case its stars couldn't be saved then.
 task record_stars {

@@ -1,6 +1,7 @@
 // Links that carry a line: copying one, and opening one.
 import browser
 import router
+import ./address
 import ./edits
 import ./game
 import ./news
@@ -27,13 +28,12 @@ pub data Link { address: Text, has_line: Bool }
 // A link that the browser wouldn't copy, which is shown to be copied by hand.
 pub var uncopied: Link? = none
 
-// The address names the mission and the seed, so a friend who opens it gets the same rovers. A link
-// to the try that's showing changes only the fragment, and doesn't load the page again.
+// A link to the try that's showing changes only the fragment, and doesn't load the page again.
 task update_address {
-  restart on game.mission_id, game.trip.seed, router.url
+  restart on game.try_name, router.url
 
   if router.fragment().strip_prefix(line_prefix) is some(code) { take_line(code) }
-  router.replace("?mission={game.mission_id.name}&seed={game.trip.seed}")
+  router.replace(address.short(game.try_name))
 }
 
 action take_line(code: Text) {
@@ -53,8 +53,7 @@ action take_line(code: Text) {
 }
 
 fn present_link() -> Link {
-  page = "{window.origin}{window.location.pathname}"
-  short = "{page}?mission={game.mission_id.name}&seed={game.trip.seed}"
+  short = "{window.origin}{window.location.pathname}{address.short(game.try_name)}"
   code = link.code_of(game.mission_id, game.trip)
     else return Link { address: short, has_line: false }
   Link { address: "{short}#{line_prefix}{code}", has_line: true }
