@@ -29,7 +29,7 @@ view Page() {
       <Help/>
     </header>
     <main>
-      <div class="orders" key={(game.plan_number, game.report is none)}>
+      <div class="orders" key={(game.plan_resets, game.report is none)}>
         if game.report is some(drive) { <Report drive={drive}/> } else { <Briefing/> }
         <div class="key"><Legend/></div>
       </div>

@@ -6,7 +6,7 @@ import ./rules/vector { Vector }
 pub var place: Vector? = none
 
 task start_hidden {
-  restart on game.plan_number
+  restart on game.plan_resets
 
   hide()
 }

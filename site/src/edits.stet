@@ -2,6 +2,7 @@
 // replaces the old one at once, from a key's adjustment, "Remove", "Clear" or a link.
 import extra/undo { History }
 import ./game
+import ./keeping
 import ./news
 import ./rehearsal
 import ./rules/sketch { Sketch, TooLong }
@@ -13,7 +14,7 @@ pub live can_undo = game.is_drawing and @history.can_undo()
 pub live can_redo = game.is_drawing and @history.can_redo()
 
 task start_afresh {
-  restart on game.plan_number
+  restart on game.plan_resets
 
   @history.clear()
 }
@@ -26,7 +27,7 @@ fn make_edit(change: fn()) {
 
   stroke.drop()
   change()
-  game.keep()
+  keeping.keep()
 }
 
 pub fn replace_line(line: Sketch) {

@@ -8,10 +8,10 @@ pub type News = copied | copied_without_line | arrived | refused(Refusal) | over
 
 // News lasts until any of this changes. The end of the wait isn't the player's doing, so it's left
 // out.
-data Situation { plan_number: Int, is_drawing: Bool, line: Sketch, chosen_bend: Int? }
+data Situation { plan_resets: Int, is_drawing: Bool, line: Sketch, chosen_bend: Int? }
 
 live situation = Situation {
-  plan_number: game.plan_number,
+  plan_resets: game.plan_resets,
   is_drawing: game.is_drawing,
   line: game.trip.sketch,
   chosen_bend: adjusting.chosen,

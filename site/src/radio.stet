@@ -54,7 +54,7 @@ pub fn skip_ahead() {
 
 task listen {
   run while @is_busy
-  restart on game.plan_number
+  restart on game.plan_resets
 
   @seconds_since_sent = 0.0
   var last_frame = await Window.next_frame()

@@ -9,7 +9,7 @@ pub var shown_step = 0.0
 live last_step = F64(game.trip.plan.step_count())
 
 task start_at_the_end {
-  restart on game.plan_number
+  restart on game.plan_resets
 
   skip_to_end()
 }

@@ -4,6 +4,7 @@ import router
 import ./address
 import ./edits
 import ./game
+import ./keeping
 import ./news
 import ./rules/link
 
@@ -39,7 +40,7 @@ task update_address {
 action take_line(code: Text) {
   queue if running
 
-  game.hear_other_tabs()
+  keeping.hear_other_tabs()
 
   // A try that has just been opened empties Undo, and the line has to come after that.
   await next_draw()

@@ -20,7 +20,7 @@ pub var present: Stroke? = none
 pub live can_begin = game.is_drawing and @present is none
 
 task drop_with_its_plan {
-  restart on game.plan_number
+  restart on game.plan_resets
 
   drop()
 }

@@ -20,7 +20,7 @@ import ./viewport { Viewport }
 
 // Everything that changes the picture within a mission. While it's the same, nothing is painted.
 live appearance = (
-  game.plan_number,
+  game.plan_resets,
   game.trip.stage,
   game.trip.sketch,
   rehearsal.shown_step,
@@ -61,7 +61,7 @@ fn paint_until_map_changes(canvas: HTMLCanvasElement, spares: Spares, relief: Im
   var has_changed = true
   while viewport_of(canvas) == viewport and game.mission_id == mission_id and not @is_wiped {
     if has_changed {
-      trails.catch_up(game.trip.plan, game.plan_number, shown_step())
+      trails.catch_up(game.trip.plan, game.plan_resets, shown_step())
       sheet.overlay(backdrop)
       paint_foreground(sheet, trails)
     }
@@ -81,12 +81,12 @@ fn shown_step() -> Int {
 }
 
 // The trails that have been painted so far, and the waypoints that they follow.
-type Trails { sheet: Sheet, plan_number: Int = 0, waypoints: List<Vector> = [] }
+type Trails { sheet: Sheet, plan_resets: Int = 0, waypoints: List<Vector> = [] }
 
-fn Trails.catch_up(edit self, plan: Plan, plan_number: Int, last_step: Int) {
+fn Trails.catch_up(edit self, plan: Plan, plan_resets: Int, last_step: Int) {
   wanted = plan.frames[..last_step + 1].map(frame => frame.waypoint)
-  if plan_number != @plan_number or not wanted.starts_with(@waypoints) {
-    self = Trails { sheet: Sheet(@sheet.pen.canvas, @sheet.viewport), plan_number }
+  if plan_resets != @plan_resets or not wanted.starts_with(@waypoints) {
+    self = Trails { sheet: Sheet(@sheet.pen.canvas, @sheet.viewport), plan_resets }
   }
 
   for step in max(@waypoints.size, 1)..=last_step {

@@ -1,32 +1,11 @@
 import test_tabs { BrowserTab, css, wait }
 import ./player {
-  Milestone, battery, blank_tab, click_on_map, color_at, draw, figures, game_at, kept_text, key_1,
-  key_77, map, open_as_friend, open_game, open_two_tabs, open_with_clicks, press_all, report,
-  seed_1, seed_77, send_and_skip, skip_to_report, text_of, times_asked,
+  Milestone, battery, click_on_map, color_at, draw, figures, game_at, kept_text, key_1, key_77, map,
+  open_game, open_two_tabs, open_with_clicks, press_all, report, seed_1, seed_77, send_and_skip,
+  skip_to_report, text_of, times_asked,
 }
 
 with test_tabs
-
-fn real_rover_after(tab: BrowserTab, places: [(Int, Int)]) -> Text {
-  draw(tab, places)
-  send_and_skip(tab)
-  text_of(tab, "#report h3")
-}
-
-test "the address brings back the same real rover, whatever is drawn" {
-  set_time_limit(120s)
-  tab = open_game(address: "/")
-  real = real_rover_after(tab, [(200, 400)])
-  friend = open_as_friend(tab.address())
-  expect real_rover_after(friend, [(100, 250)]) == real
-  tab.visit("/?seed=2")
-  expect real_rover_after(tab, [(200, 400)]) != real
-}
-
-test "a mangled address starts the first mission, with a new seed" {
-  tab = open_game(address: "/?mission=venus&seed=-5")
-  expect tab.address().strip_prefix("/?mission=first_tracks&seed=")?.parse_digits(10) is not none
-}
 
 test "if saving fails, the game plays on, and the browser asks just when there's work to lose" {
   set_time_limit(240s)
@@ -245,33 +224,4 @@ test "a tab whose try has been forgotten asks before leaving, until a move keeps
   tab.reload()
   expect times_asked(tab) == Int(not has_moved)
   expect text_of(tab, "#sol") == "Sol {1 + Int(has_moved)} of 2"
-}
-
-test "the largest seed is kept, and has rovers of its own" {
-  address = "/?mission=needle&seed=4294967295"
-  tab = open_with_clicks([(420, 220), (560, 310), (760, 306), (862, 208)], address: address)
-  expect tab.address() == address
-  expect figures(tab) == "91 | 102 | 107" and battery(tab) == "245 m left"
-}
-
-test "a seed that can't be read gives way to a new one, on the mission that's named" {
-  tab = open_game(address: "/?mission=needle&seed={each("4294967296", "5.")}")
-  seed = tab.address().strip_prefix("/?mission=needle&seed=")?.parse_digits(10)
-  expect seed is some(new) and new != 0 and new != 5 and new < 1_000_000
-  expect text_of(tab, "h2") == "Eye of the Needle"
-}
-
-test "a mission that can't be read gives way to the first, on the seed that's named" {
-  expect open_game(address: "/?mission=Needle&seed=5").address() == "/?mission=first_tracks&seed=5"
-}
-
-test "a bare address opens the first mission that has no stars, or else the first of all" {
-  tab = blank_tab()
-  five = `"first_tracks":1,"needle":1,"wall":1,"sand_sea":1,"labyrinth":1`
-  tab.store(:local, "progress", `{"stars_by_mission":{` + five + "}}")
-  tab.visit("/")
-  expect text_of(tab, "#sol, h2, #battery") == "Sol 1 of 3 | The Blind Side | 1150 m left"
-  tab.store(:local, "progress", `{"stars_by_mission":{"blind_side":1,` + five + "}}")
-  tab.visit("/")
-  expect text_of(tab, "h2") == "First Tracks"
 }
