@@ -3,7 +3,8 @@ import ./cursor
 import ./edits
 import ./game
 import ./rehearsal
-import ./rules/sketch { Sketch, TooLong }
+import ./rules/limit { OverTheLimit }
+import ./rules/sketch { Sketch }
 import ./rules/terrain { on_the_map }
 import ./rules/vector { Vector }
 import ./stroke { HeldBend, Stroke }
@@ -99,7 +100,7 @@ pub fn remove() {
 }
 
 // An adjustment that's refused changes neither the line nor the chosen bend.
-fn adjust(new_line: fn() -> Sketch fails TooLong, then_pick: Int) {
+fn adjust(new_line: fn() -> Sketch fails OverTheLimit, then_pick: Int) {
   edits.replace_line(edits.if_it_fits(new_line) else return)
   @picked = then_pick
 }

@@ -2,7 +2,8 @@
 import ./cursor
 import ./edits
 import ./game
-import ./rules/sketch { Sketch, TooLong }
+import ./rules/limit { OverTheLimit }
+import ./rules/sketch { Sketch }
 import ./rules/vector { Vector }
 import ./stroke { Stroke }
 
@@ -35,6 +36,6 @@ pub fn draw_to_cursor() {
   edits.release(keyboard_pointer)
 }
 
-fn extend(longer_line: fn() -> Sketch fails TooLong) {
+fn extend(longer_line: fn() -> Sketch fails OverTheLimit) {
   if @has_battery and edits.if_it_fits(longer_line) is some(line) { game.set_sketch(line) }
 }

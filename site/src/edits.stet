@@ -5,7 +5,8 @@ import ./game
 import ./keeping
 import ./news
 import ./rehearsal
-import ./rules/sketch { Sketch, TooLong }
+import ./rules/limit { OverTheLimit }
+import ./rules/sketch { Sketch }
 import ./stroke
 
 var history = History<Sketch>.new()
@@ -81,7 +82,7 @@ pub fn cancel(pointer: Int) {
 }
 
 // This is none if the new line would be over the limit, and the hint then says so.
-pub fn if_it_fits(new_line: fn() -> Sketch fails TooLong) -> Sketch? {
+pub fn if_it_fits(new_line: fn() -> Sketch fails OverTheLimit) -> Sketch? {
   new_line() catch _ {
     news.announce(:over_the_limit)
     return none

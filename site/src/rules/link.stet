@@ -18,7 +18,7 @@ SharedLine is Bytes
 data Envelope { contents: List<u8>, checksum: u32 }
 Envelope is Bytes
 
-pub type Refusal = unreadable | other_try | already_sent | too_long
+pub type Refusal = unreadable | other_try | already_sent | over_the_limit
 
 // This is none if there's no line to share.
 pub fn code_of(mission_id: MissionId, trip: Expedition) -> Text? {
@@ -43,7 +43,7 @@ pub fn line_in(code: Str, mission_id: MissionId, trip: Expedition) -> Sketch {
   shared = read_back(code) else fail Refusal.unreadable
   if shared.mission_id != mission_id or shared.seed != trip.seed { fail Refusal.other_try }
   if trip.sol > 1 or trip.stage != :drawing { fail Refusal.already_sent }
-  line = Sketch.along(trip.sketch.start, shared.legs) catch _ { fail Refusal.too_long }
+  line = Sketch.along(trip.sketch.start, shared.legs) catch _ { fail Refusal.over_the_limit }
   if line.route.waypoints.size == 1 or not is_within_map(line) { fail Refusal.unreadable }
   line
 }

@@ -132,7 +132,7 @@ test "a code is refused if its line is over the limit" {
     made_up(List.filled(501, Leg { bend: Vector(200.0, 400.0) })),
     :first_tracks,
     blank(),
-  ) fails Refusal.too_long
+  ) fails Refusal.over_the_limit
 }
 
 // README.md gives these figures.

@@ -1,22 +1,13 @@
 // The line as the player made it: legs that lead from bend to bend, however far the battery lasts.
 // Its steps are laid afresh from those each time, so no amount of adjusting wears a curve down.
 import json { Json }
+import ./limit
 import ./route { Route, extended, is_on_the_grid, joined, meters_per_step }
 import ./terrain { on_the_map }
 import ./vector { Vector }
 
 // A drag leaves a bend every 80 m.
-const steps_between_bends = 16
-
-pub const max_bends = 500
-pub const max_meters = 10_000
-
-// This is all that the most bends can have been dragged through. Only a forged line has more, and
-// its waypoints cost time even if they're too close together to add any length.
-const max_drawn_waypoints = max_bends * (steps_between_bends + 1)
-
-// Whatever would make a line that's over the limit fails with this.
-pub data TooLong {}
+pub const steps_between_bends = 16
 
 // A leg that was dragged has the waypoints that were drawn, from its start. Any other is straight.
 pub data Leg { bend: Vector, curve: List<Vector> = [] }
@@ -38,6 +29,8 @@ spec fn clicked_in_order(start: Vector, legs: [Leg]) -> Route {
   extended(clicked_in_order(start, legs[..legs.size - 1]), last.bend)
 }
 
+// The numbers here and in Sketch's claims are bare, so that they're independent of limit.stet's
+// constants, which they check. Leave them so.
 pub spec fn is_within_limit(start: Vector, legs: [Leg]) -> Bool {
   require is_on_the_grid(start)
 
@@ -60,7 +53,7 @@ pub type Sketch {
   claim is_on_the_grid(@start)
     and identical(@route.start(), @start)
     and identical(@route, laid(@start, @legs))
-  // No line has over 500 bends or 10,000 m, however it came to be.
+  // No line has over 500 bends, 10,000 m or 8,500 waypoints in its curves, however it came to be.
   claim @legs.size <= 500 and 5 * (@route.waypoints.size - 1) <= 10_000
   claim @legs.sum(leg => leg.curve.size) <= 8500
   claim @joints.size == @legs.size + 1
@@ -98,10 +91,7 @@ pub fn Sketch.along(start: Vector, take legs: List<Leg>) -> Sketch {
     identical(result.start, start) and identical(result.legs, old legs)
   }
 
-  if legs.size > max_bends or legs.sum(leg => leg.curve.size) > max_drawn_waypoints {
-    fail TooLong {}
-  }
-
+  limit.check_legs(legs)
   var route = Route([start]), joints: List<Int> = [0]
   for index, leg in legs {
     invariant identical(route.start(), start) and identical(route, laid(start, legs[..index]))
@@ -117,11 +107,9 @@ pub fn Sketch.along(start: Vector, take legs: List<Leg>) -> Sketch {
     joints.push(route.waypoints.size - 1)
   }
 
-  if is_too_long(route) { fail TooLong {} }
+  limit.check_length(route)
   Sketch { start, legs, route, joints }
 }
-
-fn is_too_long(route: Route) -> Bool { route.waypoints.size - 1 > max_meters / meters_per_step }
 
 pub fn Sketch.cleared(self) -> Sketch {
   claim never panics
@@ -139,13 +127,7 @@ fn with_leg(take route: Route, leg: Leg) -> Route {
     return joined(route, drawn)
   }
 
-  for corner in corners_of(leg.curve) {
-    // The line will be refused, and a forged curve could go on for millions of steps.
-    if is_too_long(route) { break }
-    route = extended(route, corner)
-  }
-
-  extended(route, leg.bend)
+  extended(limit.extended_through(route, corners_of(leg.curve)), leg.bend)
 }
 
 // Rounding makes a straight stretch wobble by far less than a micrometer.

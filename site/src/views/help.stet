@@ -6,10 +6,10 @@ import ../game
 import ../keys
 import ../news { News }
 import ../rules/expedition { careful_risk }
+import ../rules/limit { max_bends, max_meters }
 import ../rules/plan { rover_count }
-import ../rules/sketch { max_bends, max_meters }
 
-const limit = "{max_bends} bends and {max_meters.with_commas()} m at most"
+const at_most = "{max_bends} bends and {max_meters.with_commas()} m at most"
 
 fn with_reach(words: Str, meters_beyond: Int) -> Text {
   if meters_beyond > 0 { "{words}. {meters_beyond} m is out of reach." } else { words }
@@ -20,14 +20,14 @@ fn bend_hint(bend: Int, bends: Int, stuck: Int, meters_beyond: Int) -> Text {
 }
 
 table news_hint(latest: News, meters_beyond: Int) -> Text {
-  :copied                 | _ => "Link copied"
-  :copied_without_line    | _ => "Link copied. It has no line, only the mission and the seed."
-  :arrived                | _ => with_reach("This line came from a link", meters_beyond)
-  :refused(:unreadable)   | _ => "The link's line couldn't be read. It may have been cut short."
-  :refused(:other_try)    | _ => "The link's line was drawn for another mission or seed."
-  :refused(:already_sent) | _ => "The link's line can't be used: you've already sent sol 1 here."
-  :refused(:too_long)     | _ => "The link's line is too long: {limit}."
-  :over_the_limit         | _ => "That would make the line too long: {limit}."
+  :copied                   | _ => "Link copied"
+  :copied_without_line      | _ => "Link copied. It has no line, only the mission and the seed."
+  :arrived                  | _ => with_reach("This line came from a link", meters_beyond)
+  :refused(:unreadable)     | _ => "The link's line couldn't be read. It may have been cut short."
+  :refused(:other_try)      | _ => "The link's line was drawn for another mission or seed."
+  :refused(:already_sent)   | _ => "The link's line can't be used: you've already sent sol 1 here."
+  :refused(:over_the_limit) | _ => "The link's line is too long: {at_most}."
+  :over_the_limit           | _ => "That would make the line too long: {at_most}."
 }
 
 fn wording() -> Text {
