@@ -145,7 +145,7 @@ test "once one tab has sent a plan, another shows it, and can't send a different
   first.click("Send to Mars")
   second.press_in(map, "right")
   press_all(second, "enter ctrl+enter")
-  expect text_of(second, "#leg") == "Your plan is on its way to Mars"
+  expect text_of(second, "#phase") == "Your plan is on its way to Mars"
   wait(12s)
   for tab in [first, second, first, second] {
     expect report(tab) == "Sol 1 · Yours was rover 272 | Parked for the night"
@@ -157,7 +157,7 @@ test "once one tab has sent a plan, another shows it, and can't send a different
   second.click("Plan sol 2")
   draw(first, [(842, 330)])
   first.click("Send to Mars")
-  expect text_of(second, "#leg") == "Your plan is on its way to Mars"
+  expect text_of(second, "#phase") == "Your plan is on its way to Mars"
 }
 
 test "two tabs take turns at a line, and neither undoes the other's stroke" {

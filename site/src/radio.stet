@@ -2,14 +2,15 @@
 import ./game
 import ./stroke
 
-pub table Leg | title: Str {
-  outbound    | "Your plan is on its way to Mars"
-  driving     | "The rover is driving"
-  inbound     | "Its track is on the way back"
+// The parts of the wait.
+pub table Phase | title: Str {
+  outbound      | "Your plan is on its way to Mars"
+  driving       | "The rover is driving"
+  inbound       | "Its track is on the way back"
 }
 
-const seconds_per_leg = 2.2
-const delay_seconds = seconds_per_leg * F64(Leg.all.size)
+const seconds_per_phase = 2.2
+const delay_seconds = seconds_per_phase * F64(Phase.all.size)
 const replay_steps_per_second = 45.0
 const closing_pause_seconds = 0.4
 
@@ -24,16 +25,16 @@ var seconds_since_sent = 0.0
 pub live is_busy = game.trip.stage == :sent
 
 // Which part of the wait this is, and how much of that has passed.
-pub live leg = if @is_busy {
-  Leg.all.get((@seconds_since_sent / seconds_per_leg).floor().to_int_clamped(0, 99))
+pub live phase = if @is_busy {
+  Phase.all.get((@seconds_since_sent / seconds_per_phase).floor().to_int_clamped(0, 99))
 } else {
   none
 }
 
-pub live leg_progress = (@seconds_since_sent / seconds_per_leg).floor_mod(1.0)
+pub live phase_progress = (@seconds_since_sent / seconds_per_phase).floor_mod(1.0)
 
 // How many steps of the real track have arrived.
-pub live steps_received: F64? = if game.is_drawing or @leg is not none {
+pub live steps_received: F64? = if game.is_drawing or @phase is not none {
   none
 } else if not @is_busy {
   F64(@moving_steps)
@@ -49,7 +50,7 @@ pub fn send() {
 
 // The first skip ends the wait, and the second ends the replay.
 pub fn skip_ahead() {
-  @seconds_since_sent = if @leg is none { @total_seconds } else { delay_seconds }
+  @seconds_since_sent = if @phase is none { @total_seconds } else { delay_seconds }
 }
 
 task listen {

@@ -6,14 +6,14 @@ import ./rules/helpers { after_clicks }
 
 with test_tabs
 
-test "the news comes only after the wait and the drive" {
+test "the report comes only after the wait and the drive" {
   tab = open_game()
   expect tab.is_disabled("Send to Mars")
   draw(tab, [(660, 190), (843, 332)])
   tab.double_click("Send to Mars")
-  for leg in Leg.all {
+  for phase in Phase.all {
     wait(1s)
-    expect text_of(tab, "#leg") == leg.title and tab.count(css("i.real")) == 0
+    expect text_of(tab, "#phase") == phase.title and tab.count(css("i.real")) == 0
     wait(1.25s)
   }
 
@@ -108,7 +108,7 @@ test "each part of the wait has its remark, and there's no going back until the 
     "Its track is on the way back | Whatever happened has already happened.",
   ] {
     wait(1s)
-    expect text_of(tab, "#leg, .remark") == words
+    expect text_of(tab, "#phase, .remark") == words
     expect text_of(tab, ".next-step button") == "No going back now"
     wait(1.25s)
   }

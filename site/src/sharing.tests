@@ -29,7 +29,7 @@ fn copy_from(tab: BrowserTab) -> Text {
 fn game_state(tab: BrowserTab) -> (Text, Text, List<Text?>, List<Bool>) {
   (
     tab.address(),
-    text_of(tab, "nav, .orders, .console, #leg"),
+    text_of(tab, "nav, .orders, .console, #phase"),
     tab.stored_keys(:local).map(key => tab.stored(:local, key)),
     [tab.is_enabled("Undo"), tab.is_enabled("Redo"), is_adjusting(tab)],
   )

@@ -1,8 +1,8 @@
 // The wait for the speed of light.
 import ../game
-import ../radio { Leg }
+import ../radio { Phase }
 
-table remarks(leg: Leg) -> List<Text> {
+table remarks(phase: Phase) -> List<Text> {
   :outbound => [
     "Someone has put the kettle on.",
     "You have just thought of a better route.",
@@ -30,15 +30,15 @@ table remarks(leg: Leg) -> List<Text> {
 }
 
 // How far the signal is along its way from Earth to Mars.
-table distance(leg: Leg, progress: F64) -> F64 {
+table distance(phase: Phase, progress: F64) -> F64 {
   :outbound | _ => progress
   :driving  | _ => 1.0
   :inbound  | _ => 1.0 - progress
 }
 
 // A signal's twenty minutes are counted down, and the drive is timed by the clock on Mars.
-fn clock(leg: Leg, progress: F64) -> Text {
-  if leg == :driving { return "{sixtieths(9.0 + 7.0 * progress)} on Mars" }
+fn clock(phase: Phase, progress: F64) -> Text {
+  if phase == :driving { return "{sixtieths(9.0 + 7.0 * progress)} on Mars" }
   "{sixtieths(20.0 * (1.0 - progress))} to go"
 }
 
@@ -51,12 +51,12 @@ expect clock(:outbound, 0.0) == "20:00 to go" and clock(:inbound, 0.875) == "02:
 expect clock(:driving, 0.5) == "12:30 on Mars"
 
 pub view Delay() {
-  if radio.leg is some(leg) {
-    choices = remarks(leg)
+  if radio.phase is some(phase) {
+    choices = remarks(phase)
     <div class="delay">
-      <h3 id="leg">{leg.title}</h3>
-      <Planets distance={distance(leg, radio.leg_progress)}/>
-      <p class="clock" aria-hidden="true">{clock(leg, radio.leg_progress)}</p>
+      <h3 id="phase">{phase.title}</h3>
+      <Planets distance={distance(phase, radio.phase_progress)}/>
+      <p class="clock" aria-hidden="true">{clock(phase, radio.phase_progress)}</p>
       <p class="remark" role="status">{choices[(game.trip.sol + game.trip.seed) % choices.size]}</p>
     </div>
   }

@@ -41,7 +41,7 @@ test "a worse try doesn't take stars away" {
   expect tab.is_visible("Stuck for good") and tab.count(css("nav .earned")) == 3
 }
 
-test "leaving a mission during the wait asks first, and its news never arrives" {
+test "leaving a mission during the wait asks first, and its report never arrives" {
   tab = open_game()
   draw(tab, [(660, 190), (843, 332)])
   tab.click("Send to Mars")

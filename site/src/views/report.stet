@@ -1,4 +1,4 @@
-// The news from Mars, and the one button that moves the game on.
+// The report from Mars, and the one button that moves the game on.
 import browser
 import icons { Icon }
 import ../game
@@ -15,7 +15,7 @@ table headline(ending: Ending?, fate: Fate) -> Str {
   _                  | :parked     => "Parked for the night"
 }
 
-fn news(drive: Drive) -> Text {
+fn account_of(drive: Drive) -> Text {
   match drive.fate {
     :sampled(site) => game.trip.mission.sites[site].finding
     :parked => "It's safe and very pleased with itself, but there's nothing here to sample."
@@ -41,7 +41,7 @@ pub view Report(drive: Drive) {
       aria-label="The rover's photograph, looking back along its track"
       on.mount={await postcard.keep_painted(element, game.trip.plan.terrain, drive.track)}
     ></canvas>
-    <p>{news(drive)}</p>
+    <p>{account_of(drive)}</p>
     if game.trip.ending() == :complete { <Stars/> }
   </section>
 }
@@ -68,7 +68,7 @@ pub view NextStep() {
         </button>
       }
       :sent => <button disabled>
-        if radio.leg is none { "Receiving…" } else { "No going back now" }
+        if radio.phase is none { "Receiving…" } else { "No going back now" }
       </button>
       :received => <AfterReport/>
     }
