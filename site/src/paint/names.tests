@@ -1,4 +1,5 @@
 import ../rules/missions { MissionId }
+import ./patch { gap }
 
 // Fonts differ, so this tries narrow letters and wide ones.
 pub fn widths_of(mission: Mission, letter_width: F64) -> List<F64> {
@@ -29,9 +30,4 @@ test "at any size, every name is shown whole, beside its place, and clear of the
       for other in names[..index] { expect gap(name, other) >= 0.0 }
     }
   }
-}
-
-// This is negative if they overlap.
-pub fn gap(a: Patch, b: Patch) -> F64 {
-  max(max(a.left - b.right, b.left - a.right), max(a.top - b.bottom, b.top - a.bottom))
 }

@@ -6,7 +6,8 @@ import ../rules/mission { Mission, Site }
 import ../rules/terrain { Ground, Landmark }
 import ../rules/vector { Vector }
 import ./colors
-import ./names { Patch, place_names }
+import ./names { place_names }
+import ./patch { Patch }
 import ./sheet { Sheet }
 import ./sprites
 

@@ -10,7 +10,7 @@ import ../rules/plan { Plan }
 import ../rules/vector { Vector }
 import ./counts { paint_counts }
 import ./ground { paint_ground, shaded_relief }
-import ./names { Patch }
+import ./patch { Patch }
 import ./places
 import ./preview
 import ./sheet { Sheet, put_pixels }

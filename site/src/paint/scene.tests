@@ -7,7 +7,7 @@ import ../rules/expedition { Expedition }
 import ../rules/grid { Point }
 import ../rules/helpers { after_clicks }
 import ../rules/rover { Rover }
-import ./tags { place_tags }
+import ./counts { place_counts }
 
 with test_tabs
 
@@ -177,9 +177,9 @@ test "each leg that traps rovers shows its count in red, until the plan is sent"
 
   // No name is near these two, so their spots don't depend on the browser's font.
   box = tab.bounding_box(map)
-  tags = place_tags(trip, [], Viewport { width: box.width, height: box.height })
-  expect tags.map(tag => shows_a_count(tab, tag.patch)) == [true, true]
+  counts = place_counts(trip, [], Viewport { width: box.width, height: box.height })
+  expect counts.map(count => shows_a_count(tab, count.patch)) == [true, true]
   tab.click("Send to Mars")
   wait(500ms)
-  expect tags.map(tag => shows_a_count(tab, tag.patch)) == [false, false]
+  expect counts.map(count => shows_a_count(tab, count.patch)) == [false, false]
 }
