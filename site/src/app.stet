@@ -8,7 +8,8 @@ import ./sharing
 import ./views/briefing { Briefing, Legend }
 import ./views/delay { Delay }
 import ./views/forecast { Battery, Forecast }
-import ./views/help { Help, Hint }
+import ./views/help { Help }
+import ./views/hint { Hint }
 import ./views/map { MapCanvas, Tools }
 import ./views/mission_bar { MissionBar }
 import ./views/report { Goals, NextStep, Report }

@@ -1,7 +1,3 @@
-.hints { display: grid; align-items: center; color: #ffb454; font-weight: 600; line-height: 1.2; text-align: center }
-.hints p { grid-area: 1 / 1; user-select: none }
-.hints .room { visibility: hidden }
-
 .help { display: grid; gap: 0.75rem }
 .help h2 { outline: none }
 .help p, .help li { margin: 0; color: var(--soft); line-height: 1.5 }
@@ -13,6 +9,3 @@ ul { margin: 0; padding: 0; list-style: none }
 .gathers { color: var(--corrected) }
 .lines-up { color: var(--at-cliff) }
 .ring { color: var(--target) }
-
-@media (max-width: 56rem), (max-height: 30rem) { .hints { font-size: 0.78rem } }
-@media (max-width: 34rem) { .hints { line-height: 1.08 } }
