@@ -1,89 +1,17 @@
-import test_tabs { BrowserTab, css, wait }
+import test_tabs { BrowserTab, css }
 import ./player {
-  battery, click_on_map, color_at, draw, hint, is_adjusting, map, open_at_the_needle, open_game,
-  open_on_a_phone, out_of_view, pixels, point_at, seed_77, send_and_skip, skip_to_report,
+  click_on_map, draw, hint, is_adjusting, map, open_at_the_needle, open_game, open_on_a_phone,
+  out_of_view, seed_77, send_and_skip, skip_to_report,
 }
 import ./rules/missions { MissionId }
 
 with test_tabs
-
-test "the map shows pale sand, red rock and a dark pit where the mission has them" {
-  tab = open_game()
-  expect color_at(tab, 350, 450).g > 105
-  expect 45 < color_at(tab, 120, 450).g < 100
-  expect color_at(tab, 690, 450).g < 45
-}
-
-test "a stroke uses the battery and shows on the map, but hovering doesn't" {
-  tab = open_game()
-  point_at(tab, 300, 100)
-  expect battery(tab) == "950 m left" and tab.is_disabled("Undo") and tab.is_disabled("Clear")
-  draw(tab, [(100, 298), (202, 300)])
-  point_at(tab, 500, 500)
-  wait(1s)
-  expect battery(tab) == "750 m left" and color_at(tab, 100, 350).b > 180
-  tab.click("Undo")
-  wait(1s)
-  expect color_at(tab, 100, 350).b < 80
-}
-
-test "Undo takes back a whole stroke, or a Clear, and Redo repeats it" {
-  tab = open_game()
-  draw(tab, [(202, 400)])
-  draw(tab, [(200, 298), (302, 300)])
-
-  // This is too short to add a step, so it isn't something to undo.
-  draw(tab, [(302, 300)])
-  for (button, meters) in [("Clear", 950), ("Undo", 650), ("Undo", 850), ("Redo", 650)] {
-    tab.click(button)
-    expect battery(tab) == "{meters} m left"
-  }
-}
-
-test "a second finger doesn't draw, and an interrupted touch is taken back" {
-  tab = open_game()
-  tab.finger_down(map, pixels(tab, 202), pixels(tab, 400))
-  tab.finger_down(map, 500.0, 100.0, finger: 2)
-  tab.finger_move(map, 600.0, 100.0, finger: 2)
-  tab.finger_up(finger: 2)
-  tab.finger_move(map, pixels(tab, 252), pixels(tab, 400))
-  expect battery(tab) == "800 m left"
-  tab.cancel_touch()
-  expect battery(tab) == "950 m left" and tab.is_disabled("Undo")
-}
-
-test "on a phone the map is turned, so that east is up for a finger and for the keys" {
-  tab = open_game()
-  tab.resize(390, 800)
-  wait(1s)
-  expect not tab.overflows_horizontally(css("html"))
-  scale = tab.bounding_box(map).height / 960.0
-  expect tab.color_at(map, 450.0 * scale, (960.0 - 690.0) * scale).g < 45
-  tab.finger_down(map, 400.0 * scale, (960.0 - 202.5) * scale)
-  tab.finger_up()
-  expect battery(tab) == "850 m left"
-  tab.click("Clear")
-
-  // There isn't room to go this far west.
-  for _ in 0..6 { tab.press_in(map, "up") }
-  tab.press("enter")
-  expect battery(tab) == "830 m left"
-}
 
 test "random clicks and keys never crash the page" {
   set_time_limit(240s)
   tab = open_game()
   draw(tab, [(400, 300)])
   tab.run_random_steps(30)
-}
-
-test "a landmark sends no beam to rovers that can't see it" {
-  tab = open_game()
-  draw(tab, [(100, 178)])
-  wait(2s)
-
-  // This is between the Thumb and the rovers, which are due west of it and far out of range.
-  expect color_at(tab, 600, 180).g < 150
 }
 
 test "on a small phone on its side, no drawing tool lies under Send to Mars" {

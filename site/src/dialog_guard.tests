@@ -1,5 +1,5 @@
-import test_tabs { BoundingBox, BrowserTab, css, wait }
-import ./player { battery, draw, map, open_game, point_at }
+import test_tabs { BoundingBox, BrowserTab, css, role, wait }
+import ./player { battery, draw, map, open_game, point_at, seed_77 }
 
 with test_tabs
 
@@ -79,4 +79,15 @@ test "two quick clicks on the map both draw" {
   point_at(tab, 302, 400)
   tab.double_click(map)
   expect battery(tab) == "750 m left"
+}
+
+test "a double click on Got it only closes the instructions" {
+  tab = open_game(address: seed_77)
+
+  // In the larger window, the button lies over the map.
+  (width, height) = each((1280, 800), (1600, 1000))
+  tab.resize(width, height)
+  tab.click("How to play")
+  tab.double_click("Got it")
+  expect tab.count(role(:dialog)) == 0 and battery(tab) == "950 m left" and tab.is_disabled("Undo")
 }

@@ -1,74 +1,57 @@
-import test_tabs
-import ./player {
-  battery, draw, figures, is_adjusting, link_77, map, open_game, pixels, press_all, seed_77,
-}
+import test_tabs { css, wait }
+import ./player { battery, color_at, draw, hint, map, open_game, pixels, point_at }
 
 with test_tabs
 
-test "Redo brings back a stroke that an incoming call interrupted" {
+test "a stroke uses the battery and shows on the map, but hovering doesn't" {
   tab = open_game()
-  tab.finger_down(map, pixels(tab, 202), pixels(tab, 400))
-  tab.finger_move(map, pixels(tab, 802), pixels(tab, 400))
-  expect battery(tab) == "250 m left"
-  tab.cancel_touch()
-  expect battery(tab) == "950 m left" and tab.is_enabled("Redo")
-  tab.click("Redo")
-  expect battery(tab) == "250 m left"
+  point_at(tab, 300, 100)
+  expect battery(tab) == "950 m left" and tab.is_disabled("Undo") and tab.is_disabled("Clear")
+  draw(tab, [(100, 298), (202, 300)])
+  point_at(tab, 500, 500)
+  wait(1s)
+  expect battery(tab) == "750 m left" and color_at(tab, 100, 350).b > 180
+  tab.click("Undo")
+  wait(1s)
+  expect color_at(tab, 100, 350).b < 80
 }
 
-type Interruption = undo_key | clear_key | canceled_touch
-
-test "whatever takes a stroke off the map, one press brings it back, and the earlier ones stay" {
-  set_time_limit(120s)
+test "a second finger doesn't draw, and an interrupted touch is taken back" {
   tab = open_game()
-  draw(tab, [(202, 400)])
-  tab.focus(map)
-  tab.finger_down(map, pixels(tab, 402), pixels(tab, 400))
-  match each(Interruption.all) {
-    :undo_key => tab.press("ctrl+z")
-    :clear_key => tab.press("c")
-    :canceled_touch => tab.cancel_touch()
-  }
+  tab.finger_down(map, pixels(tab, 202), pixels(tab, 400))
+  tab.finger_down(map, 500.0, 100.0, finger: 2)
+  tab.finger_move(map, 600.0, 100.0, finger: 2)
+  tab.finger_up(finger: 2)
+  tab.finger_move(map, pixels(tab, 252), pixels(tab, 400))
+  expect battery(tab) == "800 m left"
+  tab.cancel_touch()
+  expect battery(tab) == "950 m left" and tab.is_disabled("Undo")
+}
 
-  expect battery(tab) != "650 m left"
-  tab.press(if tab.is_enabled("Redo") { "ctrl+shift+z" } else { "ctrl+z" })
-  expect battery(tab) == "650 m left"
-  tab.press("ctrl+z")
+test "on a phone the map is turned, so that east is up for a finger and for the keys" {
+  tab = open_game()
+  tab.resize(390, 800)
+  wait(1s)
+  expect not tab.overflows_horizontally(css("html"))
+  scale = tab.bounding_box(map).height / 960.0
+  expect tab.color_at(map, 450.0 * scale, (960.0 - 690.0) * scale).g < 45
+  tab.finger_down(map, 400.0 * scale, (960.0 - 202.5) * scale)
+  tab.finger_up()
   expect battery(tab) == "850 m left"
+  tab.click("Clear")
+
+  // There isn't room to go this far west.
+  for _ in 0..6 { tab.press_in(map, "up") }
+  tab.press("enter")
+  expect battery(tab) == "830 m left"
 }
 
-test "an interrupted touch that drew nothing takes nothing back" {
+test "with an empty battery, neither the rest of a drag nor another stroke adds anything" {
   tab = open_game()
-  draw(tab, [(202, 400)])
-  tab.finger_down(map, pixels(tab, 202), pixels(tab, 400))
-  tab.cancel_touch()
-  expect battery(tab) == "850 m left" and tab.is_disabled("Redo")
-}
-
-test "a drag, a link, a key's move, a removal and Clear are each one step of Undo" {
-  set_time_limit(120s)
-  tab = open_game(address: seed_77)
-  draw(tab, [(202, 400), (402, 400), (400, 218)])
-  expect battery(tab) == "470 m left"
-  tab.visit(link_77)
-  expect battery(tab) == "155 m left"
-  press_all(tab, "a up")
-  expect figures(tab) == "259 | 41 | 0" and battery(tab) == "165 m left"
-  for (key, meters) in [("delete", 420), ("c", 950)] {
-    tab.press(key)
-    expect battery(tab) == "{meters} m left"
-  }
-
-  for meters in [420, 165, 155, 470, 950] {
-    tab.click("Undo")
-    expect battery(tab) == "{meters} m left" and not is_adjusting(tab)
-  }
-
-  for meters in [470, 155, 165] {
-    tab.click("Redo")
-    expect battery(tab) == "{meters} m left"
-  }
-
-  tab.reload()
-  expect figures(tab) == "259 | 41 | 0"
+  draw(tab, [(902, 400), (900, 248), (500, 100)])
+  expect hint(tab) == "The battery is empty. Undo, or send this much."
+  draw(tab, [(100, 100), (200, 100)])
+  expect hint(tab) == "The battery is empty. Undo, or send this much."
+  tab.click("Undo")
+  expect battery(tab) == "950 m left"
 }

@@ -1,7 +1,7 @@
 import test_tabs { BrowserTab, TestColor, css, wait }
 import ../player {
   click_on_map, color_at, draw, figures, map, open_game, open_with_clicks, pixels, seed_1,
-  send_and_skip,
+  send_and_skip, text_of,
 }
 import ../rules/expedition { Expedition }
 import ../rules/grid { Point }
@@ -10,6 +10,13 @@ import ../rules/rover { Rover }
 import ./counts { place_counts }
 
 with test_tabs
+
+test "the map shows pale sand, red rock and a dark pit where the mission has them" {
+  tab = open_game()
+  expect color_at(tab, 350, 450).g > 105
+  expect 45 < color_at(tab, 120, 450).g < 100
+  expect color_at(tab, 690, 450).g < 45
+}
 
 // A line due east, across the first mission's sand, as the rules work it out.
 fn sent_east() -> Expedition {
@@ -182,4 +189,40 @@ test "each leg that traps rovers shows its count in red, until the plan is sent"
   tab.click("Send to Mars")
   wait(500ms)
   expect counts.map(count => shows_a_count(tab, count.patch)) == [false, false]
+}
+
+test "a landmark sends no beam to rovers that can't see it" {
+  tab = open_game()
+  draw(tab, [(100, 178)])
+  wait(2s)
+
+  // This is between the Thumb and the rovers, which are due west of it and far out of range.
+  expect color_at(tab, 600, 180).g < 150
+}
+
+test "the track that's shown is the previewed track of the rover that the report names" {
+  trip = sent_east()
+  real = trip.downlink()?.rover else panic("nothing was sent")
+
+  tab = open_game()
+  draw(tab, [(552, 400)])
+  send_and_skip(tab)
+  expect text_of(tab, "#report h3") == "Sol 1 · Yours was rover {real + 1}"
+  expect tab.count(css("i.real:nth-child({real + 1})")) == 1
+  for step in [30, 60, 80] {
+    place = trip.plan.frames[step].cloud[real].position
+    color = color_at(tab, (place.x + 50) / 100, (place.y + 50) / 100)
+    expect color.r > 220 and color.b < 90
+  }
+}
+
+test "a stuck rover is ringed in red, where it sank" {
+  var trip = after_clicks(:first_tracks, 1, [(100, 442), (802, 440)])
+  trip.send()
+  end = trip.downlink()?.track.last()?.position else panic("nothing was sent")
+
+  tab = open_game()
+  draw(tab, [(100, 442), (802, 440)])
+  send_and_skip(tab)
+  expect [22, 23, 24].any(east => color_at(tab, end.x / 100 + east, end.y / 100).r > 200)
 }

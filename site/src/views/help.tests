@@ -1,5 +1,5 @@
 import test_tabs { role }
-import ../player { battery, draw, open_game, press_all, seed_77, text_of }
+import ../player { battery, draw, open_game, press_all, text_of }
 
 with test_tabs
 
@@ -10,17 +10,6 @@ test "keys don't change the plan behind the instructions" {
   expect tab.count(role(:dialog)) == 1
   press_all(tab, "c escape")
   expect tab.count(role(:dialog)) == 0 and battery(tab) == "850 m left"
-}
-
-test "a double click on Got it only closes the instructions" {
-  tab = open_game(address: seed_77)
-
-  // In the larger window, the button lies over the map.
-  (width, height) = each((1280, 800), (1600, 1000))
-  tab.resize(width, height)
-  tab.click("How to play")
-  tab.double_click("Got it")
-  expect tab.count(role(:dialog)) == 0 and battery(tab) == "950 m left" and tab.is_disabled("Undo")
 }
 
 test "the instructions say what green and violet mean" {

@@ -1,5 +1,5 @@
 import test_tabs { BoundingBox, BrowserTab, css }
-import ../player { battery, draw, hint, map, open_game, pixels, seed_77 }
+import ../player { draw, hint, map, open_game, pixels, seed_77 }
 
 with test_tabs
 
@@ -19,16 +19,6 @@ test "the hint says how much of the line is out of reach, until it's sent" {
   expect hint(tab) == "The battery is empty. 65 m is out of reach."
   tab.click("Send to Mars")
   expect hint(tab) == ""
-}
-
-test "with an empty battery, neither the rest of a drag nor another stroke adds anything" {
-  tab = open_game()
-  draw(tab, [(902, 400), (900, 248), (500, 100)])
-  expect hint(tab) == "The battery is empty. Undo, or send this much."
-  draw(tab, [(100, 100), (200, 100)])
-  expect hint(tab) == "The battery is empty. Undo, or send this much."
-  tab.click("Undo")
-  expect battery(tab) == "950 m left"
 }
 
 test "on a phone on its side, the hint is clear of the Labyrinth's rover" {
