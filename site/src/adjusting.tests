@@ -1,9 +1,10 @@
 import test_tabs { BrowserTab, css, role, wait }
 import ./player {
   battery, click_on_map, color_at, draw, figures, has_handle, hint, is_adjusting, kept_logbook, map,
-  open_at_the_needle, open_game, open_two_tabs, open_with_clicks, pixels, point_at, report, seed_77,
-  send_and_skip, skip_to_report, times_asked,
+  open_at_the_needle, open_game, open_two_tabs, open_with_clicks, open_with_legs, pixels, point_at,
+  report, seed_77, send_and_skip, skip_to_report, times_asked, too_long_move_hint,
 }
+import ./rules/helpers { long_legs }
 
 with test_tabs
 
@@ -211,4 +212,26 @@ test "the only bend can be dragged onto the rover, and out again" {
     and tab.is_enabled("Clear")
   draw(tab, [(101, 400), (48, 400)])
   expect battery(tab) == "900 m left"
+}
+
+test "a drag that would go over 10,000 m leaves the line where it last fitted" {
+  set_time_limit(120s)
+  tab = open_with_legs(long_legs(9))
+  expect figures(tab) == "0 | 266 | 34" and hint(tab).ends_with(" 8720 m is out of reach.")
+  tab.click("Adjust")
+  point_at(tab, 480, 300)
+  tab.pointer_down()
+  has_fitted = each(false, true)
+  if has_fitted { point_at(tab, 500, 200) }
+  point_at(tab, 950, 10)
+  tab.pointer_up()
+  expect hint(tab) == too_long_move_hint and figures(tab) == "0 | 266 | 34"
+  if has_fitted {
+    expect kept_logbook(tab).legs.any(leg => leg.bend.distance_to(Vector(500.0, 200.0)) < 1.0)
+    tab.click("Undo")
+  }
+
+  expect kept_logbook(tab).legs == long_legs(9)
+  tab.click("Undo")
+  expect battery(tab) == "950 m left"
 }

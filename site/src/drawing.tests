@@ -1,5 +1,9 @@
 import test_tabs { css, wait }
-import ./player { battery, color_at, draw, hint, map, open_game, pixels, point_at }
+import ./player {
+  battery, color_at, draw, hint, kept_logbook, map, open_game, open_with_legs, pixels, point_at,
+  too_long_move_hint,
+}
+import ./rules/sketch { Leg }
 
 with test_tabs
 
@@ -54,4 +58,21 @@ test "with an empty battery, neither the rest of a drag nor another stroke adds 
   expect hint(tab) == "The battery is empty. Undo, or send this much."
   tab.click("Undo")
   expect battery(tab) == "950 m left"
+}
+
+test "with battery to spare, no click, drag or key draws a 501st bend" {
+  set_time_limit(120s)
+  legs = List.filled(500, Leg { bend: Vector(200.0, 400.0) })
+  tab = open_with_legs(legs)
+  match each("click", "drag", "key") {
+    "click" => draw(tab, [(302, 400)])
+    "drag" => draw(tab, [(201, 400), (302, 400)])
+    else => for key in ["right", "enter"] { tab.press_in(map, key) }
+  }
+
+  expect hint(tab) == too_long_move_hint
+    and battery(tab) == "850 m left"
+    and kept_logbook(tab).legs == legs
+  tab.click("Undo")
+  expect battery(tab) == "950 m left" and hint(tab).starts_with("Drag or click")
 }

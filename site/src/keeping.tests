@@ -1,9 +1,14 @@
+import json
 import test_tabs { BrowserTab, css, wait }
 import ./player {
-  Milestone, battery, click_on_map, color_at, draw, figures, game_at, kept_text, key_1, key_77, map,
-  open_game, open_two_tabs, open_with_clicks, press_all, report, seed_1, seed_77, send_and_skip,
-  skip_to_report, text_of, times_asked,
+  Milestone, battery, blank_tab, click_on_map, color_at, draw, figures, game_at, kept_text, key_1,
+  key_77, map, open_game, open_two_tabs, open_with_clicks, press_all, report, seed_1, seed_77,
+  send_and_skip, skip_to_report, text_of, times_asked,
 }
+import ./rules/helpers { long_legs }
+import ./rules/logbook { Logbook }
+import ./rules/route { Route, extended }
+import ./rules/vector { Vector }
 
 with test_tabs
 
@@ -224,4 +229,33 @@ test "a tab whose try has been forgotten asks before leaving, until a move keeps
   tab.reload()
   expect times_asked(tab) == Int(not has_moved)
   expect text_of(tab, "#sol") == "Sol {1 + Int(has_moved)} of 2"
+}
+
+test "a try that was kept with a line that's over the limit starts over, and costs no stars" {
+  set_time_limit(120s)
+  driven =
+    extended(extended(Route([Vector(100.0, 400.0)]), Vector(950.0, 590.0)), Vector(10.0, 10.0))
+  logbook = Logbook {
+    earlier_lines: [],
+    line: driven.waypoints[..191],
+    legs: long_legs(10_000),
+    stage: :drawing,
+  }
+
+  tab = blank_tab()
+  tab.store(:local, key_77, json.encode(KeptTry {
+    id: "old",
+    turn: 1,
+    is_under_way: true,
+    logbook,
+  }))
+
+  tab.store(:local, "progress", `{"stars_by_mission":{"needle":2}}`)
+  tab.visit("/")
+  expect tab.is_visible("Mission 2, Eye of the Needle: 2 stars") and tab.address() != seed_77
+  tab.visit(seed_77)
+  expect text_of(tab, "#sol") == "Sol 1 of 2" and battery(tab) == "950 m left"
+  draw(tab, [(202, 400)])
+  tab.reload()
+  expect battery(tab) == "850 m left"
 }

@@ -1,7 +1,9 @@
 // What a player does and reads, for the page's tests. Places are in the map's meters.
 import json
 import test_tabs { BrowserTab, TestColor, css, open_blank_tab, wait }
+import ./rules/link { made_up }
 import ./rules/logbook { Logbook }
+import ./rules/sketch { Leg }
 import ./shelf { KeptTry }
 
 pub const map = css("#map")
@@ -16,6 +18,9 @@ pub const key_77 = "try/first_tracks/77"
 pub const link_77 = seed_77
   + "#line=gu2Ch6tYQoOEEEEv6ezAzVGiAjgoLJ-Ci634suIAAAAAAMCCQOIAAAAAAIBrQGCCi634suIAAAAAAFCKQOIAAAAAAKB0"
   + "QGAYTRtSOA2Z"
+
+pub const too_long_link_hint = "The link's line is too long: 500 bends and 10,000 m at most."
+pub const too_long_move_hint = "That would make the line too long: 500 bends and 10,000 m at most."
 
 // A tab with no page yet. Tabs share their storage unless they name different browsers.
 pub fn blank_tab(browser: Str = "mine") -> BrowserTab {
@@ -41,6 +46,10 @@ pub fn open_with_clicks(places: [(Int, Int)], address: Str = seed_77) -> Browser
   click_on_map(tab, places)
   tab
 }
+
+pub fn link_to(legs: [Leg]) -> Text { "{seed_77}#line={made_up(legs)}" }
+
+pub fn open_with_legs(legs: [Leg]) -> BrowserTab { open_game(address: link_to(legs)) }
 
 pub fn open_on_a_phone(address: Str, width: Int, height: Int) -> BrowserTab {
   tab = blank_tab()

@@ -2,9 +2,10 @@ import test_tabs { BrowserTab, css, role, wait }
 import ./player {
   Milestone, battery, click_on_map, color_at, draw, figures, game_at, hint, is_adjusting,
   kept_logbook, key_77, link_77, map, open_as_friend, open_at_the_needle, open_game,
-  open_with_clicks, out_of_view, point_at, press_all, report, seed_1, seed_77, send_and_skip,
-  text_of, times_asked,
+  open_with_clicks, open_with_legs, out_of_view, point_at, press_all, report, seed_1, seed_77,
+  send_and_skip, text_of, times_asked, too_long_link_hint, too_long_move_hint,
 }
+import ./rules/helpers { long_legs, short_legs }
 
 with test_tabs
 
@@ -295,4 +296,27 @@ test "a link that an earlier version wrote opens, and is copied again to the let
   tab = open_game(address: link_77)
   expect figures(tab) == "281 | 18 | 1" and battery(tab) == "155 m left"
   expect copy_from(tab) == link_77
+}
+
+test "a link's line that's over the limit changes nothing, and the hint says that it's too long" {
+  set_time_limit(120s)
+  tab = open_with_legs(each(long_legs(10), long_legs(10_000), short_legs(501)))
+  expect hint(tab) == too_long_link_hint
+    and battery(tab) == "950 m left"
+    and tab.address() == seed_77
+  expect tab.is_disabled("Undo") and tab.stored_keys(:local) == []
+}
+
+test "a line of 500 bends takes no more, and arrives whole by its link" {
+  set_time_limit(120s)
+  tab = open_with_legs(short_legs(500))
+  expect figures(tab) == "0 | 300 | 0" and hint(tab).ends_with(" 6635 m is out of reach.")
+  tab.click("Adjust")
+  tab.press("enter")
+  expect hint(tab) == too_long_move_hint and kept_logbook(tab).legs == short_legs(500)
+  tab.click("Undo")
+  expect battery(tab) == "950 m left"
+  tab.click("Redo")
+  friend = open_as_friend(copy_from(tab))
+  expect kept_logbook(friend).legs == short_legs(500)
 }

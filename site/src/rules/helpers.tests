@@ -22,6 +22,16 @@ pub fn to_and_fro(count: Int, first: Vector, second: Vector) -> List<Leg> {
   List.filled_by(count, index => Leg { bend: if index % 2 == 0 { first } else { second } })
 }
 
+// Ten of these are over 10,000 m.
+pub fn long_legs(count: Int) -> List<Leg> {
+  to_and_fro(count, Vector(950.0, 590.0), Vector(10.0, 10.0))
+}
+
+// Even 500 of these are under 10,000 m.
+pub fn short_legs(count: Int) -> List<Leg> {
+  to_and_fro(count, Vector(200.0, 400.0), Vector(215.0, 400.0))
+}
+
 pub fn click(edit trip: Expedition, places: [(Int, Int)]) {
   for (x, y) in places { trip.draw(trip.sketch.clicked(Vector(F64(x), F64(y)))) }
 }

@@ -1,14 +1,11 @@
-import ./helpers { to_and_fro }
-import ./limit { OverTheLimit }
-
 // Some places are off the map, as a drag can be.
 type Meters = Int where -50 <= it <= 1000
 type Stroke = List<(Meters, Meters)> where 1 <= it.size <= 5
 type Strokes = List<Stroke> where it.size <= 4
 
-const start = Vector(100.0, 400.0)
+pub const start = Vector(100.0, 400.0)
 
-fn place(x: Int, y: Int) -> Vector { Vector(F64(x), F64(y)) }
+pub fn place(x: Int, y: Int) -> Vector { Vector(F64(x), F64(y)) }
 
 // Presses at the first place, and drags through the rest. As on the page, a move that's refused
 // changes nothing.
@@ -176,36 +173,4 @@ test "a leg that's too short for a step keeps its bend, and a press finds the le
   sketch = drawn([[(200, 400)], [(200, 300)], [(300, 400)]]).with_bend_moved(1, place(202, 400))
   expect sketch.joints == [0, 20, 20, 40] and sketch.halfway_along(1) == place(200, 400)
   expect sketch.leg_near(place(202, 405), 20.0) == 2
-}
-
-test "a line can be 10,000 m long, and no way of drawing or adjusting adds a step to that" {
-  // Each leg is 100 m long.
-  full = Sketch.along(start, to_and_fro(100, place(202, 400), place(98, 400)))
-  expect full.route.waypoints.size == 2001 and full.clicked(place(97, 400)) == full
-  expect full.clicked(place(93, 400)) fails OverTheLimit {}
-  expect full.dragged(100, place(93, 400)) fails OverTheLimit {}
-  expect full.with_bend_moved(99, place(93, 400)) fails OverTheLimit {}
-  expect full.with_bend_added(0, place(93, 400)) fails OverTheLimit {}
-  expect full.with_bend_moved(99, place(96, 400)).route == full.route
-}
-
-test "a line can have 500 bends, and a click that adds no step is no 501st" {
-  full = Sketch.along(start, List.filled(500, Leg { bend: place(202, 400) }))
-  expect full.clicked(place(203, 400)) == full and full.dragged(500, place(203, 400)) == full
-  expect full.clicked(place(302, 400)) fails OverTheLimit {}
-  expect full.dragged(500, place(302, 400)) fails OverTheLimit {}
-  expect full.with_bend_added(0, place(150, 400)) fails OverTheLimit {}
-  expect full.with_bend_removed(0).clicked(place(302, 400)).legs.size == 500
-}
-
-fn with_curve(count: Int, width: Int) -> Sketch {
-  curve = List.filled_by(count, index => place(100 + width * (index % 2), 400))
-  Sketch.along(start, [Leg { bend: start, curve }])
-}
-
-test "a forged curve is refused for its length, or for more waypoints than any drags could leave" {
-  expect with_curve(13, 800).route.waypoints.size == 1921 and with_curve(8500, 1).legs.size == 1
-  for (count, width) in [(15, 800), (8500, 800), (8501, 1)] {
-    expect with_curve(count, width) fails OverTheLimit {}
-  }
 }

@@ -1,5 +1,9 @@
 import test_tabs { BoundingBox, BrowserTab, css }
-import ../player { draw, hint, map, open_game, pixels, seed_77 }
+import ../player {
+  draw, hint, kept_logbook, link_to, map, open_game, open_with_legs, pixels, seed_77,
+  too_long_link_hint, too_long_move_hint,
+}
+import ../rules/helpers { short_legs }
 
 with test_tabs
 
@@ -82,4 +86,18 @@ test "the map doesn't move for the longest hints about links" {
   expect hint(tab).contains("no line") and map_on_page(tab) == at_first
   tab.visit("{tab.address()}#line=")
   expect hint(tab).contains("couldn't be read") and map_on_page(tab) == at_first
+}
+
+test "the map doesn't move for the hints about the limit" {
+  set_time_limit(120s)
+  tab = open_with_legs(short_legs(500))
+  (width, height) = each((640, 481), (545, 256), (320, 568))
+  tab.resize(width, height)
+  tab.press_in(map, "l")
+  room = tab.bounding_box(css(".hints")).height
+  for key in ["a", "enter"] { tab.press_in(map, key) }
+  expect hint(tab) == too_long_move_hint and tab.bounding_box(css(".hints")).height == room
+  tab.visit(link_to(short_legs(501)))
+  expect hint(tab) == too_long_link_hint and tab.bounding_box(css(".hints")).height == room
+  expect kept_logbook(tab).legs == short_legs(500)
 }
