@@ -1,7 +1,7 @@
 import test_tabs { BrowserTab }
 import ./player {
-  battery, blank_tab, draw, figures, open_as_friend, open_game, open_with_clicks, send_and_skip,
-  text_of,
+  battery, blank_tab, draw, figures, game_at, open_as_friend, open_game, open_with_clicks, report,
+  seed_1, seed_77, send_and_skip, text_of,
 }
 
 with test_tabs
@@ -54,4 +54,47 @@ test "a bare address opens the first mission that has no stars, or else the firs
   tab.store(:local, "progress", `{"stars_by_mission":{"blind_side":1,` + five + "}}")
   tab.visit("/")
   expect text_of(tab, "h2") == "First Tracks"
+}
+
+test "a bare address carries on with the try that was played last, and not one that was opened" {
+  set_time_limit(120s)
+  tab = open_game(address: seed_77)
+  draw(tab, [(600, 220)])
+  send_and_skip(tab)
+  tab.click("Plan sol 2")
+  draw(tab, [(842, 330)])
+  tab.visit("/?mission=labyrinth&seed=5")
+  tab.visit("/")
+  expect tab.address() == seed_77 and text_of(tab, "#sol") == "Sol 2 of 2"
+  expect figures(tab) == "300 | 0 | 0" and battery(tab) == "685 m left"
+  send_and_skip(tab)
+  expect report(tab) == "Sol 2 · Yours was rover 82 | Mission complete"
+  expect text_of(tab, "#report .earned") == "★ Take every sample | ★ Send no plan with over 3 stuck"
+}
+
+type Passed = ended | cleared | unplayable
+
+test "a bare address passes over a try that isn't under way, or can't be read" {
+  set_time_limit(240s)
+  tab = game_at(:line_drawn)
+  tab.visit("/?mission=first_tracks&seed=2")
+  draw(tab, [(690, 440)])
+  match each(Passed.all) {
+    :ended => send_and_skip(tab)
+    :cleared => tab.click("Clear")
+    :unplayable => {
+      text = tab.stored(:local, "try/first_tracks/2")?.replace(`"x":100`, `"x":300`)
+      tab.store(:local, "try/first_tracks/2", text, is_heard: false)
+    }
+  }
+
+  tab.visit("/")
+  expect tab.address() == seed_1 and battery(tab) == "850 m left"
+}
+
+test "an address that names only a mission starts a new try" {
+  set_time_limit(120s)
+  tab = game_at(:line_drawn)
+  tab.visit("/?mission=first_tracks")
+  expect tab.address() != seed_1 and battery(tab) == "950 m left"
 }

@@ -1,7 +1,7 @@
 import test_tabs { BrowserTab }
 import ./player {
-  battery, draw, figures, game_at, hint, key_77, map, open_game, report, send_and_skip,
-  skip_to_report, text_of, times_asked,
+  battery, figures, hint, key_77, map, open_game, report, seed_77, skip_to_report, text_of,
+  times_asked,
 }
 import ./rules/helpers { click }
 import ./rules/route { Route, extended }
@@ -22,49 +22,6 @@ fn kept_seeds(tab: BrowserTab) -> List<Int> {
     .filter_map(key => TryName.from_key(key))
     .map(name => Int(name.seed))
     .sorted()
-}
-
-test "a bare address carries on with the try that was played last, and not one that was opened" {
-  set_time_limit(120s)
-  tab = open_game(address: address(77))
-  draw(tab, [(600, 220)])
-  send_and_skip(tab)
-  tab.click("Plan sol 2")
-  draw(tab, [(842, 330)])
-  tab.visit("/?mission=labyrinth&seed=5")
-  tab.visit("/")
-  expect tab.address() == address(77) and text_of(tab, "#sol") == "Sol 2 of 2"
-  expect figures(tab) == "300 | 0 | 0" and battery(tab) == "685 m left"
-  send_and_skip(tab)
-  expect report(tab) == "Sol 2 · Yours was rover 82 | Mission complete"
-  expect text_of(tab, "#report .earned") == "★ Take every sample | ★ Send no plan with over 3 stuck"
-}
-
-type Passed = ended | cleared | unplayable
-
-test "a bare address passes over a try that isn't under way, or can't be read" {
-  set_time_limit(240s)
-  tab = game_at(:line_drawn)
-  tab.visit(address(2))
-  draw(tab, [(690, 440)])
-  match each(Passed.all) {
-    :ended => send_and_skip(tab)
-    :cleared => tab.click("Clear")
-    :unplayable => {
-      text = tab.stored(:local, "try/first_tracks/2")?.replace(`"x":100`, `"x":300`)
-      tab.store(:local, "try/first_tracks/2", text, is_heard: false)
-    }
-  }
-
-  tab.visit("/")
-  expect tab.address() == address(1) and battery(tab) == "850 m left"
-}
-
-test "an address that names only a mission starts a new try" {
-  set_time_limit(120s)
-  tab = game_at(:line_drawn)
-  tab.visit("/?mission=first_tracks")
-  expect tab.address() != address(1) and battery(tab) == "950 m left"
 }
 
 test "the ten most recently played are kept, and one that can't be read is the first to go" {
@@ -131,7 +88,7 @@ test "a try that was kept before there were bends opens as it was, and opening i
   stage = each("drawing", "sent", "received")
   tab = open_game()
   tab.store(:local, key_77, try_without_bends(stage))
-  tab.visit(address(77))
+  tab.visit(seed_77)
   tab.reload()
   expect figures(tab) == "281 | 18 | 1" and times_asked(tab) == 0
   expect tab.stored(:local, key_77) == try_without_bends(stage)
