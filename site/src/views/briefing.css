@@ -19,30 +19,6 @@ li { margin: 0 }
 .view { background: #47785f; border: 1px solid var(--corrected) }
 .legend .cliff { background: #a98672; border: 2px solid #6d4b3d; border-radius: 2px }
 
-@media (orientation: portrait) and (max-width: 56rem), (max-width: 34rem) {
-  .briefing { grid-template-columns: 1fr auto; gap: 0.15rem; align-items: baseline }
-  h2 { grid-area: 1 / 1; font-size: 1.15rem }
-  p, #sites { grid-column: 1 / -1; font-size: 0.82rem }
-  #sites { display: flex; flex-wrap: wrap; gap: 0 0.75rem }
-  .legend { flex-direction: column; gap: 0.5rem; font-size: 0.7rem; line-height: 1.15 }
-  .legend i { flex: none }
-
-  /* The briefing has what the map and the figures leave, and scrolls if a font makes it longer. */
-  @media (min-height: 41.5rem) { .briefing { max-height: calc(100svh - 35.5rem); overflow-y: auto } }
-
-  /* The legend has to end where the map does, or it would push the figures down. */
-  @media (max-height: 49.5rem) {
-    p, #sites { line-height: 1.25 }
-    .legend { gap: 0.1rem; line-height: 1 }
-    .legend i { width: 0.75rem; height: 0.75rem }
-  }
-}
-
-@media (height <= 30rem) and (width > 34rem) {
-  .briefing { gap: 0.15rem; font-size: 0.82rem }
-  h2 { font-size: 1.05rem }
-}
-
 /* The legend folds in two where that keeps it beside the tools. */
 @container (43rem <= width < 62.5rem) {
   .legend { display: grid; grid-template-columns: auto auto; row-gap: 0; line-height: 1rem }

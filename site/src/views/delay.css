@@ -26,11 +26,3 @@ svg { width: min(100%, 40rem) }
   .delay { background: Canvas; border: 1px solid }
   svg { forced-color-adjust: none; border-radius: 12px; background: #171226 }
 }
-
-@media (height <= 30rem) and (width > 34rem) {
-  .delay { gap: 0.2rem; padding: 0.5rem 0.5rem 2.4rem }
-  h3 { font-size: 0.72rem }
-  svg { flex: 0 1 auto; min-height: 0 }
-  .remark { font-size: 0.85rem }
-  .skip { right: 0.4rem; bottom: 0.4rem }
-}

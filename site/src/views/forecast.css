@@ -44,21 +44,3 @@ dd { margin: 0; font: 700 1.9rem/1.1 var(--figures) }
   .gauge { height: 8px; border: 1px solid }
   .gauge div { forced-color-adjust: none; background: CanvasText }
 }
-
-@media (orientation: portrait) and (max-width: 56rem), (max-width: 34rem) {
-  .forecast { grid-row: span 2; gap: 0.2rem; align-content: start }
-  dd { font-size: 1.5rem }
-  .rovers, dt::before { display: none }
-
-  /* The figures go right under the map, and their heading under them. */
-  @media (max-height: 49.5rem) { .forecast h3 { order: 1 } }
-}
-
-@media (max-height: 30rem) { .rovers, dt::before { display: none } }
-
-@media (height <= 30rem) and (width > 34rem) {
-  .forecast { gap: 0.1rem }
-  dt { font-size: 0.75rem }
-  dd { font-size: 1.35rem }
-  .battery { gap: 0.1rem }
-}

@@ -1,6 +1,3 @@
 .hints { display: grid; align-items: center; color: #ffb454; font-weight: 600; line-height: 1.2; text-align: center }
 .hints p { grid-area: 1 / 1; user-select: none }
 .hints .room { visibility: hidden }
-
-@media (max-width: 56rem), (max-height: 30rem) { .hints { font-size: 0.78rem } }
-@media (max-width: 34rem) { .hints { line-height: 1.08 } }

@@ -21,8 +21,3 @@ i.earned { color: var(--target) }
   i, i.earned { color: inherit; font-size: 0.8rem }
   i:not(.earned)::before { content: "☆" }
 }
-
-/* This keeps the instructions' button in the same row. */
-@media (22rem < width < 23.25rem) { button { width: 2.75rem } }
-
-@media (height <= 30rem) and (width > 34rem) { button { width: 2.5rem; height: 2.1rem; gap: 0 } }
