@@ -61,7 +61,7 @@
   flex-direction: column;
   gap: 1rem;
   padding-top: 1rem;
-  border-top: 1px solid #ffffff1a;
+  border-top: 1px solid var(--faint);
 }
 
 /* The instructions list the stars too, so this list can go well before the window is small. */

@@ -5,15 +5,17 @@ import extra/perlin
 import ../rules/outline { Outline }
 import ../rules/terrain { Terrain, map_height, map_width }
 import ../rules/vector { Vector }
+import ./colors
 import ./places { paint_glow }
 import ./sheet { Sheet }
 
 const sunlight = Vector(0.78, 0.62)
+const edge_color = "#261311"
 
 // The seed varies only the ripples and pebbles, which make no difference to a rover.
 pub fn paint_ground(sheet: Sheet, terrain: Terrain, relief: HTMLCanvasElement, seed: u32) {
   ground = terrain.ground
-  sheet.pen.fill_style = "#7e3c26"
+  sheet.pen.fill_style = colors.rock
   sheet.pen.fill_rect(0, 0, map_width, map_height)
   sheet.cover_with(relief)
   paint_pebbles(sheet, seed)
@@ -59,7 +61,7 @@ fn paint_pebbles(sheet: Sheet, seed: u32) {
 
 fn paint_sand(sheet: Sheet, sand: Outline, seed: u32) {
   sheet.trace_outline(sand)
-  for width in [22.0, 14.0, 6.0] { sheet.stroke("#c2854c26", width) }
+  for width in [22.0, 14.0, 6.0] { sheet.stroke("{colors.sand}26", width) }
   sheet.fill("#b87c46e0")
   sheet.inside(sand, () => paint_ripples(sheet, seed))
 }
@@ -89,7 +91,7 @@ fn paint_pit(sheet: Sheet, pit: Outline) {
   })
 
   sheet.stroke("#2a1418", 2.5)
-  sheet.stroke("#b9a2c4", 1.2, dashes: [4.0, 5.0])
+  sheet.stroke(colors.pit_rim, 1.2, dashes: [4.0, 5.0])
 }
 
 fn paint_shadow(sheet: Sheet, cliff: Outline) {
@@ -101,10 +103,10 @@ fn paint_shadow(sheet: Sheet, cliff: Outline) {
 
 fn paint_cliff(sheet: Sheet, cliff: Outline) {
   sheet.trace_outline(cliff)
-  sheet.fill("#a98672")
+  sheet.fill(colors.cliff_top)
   sheet.inside(cliff, () => {
     // Each terrace is shifted toward the sun, which leaves a deep band on the shady side.
-    terraces = [(62.0, "#9b7763"), (42.0, "#886451"), (25.0, "#6d4b3d"), (11.0, "#472d27")]
+    terraces = [(62.0, "#9b7763"), (42.0, "#886451"), (25.0, colors.cliff_side), (11.0, "#472d27")]
     for (width, color) in terraces {
       sheet.trace_outline(cliff, shift: sunlight * -3.5)
       sheet.stroke("#e8c7a755", width + 1.8)
@@ -115,7 +117,7 @@ fn paint_cliff(sheet: Sheet, cliff: Outline) {
   })
 
   sheet.trace_outline(cliff)
-  sheet.stroke("#261311", 1.6)
+  sheet.stroke(edge_color, 1.6)
 }
 
 fn paint_gullies(sheet: Sheet, cliff: Outline) {
@@ -125,7 +127,7 @@ fn paint_gullies(sheet: Sheet, cliff: Outline) {
       foot = from.toward(to, share)
       gully = (to - from).turned_right().with_length(9.0 + 6.0 * (foot.x * foot.y).sin())
       sheet.trace([foot - gully, foot + gully])
-      sheet.stroke("#26131150", 0.9)
+      sheet.stroke("{edge_color}50", 0.9)
     }
   }
 }

@@ -5,6 +5,8 @@ import ../rules/vector { Vector }
 import ./colors
 import ./sheet { Sheet }
 
+const body_color = "#f6f1e7"
+
 // A landmark from the side, standing on the origin.
 pub fn paint_landmark(sheet: Sheet, kind: LandmarkKind) {
   trace_corners(sheet, silhouette(kind))
@@ -34,18 +36,18 @@ fn trace_corners(sheet: Sheet, corners: [(Int, Int)]) {
 // The rover from above, facing east.
 pub fn paint_rover(sheet: Sheet) {
   sheet.trace_circle(Vector {}, 16.0)
-  sheet.fill("#1a0d0a40")
+  sheet.fill("{colors.ink}40")
   for x in [-11.5, -3.0, 5.5] {
     for y in [-11.0, 6.5] { paint_part(sheet, Vector(x, y), Vector(6.0, 4.5), "#3c3940") }
   }
 
-  paint_part(sheet, Vector(-10.0, -6.5), Vector(20.0, 13.0), "#f6f1e7")
+  paint_part(sheet, Vector(-10.0, -6.5), Vector(20.0, 13.0), body_color)
   for x in [-8.0, -3.0] {
     paint_part(sheet, Vector(x, -4.5), Vector(4.5, 9.0), "#3b6fc4")
   }
 
   paint_part(sheet, Vector(5.0, -4.0), Vector(4.0, 8.0), colors.target)
-  paint_part(sheet, Vector(10.0, -1.0), Vector(5.0, 2.0), "#f6f1e7")
+  paint_part(sheet, Vector(10.0, -1.0), Vector(5.0, 2.0), body_color)
 }
 
 fn paint_part(sheet: Sheet, corner: Vector, size: Vector, color: Str) {

@@ -14,10 +14,10 @@ li { margin: 0 }
 
 /* These are samples of the map, which keeps its colors in a contrast theme. */
 .legend i { width: 0.9rem; height: 0.9rem; border-radius: 50%; forced-color-adjust: none }
-.sand { background: #c2854c }
-.pit { background: #2b212b; border: 1px dashed #b9a2c4 }
+.sand { background: var(--sand) }
+.pit { background: #2b212b; border: 1px dashed var(--pit-rim) }
 .view { background: #47785f; border: 1px solid var(--corrected) }
-.legend .cliff { background: #a98672; border: 2px solid #6d4b3d; border-radius: 2px }
+.legend .cliff { background: var(--cliff-top); border: 2px solid var(--cliff-side); border-radius: 2px }
 
 /* The legend folds in two where that keeps it beside the tools. */
 @container (43rem <= width < 62.5rem) {

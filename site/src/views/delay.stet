@@ -96,6 +96,6 @@ view Planets(distance: F64) {
     <ellipse cx="448" cy="72" rx="8" ry="3" fill="#ffeede"/>
     <path d="M448 69a23 23 0 0 1 0 46a33 33 0 0 0 0-46" fill="#0004"/>
     <circle cx={@x} cy={@y} r="11" fill="#ffd75e40"/>
-    <circle cx={@x} cy={@y} r="4.5" fill="#ffd75e"/>
+    <circle cx={@x} cy={@y} r="4.5" fill="var(--target)"/>
   </svg>
 }

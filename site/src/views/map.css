@@ -4,7 +4,7 @@ canvas {
   aspect-ratio: 8 / 5;
   contain: size;
   border-radius: 12px;
-  background: #7e3c26;
+  background: var(--rock);
   box-shadow: 0 0 0 1px #ffffff14;
   user-select: none;
 }
@@ -14,7 +14,7 @@ canvas.adjusting { cursor: move }
 
 .tools { display: flex; flex-wrap: wrap; gap: 0.25rem }
 .tools button { gap: 0.25rem; padding: 0 0.45rem }
-.tools [aria-pressed="true"] { background: #ffb454; color: #1a0d0a }
+.tools [aria-pressed="true"] { background: var(--primary); color: var(--ink) }
 
 /* Where the tools would crowd out the legend, or each other, they do without their icons. */
 @container (width < 51rem) { .tools { --icon: none } }

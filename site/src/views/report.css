@@ -2,7 +2,7 @@
 h2 { font-size: 1.45rem; line-height: 1.15 }
 p { color: var(--soft); line-height: 1.45 }
 ul { margin: 0; padding: 0; list-style: none }
-li { margin: 0; color: #ab988b }
+li { margin: 0; color: var(--dim) }
 li.earned { color: var(--target) }
 
 canvas {
