@@ -1,20 +1,22 @@
 // Playing a try. keeping.stet saves it, and shares it between tabs.
 //
 // A try is one go at a mission, on one seed. Its type in the rules is Expedition. Since `try` is a
-// keyword, an Expedition's variable is called `trip`, here and everywhere else.
+// keyword, an Expedition's variable is called `trip`, here and everywhere else. An OpenTry
+// is a trip along with its mission's id and what this tab knows of its saving.
 import widgets/dialog
 import ./keeping
-import ./opening
+import ./opening { OpenTry }
 import ./progress
-import ./rules/expedition { Expedition }
 import ./rules/missions { MissionId }
 import ./rules/sketch { Sketch }
-import ./shelf { TryName }
+import ./shelf { Receipt, TryName }
 
 pub const abandon_question = "Abandon this mission?"
 
-pub var mission_id = opening.at_load.mission_id
-pub var trip = opening.at_load.trip
+pub var present = opening.first_try()
+
+pub live mission_id = @present.mission_id
+pub live trip = @present.trip
 
 // How often the plan has been replaced, and not edited: by a new try, by the next sol, or by any
 // move of another tab's, even one stroke. Other modules then forget what they had for the old one.
@@ -52,38 +54,38 @@ pub action begin(id: MissionId) {
     shelf.forget(@try_name)
   }
 
-  @mission_id = id
-  @trip = Expedition(id.mission(), opening.fresh_seed(id))
-  keeping.start_afresh()
+  @present = opening.new_try(id)
   start_planning()
 }
 
 // This doesn't save the line, since a stroke changes it many times. edits.stet does that.
-pub fn set_sketch(sketch: Sketch) { @trip.draw(sketch) }
+pub fn set_sketch(sketch: Sketch) { @present.trip.draw(sketch) }
 
 pub fn send() {
-  @trip.send()
+  @present.trip.send()
   keeping.keep()
 }
 
 pub fn receive() {
-  @trip.receive()
+  @present.trip.receive()
   keeping.keep_unless_forgotten()
 }
 
 pub fn begin_next_sol() {
-  @trip.begin_next_sol()
+  @present.trip.begin_next_sol()
   keeping.keep()
   start_planning()
-}
-
-// Carries on from where another tab has got to, on the same mission and seed.
-pub fn carry_on_from(take theirs: Expedition) {
-  @trip = theirs
-  @plan_resets += 1
 }
 
 fn start_planning() {
   @plan_resets += 1
   Window.focus("map")
+}
+
+// These two are for keeping.stet, since only this file can change its vars.
+pub fn set_receipt(take receipt: Receipt) { @present.receipt = receipt }
+
+pub fn carry_on_from(take theirs: OpenTry) {
+  @present = theirs
+  @plan_resets += 1
 }

@@ -5,28 +5,16 @@ import router
 import storage
 import ./game
 import ./opening
-import ./rules/logbook { replayed }
-import ./shelf { KeptTry }
+import ./shelf { KeptTry, Receipt }
 
-// A try is given an id when it's first kept.
-var id: Text? = opening.at_load.kept?.id
-
-// What the shelf had under the try's name when this tab last looked.
-var last_seen: KeptTry? = opening.at_load.kept
-
-live is_safely_kept = @last_seen?.logbook == game.trip.logbook()
+live id = game.present.receipt.id
+live is_safely_kept = game.present.receipt.last_seen?.logbook == game.trip.logbook()
 live needs_saving = not @is_safely_kept and (@id is not none or game.is_under_way)
 
 task ask_before_leaving {
   run while game.is_under_way and not @is_safely_kept
 
   await router.ask_before_leaving(game.abandon_question)
-}
-
-// This is for a new try, which has never been kept.
-pub fn start_afresh() {
-  @id = none
-  @last_seen = none
 }
 
 // Saves the try after a move. It looks at the shelf each time, since a tab that was frozen may not
@@ -53,8 +41,8 @@ task catch_up_when_shown {
 
 pub fn hear_other_tabs() {
   found = shelf.find(game.try_name)
-  if found == @last_seen { return }
-  @last_seen = found
+  if found == game.present.receipt.last_seen { return }
+  game.set_receipt(Receipt { id: @id, last_seen: found })
   if found is some(kept) { settle(kept, :other_tab) }
 }
 
@@ -67,28 +55,24 @@ type Mover = this_tab | other_tab
 fn settle(kept: KeptTry, last_to_move: Mover) {
   ours = game.trip.logbook()
   if last_to_move == :other_tab and kept.logbook.follows(ours) {
-    _ = take_up(kept)
+    _ = take_up_kept_try()
   } else if @needs_saving {
     is_second_try = @id is not none and @id != kept.id
     has_lost = is_second_try or not ours.follows(kept.logbook)
 
     // A try that can't be read isn't worth losing to.
-    if not (has_lost and take_up(kept)) { save() }
+    if not (has_lost and take_up_kept_try()) { save() }
   }
 }
 
 // Shows the kept try in place of this tab's. Returns false if it can't be read.
-fn take_up(kept: KeptTry) -> Bool {
-  theirs = replayed(game.trip.mission, game.trip.seed, kept.logbook) else return false
-  game.carry_on_from(theirs)
-  @id = kept.id
-  @last_seen = kept
+fn take_up_kept_try() -> Bool {
+  game.carry_on_from(opening.resumed(game.try_name) else return false)
   true
 }
 
 // If this fails the game plays on, and the next move tries again.
 fn save() {
   kept = shelf.keep(game.try_name, @id else page.uuid(), game.trip) else return
-  @id = kept.id
-  @last_seen = kept
+  game.set_receipt(kept.receipt())
 }

@@ -22,6 +22,16 @@ pub data KeptTry {
 
 KeptTry is Json { is_saved = true }
 
+// What a tab knows of its own try's place on the shelf.
+pub data Receipt {
+  // A try is given an id when it's first kept.
+  id: Text? = none,
+  // What was under the try's name when the tab last looked.
+  last_seen: KeptTry? = none,
+}
+
+pub fn KeptTry.receipt(take self) -> Receipt { Receipt { id: @id, last_seen: self } }
+
 fn TryName.key(self) -> Text { "{key_prefix}{@mission_id.name}/{@seed}" }
 
 fn TryName.from_key(key: Str) -> TryName? {
