@@ -1,6 +1,5 @@
 // The stroke that's being made, which is what one pointer does from its press to its release.
-// drawing.stet and adjusting.stet begin strokes, and edits.stet ends them. Nothing of one outlives
-// it.
+// drawing.stet and adjusting.stet begin strokes, and edits.stet ends them.
 import ./game
 import ./rules/sketch { Sketch }
 import ./rules/vector { Vector }

@@ -2,8 +2,7 @@
 // laying, so that a forged link is refused quickly whatever it holds.
 //
 // The claims in sketch.stet give 500, 10,000 and 8,500 as bare numbers, on purpose. If they used
-// the constants here, a slip in one would change the claim along with the code, and still be
-// proved.
+// these constants, a slip in one would change the claim along with the code, and go unnoticed.
 import ./route { Route, extended, meters_per_step }
 import ./sketch { Leg, steps_between_bends }
 import ./vector { Vector }
